@@ -1,0 +1,36 @@
+// playtest --writers HOST:PORT [--data DIR]
+//
+// Collects playtesters' reports, and shows writers how they moved through a branching story.
+// README.md describes the protocols.
+import cli
+import net
+import system
+import tasks
+import server/listener
+import server/saved_state
+import ./state { database }
+import ./talk
+
+data Options is cli.Cli {
+  writers: net.Address,  // where writers connect, over TCP
+  data: cli.File?,       // the folder that holds the stories and reports (data by default)
+}
+
+fn serve(options: Options) {
+  has_listened = listener.serve(
+    options.writers.host,
+    options.writers.port,
+    talk.options,
+    port => Console.line("writers connect to {options.writers.line_with_port(port)}"),
+    connection => talk.handle_connection(edit connection),
+    talk.send_goodbye,
+  )
+  if not has_listened { tasks.quit(1) }
+}
+
+fn main() {
+  system.private_file_modes()  // so that this machine's other users can't read an unreleased story
+  options = cli.read<Options>("playtest")
+  data: Path = options.data?.path() else "data"
+  with saved_state.Store = database.open_in(data) { database.upkeep().run(() => serve(options)) }
+}

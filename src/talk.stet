@@ -1,0 +1,80 @@
+// Handles one writer's connection: it reads each command, and sends the reply.
+import net
+import server/listener
+import server/rules
+import ./names
+import ./state { database }
+import ./story
+
+const max_line_bytes = 1_024
+const max_story_lines = 200_000
+const max_story_bytes = 16 << 20
+
+pub const options: listener.Options = listener.Options {
+  files_per_connection: 0,
+  idle_timeout: 10m,
+  request_read_timeout: 60s,
+  shutdown_timeout: 4s,
+}
+
+pub fn handle_connection(edit connection: listener.Connection) {
+  loop {
+    connection.mark_idle()  // A shutdown doesn't wait for a connection that is between requests.
+    match read_line(edit connection).words().list() {
+      [] => {}
+      ["LOAD", name] => {
+        lines = read_story_lines(edit connection)
+        connection.send("{load(name, lines)}\n")
+      }
+      // The client may be speaking another protocol, so its later lines mustn't run as commands.
+      else => return connection.send("ERR unknown_command\n")
+    }
+  }
+}
+
+// Bytes that aren't UTF-8 become a character that no name may have.
+fn read_line(edit connection: listener.Connection) -> Text {
+  connection.read_line(max_line_bytes).utf8_lossy()
+}
+
+// Reads through the line "END", so that the connection is still usable if the story has a mistake.
+fn read_story_lines(edit connection: listener.Connection) -> List<Text> {
+  var lines = List<Text>(), size = 0
+  loop {
+    line = read_line(edit connection)
+    if line.trim() == "END" { return lines }
+    size += line.size
+    if lines.size >= max_story_lines or size > max_story_bytes { fail listener.EndReason.too_long }
+    lines.push(line)
+  }
+}
+
+// Replies once the story is on disk.
+fn load(word: Str, lines: [Text]) -> Text {
+  name = names.parse(word) else return "ERR bad_name"
+  parsed = story.parse(lines) catch mistake {
+    return "ERR {mistake.problem.name} line={mistake.line_number}"
+  }
+
+  loading = database.change(
+    rules.no_caller(),
+    (state, _) => state.add_story(name, parsed),
+  ) catch e {
+    Log.line("can't save a story: {e}")
+    return "ERR try_later"
+  }
+
+  match loading {
+    :loaded => "OK"
+    :name_taken => "ERR name_taken"
+    :full => "ERR too_many_stories"
+  }
+}
+
+pub fn send_goodbye(socket: net.Conn, reason: listener.EndReason) {
+  match reason {
+    :full => _ = Net.write(socket, "ERR try_later\n")
+    :too_long => _ = Net.write(socket, "ERR too_long\n")
+    :draining | :idle | :stopped(_) | :closed | :aborted => {}
+  }
+}
