@@ -1,4 +1,4 @@
-// playtest --writers HOST:PORT [--data DIR]
+// WRITER_TOKENS=name:token,… playtest --writers HOST:PORT [--data DIR]
 //
 // Collects playtesters' reports, and shows writers how they moved through a branching story.
 // README.md describes the protocols.
@@ -6,6 +6,7 @@ import cli
 import net
 import system
 import tasks
+import server/config
 import server/listener
 import server/saved_state
 import ./state { database }
@@ -16,13 +17,13 @@ data Options is cli.Cli {
   data: cli.File?,       // the folder that holds the stories and reports (data by default)
 }
 
-fn serve(options: Options) {
+fn serve(options: Options, writers: config.Tokens) {
   has_listened = listener.serve(
     options.writers.host,
     options.writers.port,
     talk.options,
     port => Console.line("writers connect to {options.writers.line_with_port(port)}"),
-    connection => talk.handle_connection(edit connection),
+    connection => talk.handle_connection(edit connection, writers),
     talk.send_goodbye,
   )
   if not has_listened { tasks.quit(1) }
@@ -31,6 +32,9 @@ fn serve(options: Options) {
 fn main() {
   system.private_file_modes()  // so that this machine's other users can't read an unreleased story
   options = cli.read<Options>("playtest")
+  writers = config.tokens_from_env("WRITER_TOKENS")
   data: Path = options.data?.path() else "data"
-  with saved_state.Store = database.open_in(data) { database.upkeep().run(() => serve(options)) }
+  with saved_state.Store = database.open_in(data) {
+    database.upkeep().run(() => serve(options, writers))
+  }
 }

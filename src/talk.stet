@@ -1,5 +1,7 @@
 // Handles one writer's connection: it reads each command, and sends the reply.
 import net
+import server/auth_throttle
+import server/config
 import server/listener
 import server/rules
 import ./names
@@ -17,7 +19,22 @@ pub const options: listener.Options = listener.Options {
   shutdown_timeout: 4s,
 }
 
-pub fn handle_connection(edit connection: listener.Connection) {
+pub fn handle_connection(edit connection: listener.Connection, writers: config.Tokens) {
+  connection.mark_idle()
+  ["AUTH", token] =
+    read_line(edit connection).words().list() else return connection.send("ERR sign_in_first\n")
+
+  match auth_throttle.verify_token_text(connection.socket, token, writers) {
+    :valid(_) => {
+      connection.send("OK\n")
+      run_commands(edit connection)
+    }
+    :invalid => connection.send("ERR bad_token\n")
+    :try_later => connection.send("ERR try_later\n")
+  }
+}
+
+fn run_commands(edit connection: listener.Connection) {
   loop {
     connection.mark_idle()  // A shutdown doesn't wait for a connection that is between requests.
     match read_line(edit connection).words().list() {
@@ -26,7 +43,7 @@ pub fn handle_connection(edit connection: listener.Connection) {
         lines = read_story_lines(edit connection)
         connection.send("{load(name, lines)}\n")
       }
-      // The client may be speaking another protocol, so its later lines mustn't run as commands.
+      // If this was a mistyped LOAD, the story's lines mustn't run as commands.
       else => return connection.send("ERR unknown_command\n")
     }
   }
