@@ -1,0 +1,97 @@
+// The reports that test builds send, and the datagrams that carry them.
+import sha256
+import ./names { Name }
+
+pub const max_datagram_bytes = 8_192
+const max_reports_per_datagram = 64
+
+// A playthrough's reports are numbered from 1, and a reload doesn't turn the count back.
+pub type Number = Int where 1 <= it <= 1_000_000
+
+pub type Event =
+  | scene(offered: List<Name>)               // The tester entered the scene.
+  | choice(taken: Name, others: List<Name>)  // `others` were on offer too.
+  | save
+  | reload(save: Number)  // `save` is the number of that save's report.
+
+// `latest_reload` is the last reload up to and including this report. With it, a gap that hides
+// only steps forward can be told from one that hides a reload.
+pub data Report { scene: Name, event: Event, latest_reload: Number? = none }
+
+pub data PlaythroughId { story: Name, tester: Name, name: Name }
+
+pub data Datagram { playthrough: PlaythroughId, reports: List<(Number, Report)> }
+
+pub type Unreadable = bad_key | malformed
+
+// The choices that this event shows the tester was offered.
+pub fn Event.offered(self) -> List<Name> {
+  match self {
+    :scene(offered) => offered
+    :choice(taken, others) => others + [taken]
+    :save | :reload(_) => []
+  }
+}
+
+// The first line is "KEY STORY TESTER PLAYTHROUGH", and each other line is a report. A build
+// repeats its latest reload in every datagram, so a report never arrives without the reload that it
+// follows.
+pub fn parse(bytes: [u8], key_hash: [u8; 32]) -> Datagram fails Unreadable {
+  (key, rest) = bytes.cut(' ')
+  if not sha256.constant_time_eq(sha256.sha256(key), key_hash) { fail :bad_key }
+  if bytes.size > max_datagram_bytes { fail :malformed }
+  parse_text(rest?.utf8() else fail :malformed) else fail :malformed
+}
+
+fn parse_text(text: Str) -> Datagram? {
+  lines = text.lines()
+  [story_name, tester, name] = try parse_names((try lines.first()).words().list()) else return none
+  if not 1 <= lines.size - 1 <= max_reports_per_datagram { return none }
+
+  var reports = List<(Number, Report)>(), latest_reload: Number? = none
+  for line in lines[1..] {
+    words = line.words().list()
+    [digits, kind, scene, ..] = words else return none
+    number = try parse_number(digits)
+    if reports.last() is some((previous, _)) and previous >= number { return none }
+
+    event = try parse_event(kind, words[3..])
+    if event is :reload(save) {
+      if save >= number { return none }
+      latest_reload = number
+    }
+
+    reports.push((number, Report { scene: try names.parse(scene), event, latest_reload }))
+  }
+
+  Datagram { playthrough: PlaythroughId { story: story_name, tester, name }, reports }
+}
+
+fn parse_event(kind: Str, words: [Str]) -> Event? {
+  match (kind, words) {
+    ("scene", _) => :scene(try parse_offers(words))
+    ("choice", [word, ..]) => {
+      taken = try names.parse(word)
+      :choice(taken, (try parse_offers(words)).filter(name => name != taken))
+    }
+    ("save", []) => :save
+    ("reload", [save]) => :reload(try parse_number(save))
+    else => none
+  }
+}
+
+// These are sorted, so that two copies of a report are equal however their choices were listed.
+fn parse_offers(words: [Str]) -> List<Name>? {
+  var offers = (try parse_names(words)).sorted()
+  offers.dedup()
+  offers
+}
+
+fn parse_names(words: [Str]) -> List<Name>? {
+  var parsed = List<Name>()
+  for word in words { parsed.push(try names.parse(word)) }
+
+  parsed
+}
+
+fn parse_number(digits: Str) -> Number? { Number.of(try digits.parse_digits(10)) }
