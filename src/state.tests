@@ -1,0 +1,71 @@
+import ./samples { castle, datagram_of }
+
+const ania: PlaythroughId = PlaythroughId { story: "zamek", tester: "ania", name: "1" }
+
+fn state_with_castle() -> State {
+  var state = State {}
+  _ = state.add_story("zamek", castle())
+  state
+}
+
+// Returns the outcomes of the last datagram.
+fn outcomes_after(datagrams: [Str]) -> List<Outcome> {
+  var state = state_with_castle(), outcomes = List<Outcome>()
+  for lines in datagrams { outcomes = state.add_reports(datagram_of(lines)) }
+
+  outcomes
+}
+
+test "reports are kept in order, once each, and apart from other playthroughs" {
+  var state = state_with_castle()
+  expect state.add_reports(datagram_of("10 scene most")) == [:saved]
+  expect state.add_reports(datagram_of("9 scene las; 10 scene most")) == [:saved, :repeated]
+  expect state.add_reports(datagram_of("9 reload las 2", each("zamek ania 10", "zamek an 1")))
+    == [:saved]
+  expect state.reports_of(ania) == datagram_of("9 scene las; 10 scene most").reports
+}
+
+test "a report has to name things that are in the story" {
+  expect outcomes_after([
+    "1 scene młyn; 2 scene most las; 3 choice most las; 4 choice most walcz las; 5 save most",
+  ]) == [:unknown_scene, :unknown_choice, :unknown_choice, :unknown_choice, :saved]
+
+  var state = state_with_castle()
+  expect state.add_reports(datagram_of("1 scene las", "młyn ania 1")) == [:unknown_story]
+}
+
+test "of two different reports with one number, the first to arrive stands" {
+  expect outcomes_after(["1 scene las", "1 scene most", "1 scene las"]) == [:repeated]
+  expect outcomes_after(["1 scene las", "1 scene most"]) == [:conflict]
+}
+
+test "reports that disagree about the latest reload are refused, whichever comes first" {
+  expect outcomes_after(["5 reload las 2", "6 scene most"]) == [:conflict]
+  expect outcomes_after(["6 scene most", "5 reload las 2"]) == [:conflict]
+  expect outcomes_after(["8 reload las 2", "5 reload las 2; 9 scene most"]) == [:saved, :conflict]
+  expect outcomes_after(["8 reload las 2", "5 reload las 2; 7 scene most"]) == [:saved, :saved]
+}
+
+test "a report is never saved without the reload that it follows" {
+  expect outcomes_after([
+    "5 reload las 2",
+    "5 reload las 3; 6 scene most; 7 reload las 2; 8 save las",
+  ]) == [:conflict, :skipped, :saved, :saved]
+}
+
+test "the store's rules refuse to change or remove a story or a report" {
+  var before = state_with_castle()
+  _ = before.add_reports(datagram_of("1 scene las"))
+
+  var after = copy before, tx = saved_state.fake_tx("", Moment.epoch())
+  key: ReportKey = ("zamek", "ania", "1", 1)
+  match each(0..4) {
+    0 => after.stories.remove("zamek")
+    1 => after.stories.put("zamek", Frozen.of(samples.story_of("scene a")))
+    2 => after.reports.remove(key)
+    else => after.reports.put(key, Report { scene: "most", event: :save })
+  }
+
+  saved_state.run_rules(before, after, edit tx)
+  expect tx.broken_rule is not none
+}
