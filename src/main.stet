@@ -1,4 +1,5 @@
-// WRITER_TOKENS=name:token,… playtest --writers HOST:PORT [--data DIR]
+// WRITER_TOKENS=name:token,… BUILD_KEY=key playtest --writers HOST:PORT --builds HOST:PORT [--data
+// DIR]
 //
 // Collects playtesters' reports, and shows writers how they moved through a branching story.
 // README.md describes the protocols.
@@ -9,32 +10,39 @@ import tasks
 import server/config
 import server/listener
 import server/saved_state
+import ./collector { Counters, Waiting }
 import ./state { database }
 import ./talk
 
 data Options is cli.Cli {
   writers: net.Address,  // where writers connect, over TCP
+  builds: net.Address,   // where test builds send reports, over UDP
   data: cli.File?,       // the folder that holds the stories and reports (data by default)
 }
 
-fn serve(options: Options, writers: config.Tokens) {
-  has_listened = listener.serve(
-    options.writers.host,
-    options.writers.port,
-    talk.options,
-    port => Console.line("writers connect to {options.writers.line_with_port(port)}"),
-    connection => talk.handle_connection(edit connection, writers),
-    talk.send_goodbye,
-  )
-  if not has_listened { tasks.quit(1) }
+fn serve(options: Options, writers: config.Tokens, key_hash: [u8; 32]) {
+  socket = net.listen_udp(options.builds.host, options.builds.port)
+  with Counters = collector.Counts.new(), Waiting = collector.new_queue() {
+    has_listened = listener.serve(
+      options.writers.host,
+      options.writers.port,
+      talk.options,
+      port => Console.line("writers connect to {options.writers.line_with_port(port)}"),
+      connection => talk.handle_connection(edit connection, writers),
+      talk.send_goodbye,
+      background: () => collector.run(socket, key_hash),
+    )
+    if not has_listened { tasks.quit(1) }
+  }
 }
 
 fn main() {
   system.private_file_modes()  // so that this machine's other users can't read an unreleased story
   options = cli.read<Options>("playtest")
   writers = config.tokens_from_env("WRITER_TOKENS")
+  key_hash = config.secret_hash("BUILD_KEY")
   data: Path = options.data?.path() else "data"
   with saved_state.Store = database.open_in(data) {
-    database.upkeep().run(() => serve(options, writers))
+    database.upkeep().run(() => serve(options, writers, key_hash))
   }
 }

@@ -1,15 +1,26 @@
 // These tests run the real main on a simulated network, disk and clock.
 import tasks
-import server/scenarios { close, power_loss, start, write_bytes }
+import server/scenarios {
+  close, power_loss, send_sigterm, set_disk_fault, start, udp_connect_to, write_bytes,
+}
+import ./samples { castle_text }
 
 with scenarios
 
 const writer_token = "a-writer-token-for-tests"
+const build_key = "a-build-key-for-tests"
 
 fn with_server(scenario: fn()) {
   scenarios.run(
     main,
-    settings: ["--writers", "127.0.0.1:8090", "WRITER_TOKENS=ola:{writer_token}"],
+    settings: [
+      "--writers",
+      "127.0.0.1:8090",
+      "--builds",
+      "127.0.0.1:8091",
+      "WRITER_TOKENS=ola:{writer_token}",
+      "BUILD_KEY={build_key}",
+    ],
     scenario,
   )
 }
@@ -22,6 +33,24 @@ fn ask(request: Str, connection: Str = "ola") -> Text {
   reply = write_bytes(connection, "{request}\n", 10s)
   if not reply.is_closed() { close(connection) }
   reply.bytes().utf8_lossy().trim_end()
+}
+
+fn with_castle(scenario: fn()) {
+  with_server(() => {
+    expect ask("LOAD zamek\n{castle_text}\nEND") == "OK"
+    scenario()
+  })
+}
+
+// Nothing is ever sent back.
+fn send_datagram(sender: Str, text: Str) {
+  udp_connect_to(sender, 8091)
+  expect write_bytes(sender, text, 100ms).bytes().is_empty()
+}
+
+// Sends reports from a tester's first playthrough. They're separated by semicolons.
+fn report(tester: Str, lines: Str) {
+  send_datagram(tester, "{build_key} zamek {tester} 1\n{lines.replace(";", "\n")}")
 }
 
 // ## Signing in
@@ -76,5 +105,50 @@ test "a line that's too long or isn't a command closes the connection" {
     expect write_bytes("ola", "AUTH {writer_token}\n", 10s).bytes() == "OK\n"
     reply = write_bytes("ola", "{line}\nLOAD demo\nscene a\nEND\n", 10s)
     expect reply.bytes() == expected and reply.is_closed()
+  })
+}
+
+// ## Collecting reports
+
+test "STATUS shows what became of each datagram" {
+  with_castle(() => {
+    report("ania", "1 scene karczma; 2 scene młyn")
+    report("ania", "1 scene karczma; 3 save las")
+    report("ania", "four scene las")
+    report("ania", "4 scene las{" ".repeat(9_000)}")
+    send_datagram("stranger", "{writer_token} zamek ania 1\n5 scene las")
+    expect ask("STATUS") == """
+      OK 5
+      datagrams bad_key count=1
+      datagrams malformed count=2
+      reports repeated count=1 latest=zamek/ania/1/1
+      reports saved count=2 latest=zamek/ania/1/3
+      reports unknown_scene count=1 latest=zamek/ania/1/2
+      """
+  })
+}
+
+test "a shutdown saves the reports that are waiting for the disk" {
+  with_castle(() => {
+    set_disk_fault(:slow(500ms))
+    for number in 1..=3 { report("ania", "{number} save las") }
+
+    send_sigterm()
+    set_disk_fault(:ok)
+    start([])
+    report("ania", "1 save las; 2 save las; 3 save las")
+    expect ask("STATUS") == "OK 1\nreports repeated count=3 latest=zamek/ania/1/3"
+  })
+}
+
+test "a full disk loses reports openly, and collecting goes on once there's room" {
+  with_castle(() => {
+    set_disk_fault(:full)
+    report("ania", "1 scene karczma")
+    expect ask("STATUS") == "OK 1\ndatagrams save_failed count=1"
+
+    set_disk_fault(:ok)
+    report("ania", "1 scene karczma")
+    expect ask("STATUS").ends_with("reports saved count=1 latest=zamek/ania/1/1")
   })
 }

@@ -4,6 +4,7 @@ import server/auth_throttle
 import server/config
 import server/listener
 import server/rules
+import ./collector { Counters }
 import ./names
 import ./state { database }
 import ./story
@@ -43,10 +44,16 @@ fn run_commands(edit connection: listener.Connection) {
         lines = read_story_lines(edit connection)
         connection.send("{load(name, lines)}\n")
       }
+      ["STATUS"] => send_listing(edit connection, Counters.lines())
       // If this was a mistyped LOAD, the story's lines mustn't run as commands.
       else => return connection.send("ERR unknown_command\n")
     }
   }
+}
+
+fn send_listing(edit connection: listener.Connection, lines: [Text]) {
+  connection.send("OK {lines.size}\n")
+  for chunk in lines.chunks(500) { connection.send("{chunk.join("\n")}\n") }
 }
 
 // Bytes that aren't UTF-8 become a character that no name may have.
