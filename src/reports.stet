@@ -8,11 +8,15 @@ const max_reports_per_datagram = 64
 // A playthrough's reports are numbered from 1, and a reload doesn't turn the count back.
 pub type Number = Int where 1 <= it <= 1_000_000
 
+// What a save file remembers of its own report, which is enough to rebuild that report if it's
+// lost.
+pub data Save { number: Number, latest_reload: Number? = none }
+
 pub type Event =
   | scene(offered: List<Name>)               // The tester entered the scene.
   | choice(taken: Name, others: List<Name>)  // `others` were on offer too.
   | save
-  | reload(save: Number)  // `save` is the number of that save's report.
+  | reload(Save)
 
 // `latest_reload` is the last reload up to and including this report. With it, a gap that hides
 // only steps forward can be told from one that hides a reload.
@@ -57,7 +61,7 @@ fn parse_text(text: Str) -> Datagram? {
 
     event = try parse_event(kind, words[3..])
     if event is :reload(save) {
-      if save >= number { return none }
+      if save.number >= number { return none }
       latest_reload = number
     }
 
@@ -75,9 +79,16 @@ fn parse_event(kind: Str, words: [Str]) -> Event? {
       :choice(taken, (try parse_offers(words)).filter(name => name != taken))
     }
     ("save", []) => :save
-    ("reload", [save]) => :reload(try parse_number(save))
+    ("reload", [save, reload]) => :reload(try parse_save(save, reload))
     else => none
   }
+}
+
+fn parse_save(save: Str, reload: Str) -> Save? {
+  number = try parse_number(save)
+  if reload == "0" { return Save { number } }
+  latest_reload = try parse_number(reload)
+  if latest_reload < number { Save { number, latest_reload } } else { none }
 }
 
 // These are sorted, so that two copies of a report are equal however their choices were listed.

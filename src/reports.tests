@@ -6,13 +6,13 @@ fn read_reports(lines: Str) -> List<(Number, Report)> {
 
 test "a datagram names its playthrough, and each report follows the reload above it" {
   datagram = read_datagram(
-    "key demo łucja 1\r\n3 save las\r\n7 reload las 3\r\n9 choice las idź śpij idź\r\n10 scene most b a\r\n"
+    "key demo łucja 1\r\n3 save las\r\n7 reload las 3 2\r\n9 choice las idź śpij idź\r\n10 scene most b a\r\n"
   )
   expect datagram.playthrough == PlaythroughId { story: "demo", tester: "łucja", name: "1" }
   expect datagram.reports.map(((number, _)) => number) == [3, 7, 9, 10]
   expect datagram.reports.map(((_, report)) => report) == [
     Report { scene: "las", event: :save },
-    Report { scene: "las", event: :reload(3), latest_reload: 7 },
+    Report { scene: "las", event: :reload(Save { number: 3, latest_reload: 2 }), latest_reload: 7 },
     Report { scene: "las", event: :choice("idź", ["śpij"]), latest_reload: 7 },
     Report { scene: "most", event: :scene(["a", "b"]), latest_reload: 7 },
   ]
@@ -34,8 +34,10 @@ test "one bad line spoils a datagram" {
     "6 choice las",
     "6 save las 1",
     "6 reload las",
-    "6 reload las 0",
-    "6 reload las 6",
+    "6 reload las 0 0",
+    "6 reload las 6 0",
+    "6 reload las 4",
+    "6 reload las 4 4",
     "6 quit las",
   )
   expect read_reports("5 scene las\n{line}") fails :malformed
@@ -59,7 +61,7 @@ test "a datagram may be as large as the limits, and no larger" {
 
 test "no damage to a datagram causes a panic" (edits: [(u8, u8)]) {
   var bytes =
-    copy "key demo ola 1\n3 save las\n7 reload las 3\n9 choice las a b\n10 scene most a".bytes
+    copy "key demo ola 1\n3 save las\n7 reload las 3 0\n9 choice las a b\n10 scene most a".bytes
   for (at, byte) in edits { bytes[at % bytes.size] = byte }
 
   _ = read_datagram(bytes) catch _ {}

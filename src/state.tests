@@ -20,7 +20,7 @@ test "reports are kept in order, once each, and apart from other playthroughs" {
   var state = state_with_castle()
   expect state.add_reports(datagram_of("10 scene most")) == [:saved]
   expect state.add_reports(datagram_of("9 scene las; 10 scene most")) == [:saved, :repeated]
-  expect state.add_reports(datagram_of("9 reload las 2", each("zamek ania 10", "zamek an 1")))
+  expect state.add_reports(datagram_of("9 reload las 2 0", each("zamek ania 10", "zamek an 1")))
     == [:saved]
   expect state.reports_of(ania) == datagram_of("9 scene las; 10 scene most").reports
 }
@@ -40,16 +40,17 @@ test "of two different reports with one number, the first to arrive stands" {
 }
 
 test "reports that disagree about the latest reload are refused, whichever comes first" {
-  expect outcomes_after(["5 reload las 2", "6 scene most"]) == [:conflict]
-  expect outcomes_after(["6 scene most", "5 reload las 2"]) == [:conflict]
-  expect outcomes_after(["8 reload las 2", "5 reload las 2; 9 scene most"]) == [:saved, :conflict]
-  expect outcomes_after(["8 reload las 2", "5 reload las 2; 7 scene most"]) == [:saved, :saved]
+  expect outcomes_after(["5 reload las 2 0", "6 scene most"]) == [:conflict]
+  expect outcomes_after(["6 scene most", "5 reload las 2 0"]) == [:conflict]
+  expect outcomes_after(["8 reload las 2 0", "5 reload las 2 0; 9 scene most"])
+    == [:saved, :conflict]
+  expect outcomes_after(["8 reload las 2 0", "5 reload las 2 0; 7 scene most"]) == [:saved, :saved]
 }
 
 test "a report is never saved without the reload that it follows" {
   expect outcomes_after([
-    "5 reload las 2",
-    "5 reload las 3; 6 scene most; 7 reload las 2; 8 save las",
+    "5 reload las 2 0",
+    "5 reload las 3 0; 6 scene most; 7 reload las 2 0; 8 save las",
   ]) == [:conflict, :skipped, :saved, :saved]
 }
 
