@@ -21,6 +21,15 @@ pub type Tree { pub readonly nodes: List<Node>, pub readonly fates: List<Fate> }
 
 // The reports have to be in order of their numbers.
 pub fn grow(reports: [(Number, Report)]) -> Tree {
+  // Nothing that happened between a save and a reload of it is on a route with that reload.
+  claim every at, node in result.nodes {
+    if result.fates[at] is :kept and node.report.event is :reload(save) {
+      every other, between in result.nodes {
+        if save.number < between.number < node.number { result.fates[other] is not :kept }
+      }
+    }
+  }
+
   nodes = with_recovered_saves(reports)
   Tree { fates: fates_of(nodes), nodes }
 }
@@ -38,7 +47,15 @@ pub fn Tree.lost_before(self, at: Size) -> Int {
   }
 }
 
+spec fn is_in_order(nodes: [Node]) -> Bool {
+  every later in 0..nodes.size {
+    every earlier in 0..later { nodes[earlier].number <= nodes[later].number }
+  }
+}
+
 fn with_recovered_saves(reports: [(Number, Report)]) -> List<Node> {
+  claim is_in_order(result)
+
   var nodes = reports.map(((number, report)) => Node { number, report })
   var known = Set.of(nodes.map(node => node.number))
   for (_, reload) in reports {
@@ -53,6 +70,8 @@ fn with_recovered_saves(reports: [(Number, Report)]) -> List<Node> {
 }
 
 fn origin_of(nodes: [Node], at: Size) -> Origin {
+  claim if result is :after(parent) { parent < at }
+
   report = nodes[at].report
   if report.event is :reload(save) {
     parent = nodes[..at].partition_point(node => node.number < save.number)
@@ -65,20 +84,42 @@ fn origin_of(nodes: [Node], at: Size) -> Origin {
   if nodes[at - 1].report.latest_reload == report.latest_reload { :after(at - 1) } else { :unknown }
 }
 
-fn fates_of(nodes: [Node]) -> List<Fate> {
-  var fates = List.filled(nodes.size, Fate.unsure)
+// Going back from a node on the final route, its parent is kept and all that's passed over is
+// undone. If it has no known parent, nothing before it is called either kept or undone.
+spec fn leads_back(fates: [Fate], at: Int, origin: Origin) -> Bool {
+  match origin {
+    :after(parent) => fates.get(parent) == :kept
+      and every other in parent + 1..at { fates.get(other) == :undone }
+    :start | :unknown => every other in 0..at { fates.get(other) == :unsure }
+  }
+}
 
-  // Going backward, this is the next node on the final route, until the trail ends.
-  var wanted = nodes.size - 1
-  for at in reverse 0..nodes.size {
-    if at > wanted {
-      fates[at] = :undone
-      continue
+fn fates_of(nodes: [Node]) -> List<Fate> {
+  claim result.size == nodes.size and (nodes.is_empty() or result[nodes.size - 1] is :kept)
+  claim every at in 0..nodes.size {
+    if result[at] is :kept { leads_back(result, at, origin_of(nodes, at)) }
+  }
+
+  var fates = List.filled(nodes.size, Fate.unsure)
+  if nodes.is_empty() { return fates }
+
+  var at = nodes.size - 1
+  fates[at] = :kept
+  while origin_of(nodes, at) is :after(parent) {
+    invariant 0 <= at < nodes.size and fates.size == nodes.size
+    invariant fates[at] is :kept and fates[nodes.size - 1] is :kept
+    invariant every earlier in 0..at { fates[earlier] is :unsure }
+    invariant every later in at + 1..nodes.size {
+      if fates[later] is :kept {
+        origin_of(nodes, later) is :after(from)
+          and from >= at
+          and leads_back(fates, later, :after(from))
+      }
     }
 
-    fates[at] = :kept
-    :after(parent) = origin_of(nodes, at) else break
-    wanted = parent
+    fates[parent + 1..at].fill(:undone)
+    fates[parent] = :kept
+    at = parent
   }
 
   fates
