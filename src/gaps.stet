@@ -9,10 +9,42 @@ pub type Place = before(SceneId) | inside(SceneId)
 // For each scene, the scenes that can come straight after it.
 pub type Links = List<List<SceneId>>
 
+spec fn can_enter(links: Links, from: Place, scene: Int) -> Bool {
+  match from {
+    :before(next) => scene == next
+    :inside(current) => leads_to(links, current, scene)
+  }
+}
+
+spec fn leads_to(links: Links, from: Int, to: Int) -> Bool {
+  0 <= from < links.size and any next in links[from] { next == to }
+}
+
+// Each scene leads to the next. A walk may be of any length, and may go round in circles.
+spec fn is_walk(links: Links, walk: [SceneId]) -> Bool {
+  walk.size > 0 and every i in 1..walk.size { leads_to(links, walk[i - 1], walk[i]) }
+}
+
 // Returns the scenes that every route between two places enters, in order. Returns none if no route
 // is short enough for the reports that were lost, as after a debug jump, since then the story's
 // graph says nothing about where the tester went.
 pub fn fill(links: Links, from: Place, to: Place, lost: Int) -> List<SceneId>? {
+  // A scene is inferred only when no route avoids it.
+  claim if result is some(inferred) {
+    every walk: [SceneId] {
+      if is_walk(links, walk) and can_enter(links, from, walk[0]) {
+        match to {
+          :before(goal) => if walk[walk.size - 1] == goal {
+            every scene in inferred { walk[..walk.size - 1].has(scene) }
+          }
+          :inside(goal) => if walk[walk.size - 1] == goal {
+            every scene in inferred { walk.has(scene) }
+          }
+        }
+      }
+    }
+  }
+
   if from == to { return List<SceneId>() }
   entries: List<SceneId> = match from {
     :before(scene) => [scene]
@@ -34,6 +66,8 @@ fn shortest_route(
   goal: SceneId,
   max_scenes: Int,
 ) -> List<SceneId>? {
+  claim if result is some(route) { route.last() == goal }
+
   // The Map keeps its order, so it's the search's queue too.
   var visits = Map<SceneId, Visit>(), at = 0
   for entry in entries { visits[entry] = Visit { previous: none, length: 1 } }
@@ -66,16 +100,49 @@ type Visit { previous: SceneId?, length: Int }
 // nothing further along the route has been met by a scene's turn, there's no way around that scene.
 // So one pass over the graph settles all of them.
 fn unavoidable(links: Links, entries: [SceneId], route: [SceneId]) -> List<SceneId> {
+  claim every scene in result { is_gate(links, entries, route[route.size - 1], scene) }
+
   var found = List<SceneId>()
   if route.size < 2 { return found }
 
   // Each scene's position along the route, from 1, or 0 if it's not on the route.
   var ranks = List.filled(links.size, 0)
-  for at, scene in route { ranks[scene] = at + 1 }
+  for at, scene in route {
+    invariant ranks.size == links.size
+    invariant every id, rank in ranks { rank == 0 or (0 < rank <= at and route[rank - 1] == id) }
+    invariant at == 0 or ranks.get(route[at - 1]) == at
+
+    ranks[scene] = at + 1
+  }
 
   var met = copy entries, done = 0, furthest = 0, is_explored = List.filled(links.size, false)
   for at in 0..route.size - 1 {
+    invariant every scene in found { is_gate(links, entries, route[route.size - 1], scene) }
+    invariant 0 <= done <= met.size and is_explored.size == links.size
+    invariant every entry in entries { met.has(entry) }
+    invariant every scene in met[..done] {
+      scene < links.size and ranks[scene] <= furthest and (ranks[scene] > 0 or is_explored[scene])
+    }
+
+    invariant every scene in 0..links.size {
+      if is_explored[scene] or 0 < ranks[scene] <= at {
+        every next in links[scene] { met.has(next) }
+      }
+    }
+
     while done < met.size and furthest < route.size {
+      invariant 0 <= done <= met.size and is_explored.size == links.size
+      invariant every entry in entries { met.has(entry) }
+      invariant every scene in met[..done] {
+        scene < links.size and ranks[scene] <= furthest and (ranks[scene] > 0 or is_explored[scene])
+      }
+
+      invariant every scene in 0..links.size {
+        if is_explored[scene] or 0 < ranks[scene] <= at {
+          every next in links[scene] { met.has(next) }
+        }
+      }
+
       scene = met[done]
       furthest = max(furthest, ranks[scene])
       if ranks[scene] == 0 and not is_explored[scene] {
@@ -86,9 +153,57 @@ fn unavoidable(links: Links, entries: [SceneId], route: [SceneId]) -> List<Scene
       done += 1
     }
 
-    if furthest <= at + 1 { found.push(route[at]) }
+    if furthest <= at + 1 {
+      proof only_exit_is_gate(links, entries, met, route[route.size - 1], route[at])
+      found.push(route[at])
+    }
+
     met.extend(links[route[at]])
   }
 
   found
+}
+
+// Every walk from the entries to the goal enters the gate on its way.
+spec fn is_gate(links: Links, entries: [SceneId], goal: SceneId, gate: SceneId) -> Bool {
+  every walk: [SceneId] {
+    if is_walk(links, walk) and entries.has(walk[0]) and walk[walk.size - 1] == goal {
+      walk[..walk.size - 1].has(gate)
+    }
+  }
+}
+
+// No link leaves the region, except from the gate.
+spec fn is_fenced(links: Links, region: [SceneId], gate: SceneId) -> Bool {
+  every scene in region {
+    scene == gate or (scene < links.size and every next in links[scene] { region.has(next) })
+  }
+}
+
+proof fn only_exit_is_gate(
+  links: Links,
+  entries: [SceneId],
+  region: [SceneId],
+  goal: SceneId,
+  gate: SceneId,
+) {
+  require is_fenced(links, region, gate), not region.has(goal)
+  require every entry in entries { region.has(entry) }
+  claim is_gate(links, entries, goal, gate)
+
+  prove every walk: [SceneId] {
+    if is_walk(links, walk) and region.has(walk[0]) {
+      region.has(walk[walk.size - 1]) or walk[..walk.size - 1].has(gate)
+    }
+  } by {
+    stays_inside(links, region, gate, walk, walk.size - 1)
+  }
+}
+
+proof fn stays_inside(links: Links, region: [SceneId], gate: SceneId, walk: [SceneId], steps: Int) {
+  require is_fenced(links, region, gate), is_walk(links, walk), region.has(walk[0])
+  require 0 <= steps < walk.size
+  claim region.has(walk[steps]) or walk[..steps].has(gate)
+
+  if steps > 0 { stays_inside(links, region, gate, walk, steps - 1) }
 }
