@@ -152,3 +152,30 @@ test "a full disk loses reports openly, and collecting goes on once there's room
     expect ask("STATUS").ends_with("reports saved count=1 latest=zamek/ania/1/1")
   })
 }
+
+// ## Reading
+
+test "a late report takes the place of an inferred scene" {
+  with_castle(() => {
+    report("ania", "1 scene karczma; 2 choice karczma las; 4 scene most")
+    expect ask("ROUTE zamek ania 1")
+      == "OK 5\n1 scene karczma\n2 choice karczma las\n- lost 1\n- inferred las\n4 scene most"
+
+    report("ania", "3 scene las")
+    expect ask("ROUTE zamek ania 2\nROUTE zamek ania 1")
+      == "ERR unknown_playthrough\nOK 4\n1 scene karczma\n2 choice karczma las\n3 scene las\n4 scene most"
+  })
+}
+
+test "whatever fails, a datagram is saved whole or not at all, and what a writer saw stays" {
+  with_castle(() => {
+    seen = simulate(() => {
+      report("ania", "1 scene karczma; 2 choice karczma las")
+      ask("ROUTE zamek ania 1")
+    })
+
+    whole = "OK 2\n1 scene karczma\n2 choice karczma las"
+    afterward = ask("ROUTE zamek ania 1", "reader")
+    expect afterward == whole or (afterward == "ERR unknown_playthrough" and seen != whole)
+  })
+}

@@ -1,4 +1,5 @@
 // A story's graph of scenes, and the text that writers describe it in.
+import ./gaps { Links, SceneId }
 import ./names { Name }
 
 pub const max_scenes = 10_000
@@ -12,6 +13,16 @@ pub data Scene {
 
 // The scenes are in the writers' order, and play starts in the first.
 pub data Story { scenes: Map<Name, Scene> } where scenes.size > 0
+
+pub fn Story.id_of(self, scene: Name) -> SceneId {
+  @scenes.position(scene) else panic("links and reports are checked against the story's scenes")
+}
+
+pub fn Story.links(self) -> Links {
+  @scenes.map((_, scene) => (scene.choices.values() + scene.next).map(target => @id_of(target)))
+}
+
+// ## Reading a story
 
 pub type Problem =
   | bad_line

@@ -1,4 +1,5 @@
 // Handles one writer's connection: it reads each command, and sends the reply.
+import cores
 import net
 import server/auth_throttle
 import server/config
@@ -6,6 +7,7 @@ import server/listener
 import server/rules
 import ./collector { Counters }
 import ./names
+import ./queries
 import ./state { database }
 import ./story
 
@@ -38,17 +40,35 @@ pub fn handle_connection(edit connection: listener.Connection, writers: config.T
 fn run_commands(edit connection: listener.Connection) {
   loop {
     connection.mark_idle()  // A shutdown doesn't wait for a connection that is between requests.
-    match read_line(edit connection).words().list() {
+    line = read_line(edit connection)
+    words = line.words().list()
+    match words {
       [] => {}
       ["LOAD", name] => {
         lines = read_story_lines(edit connection)
         connection.send("{load(name, lines)}\n")
       }
       ["STATUS"] => send_listing(edit connection, Counters.lines())
-      // If this was a mistyped LOAD, the story's lines mustn't run as commands.
-      else => return connection.send("ERR unknown_command\n")
+      [command, ..] => {
+        lines = answer(command, words[1..]) catch queries.Refusal(refusal) {
+          connection.send("ERR {refusal.name}\n")
+
+          // If this was a mistyped LOAD, the story's lines mustn't run as commands.
+          if refusal is :unknown_command { return }
+          continue
+        }
+
+        send_listing(edit connection, lines)
+      }
     }
   }
+}
+
+// The answer comes from one snapshot, and reports go on being collected while it's worked out.
+fn answer(command: Str, words: [Str]) -> List<Text> {
+  query = queries.parse(command, words)
+  snapshot = database.state()
+  cores.compute(() => queries.answer(snapshot, query)) else fail listener.EndReason.aborted
 }
 
 fn send_listing(edit connection: listener.Connection, lines: [Text]) {

@@ -1,0 +1,77 @@
+// Answers writers' questions. Each answer is a list of lines.
+import ./names { Name }
+import ./reports { PlaythroughId }
+import ./state { State }
+import ./steps { Step }
+import ./story { Story }
+import ./tree { Fate, Node }
+
+pub type Query = tree(PlaythroughId) | route(PlaythroughId)
+
+pub type Refusal = bad_arguments | bad_name | unknown_command | unknown_story | unknown_playthrough
+
+pub fn parse(command: Str, words: [Str]) -> Query fails Refusal {
+  match command {
+    "TREE" => :tree(parse_playthrough(words))
+    "ROUTE" => :route(parse_playthrough(words))
+    else => fail :unknown_command
+  }
+}
+
+fn parse_playthrough(words: [Str]) -> PlaythroughId fails Refusal {
+  [story_name, tester, name] = words else fail :bad_arguments
+  PlaythroughId {
+    story: parse_name(story_name),
+    tester: parse_name(tester),
+    name: parse_name(name),
+  }
+}
+
+fn parse_name(word: Str) -> Name fails Refusal { names.parse(word) else fail :bad_name }
+
+pub fn answer(state: State, query: Query) -> List<Text> fails Refusal {
+  match query {
+    :tree(id) => steps_of(state, id).map(((fate, step)) => "{fate.name} {describe(step)}")
+    :route(id) => steps_of(state, id).filter_map(((fate, step)) => {
+      if fate is :kept and not is_save_or_reload(step) { describe(step) } else { none }
+    })
+  }
+}
+
+fn find_story(state: State, name: Name) -> Frozen<Story> fails Refusal {
+  state.stories.get(name) else fail :unknown_story
+}
+
+// ## One playthrough
+
+fn steps_of(state: State, id: PlaythroughId) -> List<(Fate, Step)> fails Refusal {
+  story = find_story(state, id.story)
+  reported = state.reports_of(id)
+  if reported.is_empty() { fail :unknown_playthrough }
+  steps.of(story, story.links(), tree.grow(reported))
+}
+
+fn is_save_or_reload(step: Step) -> Bool {
+  step is :known(node) and node.report.event is :save | :reload(_)
+}
+
+fn describe(step: Step) -> Text {
+  match step {
+    :known(node) => describe_node(node)
+    :lost(count) => "- lost {count}"
+    :inferred(scene) => "- inferred {scene}"
+    :jump => "- jump"
+    :unknown => "- unknown"
+  }
+}
+
+fn describe_node(node: Node) -> Text {
+  scene = node.report.scene
+  match node.report.event {
+    :scene(_) => "{node.number} scene {scene}"
+    :choice(taken, _) => "{node.number} choice {scene} {taken}"
+    :save if node.is_recovered => "{node.number} save {scene} recovered"
+    :save => "{node.number} save {scene}"
+    :reload(save) => "{node.number} reload {scene} {save.number}"
+  }
+}
