@@ -1,4 +1,5 @@
 // Answers writers' questions. Each answer is a list of lines.
+import ./choices { Counts, Tally, Tester }
 import ./names { Name }
 import ./reports { PlaythroughId }
 import ./state { State }
@@ -6,7 +7,11 @@ import ./steps { Step }
 import ./story { Story }
 import ./tree { Fate, Node }
 
-pub type Query = tree(PlaythroughId) | route(PlaythroughId)
+pub type Query =
+  | tree(PlaythroughId)
+  | route(PlaythroughId)
+  | choices(story: Name)
+  | undone(story: Name)
 
 pub type Refusal = bad_arguments | bad_name | unknown_command | unknown_story | unknown_playthrough
 
@@ -14,8 +19,15 @@ pub fn parse(command: Str, words: [Str]) -> Query fails Refusal {
   match command {
     "TREE" => :tree(parse_playthrough(words))
     "ROUTE" => :route(parse_playthrough(words))
+    "CHOICES" => :choices(parse_story(words))
+    "UNDONE" => :undone(parse_story(words))
     else => fail :unknown_command
   }
+}
+
+fn parse_story(words: [Str]) -> Name fails Refusal {
+  [name] = words else fail :bad_arguments
+  parse_name(name)
 }
 
 fn parse_playthrough(words: [Str]) -> PlaythroughId fails Refusal {
@@ -35,6 +47,11 @@ pub fn answer(state: State, query: Query) -> List<Text> fails Refusal {
     :route(id) => steps_of(state, id).filter_map(((fate, step)) => {
       if fate is :kept and not is_save_or_reload(step) { describe(step) } else { none }
     })
+    :choices(name) => choice_rows(state, name).map(describe_choice)
+    :undone(name) => choice_rows(state, name)
+      .filter(row => row.counts.undone > 0)
+      .sorted_by(row => -row.counts.undone)
+      .map(describe_choice)
   }
 }
 
@@ -74,4 +91,36 @@ fn describe_node(node: Node) -> Text {
     :save => "{node.number} save {scene}"
     :reload(save) => "{node.number} reload {scene} {save.number}"
   }
+}
+
+// ## Choices
+
+data ChoiceRow { scene: Name, choice: Name, counts: Counts }
+
+// Returns every choice, in the story's order.
+fn choice_rows(state: State, name: Name) -> List<ChoiceRow> fails Refusal {
+  story = find_story(state, name)
+  var tally = Tally()
+  for playthroughs in state.playthroughs_of(name).chunks_by(id => id.tester) {
+    var tester = Tester()
+    for id in playthroughs { tester.add_playthrough(tree.grow(state.reports_of(id))) }
+
+    tally.add(tester)
+  }
+
+  var rows = List<ChoiceRow>()
+  for scene, links in story.scenes {
+    for choice, _ in links.choices {
+      rows.push(ChoiceRow { scene, choice, counts: tally.counts_of((scene, choice)) })
+    }
+  }
+
+  rows
+}
+
+fn describe_choice(row: ChoiceRow) -> Text {
+  counts = row.counts
+  popularity = if counts.popularity() is some(percent) { "{percent}%" } else { "-" }
+  "{row.scene} {row.choice} offered={counts.offered} taken={counts.taken} kept={counts.kept} "
+    + "undone={counts.undone} unsure={counts.unsure} popularity={popularity}"
 }

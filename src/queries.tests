@@ -94,3 +94,51 @@ test "a question about something that doesn't exist is refused" {
   expect ask(state, "ROUTE zamek ania") fails :bad_arguments
   expect ask(state, "ROUTE zamek ania ?") fails :bad_name
 }
+
+// ## Choices
+
+test "popularity is out of the testers who were offered the choice" {
+  state = state_after([
+    ("ania", "1", "4 scene most zapłać walcz przekup; 5 choice most przekup"),
+    ("bartek", "1", "5 choice most zapłać walcz"),
+    ("celina", "1", "4 scene most zapłać walcz; 5 choice most zapłać"),
+    ("darek", "1", "1 scene karczma las; 9 scene wieża"),  // The bridge is only inferred.
+  ])
+  expect ask(state, "CHOICES zamek") == [
+    "karczma las offered=1 taken=0 kept=0 undone=0 unsure=0 popularity=0%",
+    "karczma rzeka offered=0 taken=0 kept=0 undone=0 unsure=0 popularity=-",
+    "most zapłać offered=3 taken=2 kept=2 undone=0 unsure=0 popularity=67%",
+    "most walcz offered=3 taken=0 kept=0 undone=0 unsure=0 popularity=0%",
+    "most przekup offered=1 taken=1 kept=1 undone=0 unsure=0 popularity=100%",
+  ]
+}
+
+test "a tester counts once, however often they play or reload" {
+  state = state_after([
+    (
+      "ania",
+      "1",
+      "1 save karczma; 2 choice karczma las; 3 reload karczma 1 0; 4 choice karczma las",
+    ),
+    ("ania", "2", "1000000 choice karczma las"),
+    ("ania2", "1", "1 scene karczma las"),
+  ])
+  expect ask(state, "CHOICES zamek")[0]
+    == "karczma las offered=2 taken=1 kept=1 undone=1 unsure=0 popularity=50%"
+}
+
+test "UNDONE ranks the choices that were taken back, and leaves out the unsure" {
+  state = state_after([
+    (
+      "ania",
+      "1",
+      "2 save karczma; 3 choice karczma las; 6 choice most walcz; 7 reload karczma 2 0",
+    ),
+    ("bartek", "1", "6 choice most walcz; 8 reload most 5 0; 9 choice most zapłać"),
+    ("celina", "1", "2 choice karczma rzeka; 6 choice most walcz; 30 reload wieża 20 9"),
+  ])
+  expect ask(state, "UNDONE zamek") == [
+    "most walcz offered=3 taken=3 kept=0 undone=2 unsure=1 popularity=0%",
+    "karczma las offered=1 taken=1 kept=0 undone=1 unsure=0 popularity=0%",
+  ]
+}

@@ -4,9 +4,10 @@ import ./names { Name }
 
 pub const max_datagram_bytes = 8_192
 const max_reports_per_datagram = 64
+pub const max_number = 1_000_000
 
 // A playthrough's reports are numbered from 1, and a reload doesn't turn the count back.
-pub type Number = Int where 1 <= it <= 1_000_000
+pub type Number = Int where 1 <= it <= max_number
 
 // What a save file remembers of its own report, which is enough to rebuild that report if it's
 // lost.

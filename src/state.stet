@@ -120,3 +120,15 @@ fn can_follow(report: Report, latest_reload: Number?) -> Bool {
 pub fn State.reports_of(self, id: PlaythroughId) -> List<(Number, Report)> {
   @reports.all().under((id.story, id.tester, id.name)).map(row => (row.key().3, row.value()))
 }
+
+// Returns a story's playthroughs, sorted by tester and then by name.
+pub fn State.playthroughs_of(self, story_name: Name) -> List<PlaythroughId> {
+  var found = List<PlaythroughId>(), next = @reports.all().under(story_name).limit(1).keys()
+  while next is [(_, tester, name, _)] {
+    found.push(PlaythroughId { story: story_name, tester, name })
+    end: ReportKey = (story_name, tester, name, reports.max_number)
+    next = @reports.all().under(story_name).after(end).limit(1).keys()
+  }
+
+  found
+}
