@@ -1,5 +1,6 @@
 // Answers writers' questions. Each answer is a list of lines.
 import ./choices { Counts, Tally, Tester }
+import ./coverage { Coverage, Reach, Visits }
 import ./names { Name }
 import ./reports { PlaythroughId }
 import ./state { State }
@@ -12,6 +13,8 @@ pub type Query =
   | route(PlaythroughId)
   | choices(story: Name)
   | undone(story: Name)
+  | scenes(story: Name)
+  | unreached(story: Name)
 
 pub type Refusal = bad_arguments | bad_name | unknown_command | unknown_story | unknown_playthrough
 
@@ -21,6 +24,8 @@ pub fn parse(command: Str, words: [Str]) -> Query fails Refusal {
     "ROUTE" => :route(parse_playthrough(words))
     "CHOICES" => :choices(parse_story(words))
     "UNDONE" => :undone(parse_story(words))
+    "SCENES" => :scenes(parse_story(words))
+    "UNREACHED" => :unreached(parse_story(words))
     else => fail :unknown_command
   }
 }
@@ -52,6 +57,9 @@ pub fn answer(state: State, query: Query) -> List<Text> fails Refusal {
       .filter(row => row.counts.undone > 0)
       .sorted_by(row => -row.counts.undone)
       .map(describe_choice)
+    :scenes(name) => scene_rows(state, name).map(describe_scene)
+    :unreached(name) =>
+      scene_rows(state, name).filter(row => row.reach is none).map(row => "{row.scene}")
   }
 }
 
@@ -123,4 +131,30 @@ fn describe_choice(row: ChoiceRow) -> Text {
   popularity = if counts.popularity() is some(percent) { "{percent}%" } else { "-" }
   "{row.scene} {row.choice} offered={counts.offered} taken={counts.taken} kept={counts.kept} "
     + "undone={counts.undone} unsure={counts.unsure} popularity={popularity}"
+}
+
+// ## Scenes
+
+data SceneRow { scene: Name, reach: Reach? }
+
+// Returns every scene, in the story's order.
+fn scene_rows(state: State, name: Name) -> List<SceneRow> fails Refusal {
+  story = find_story(state, name)
+  links = story.links()
+  var coverage = Coverage()
+  for playthroughs in state.playthroughs_of(name).chunks_by(id => id.tester) {
+    var visits = Visits()
+    for id in playthroughs {
+      for (_, step) in steps.of(story, links, tree.grow(state.reports_of(id))) { visits.add(step) }
+    }
+
+    coverage.add(visits)
+  }
+
+  story.scenes.map((scene, _) => SceneRow { scene, reach: coverage.reach_of(scene) })
+}
+
+fn describe_scene(row: SceneRow) -> Text {
+  reach = row.reach else Reach {}
+  "{row.scene} reported={reach.reported} inferred={reach.inferred}"
 }

@@ -142,3 +142,25 @@ test "UNDONE ranks the choices that were taken back, and leaves out the unsure" 
     "karczma las offered=1 taken=1 kept=0 undone=1 unsure=0 popularity=0%",
   ]
 }
+
+// ## Scenes
+
+test "a scene is reached by a report or by inference, even on an undone branch" {
+  state = state_after([
+    ("ania", "1", "1 scene karczma; 6 choice most walcz; 7 scene loch; 8 reload most 5 0"),
+    ("ania", "2", "7 scene wieża"),
+    ("bartek", "1", "2 choice karczma las; 6 scene brama"),
+  ])
+  expect ask(state, "SCENES zamek") == [
+    "karczma reported=2 inferred=0",
+    "las reported=0 inferred=1",
+    "rzeka reported=0 inferred=0",
+    "most reported=1 inferred=1",
+    "loch reported=1 inferred=0",
+    "brama reported=1 inferred=1",
+    "wieża reported=1 inferred=0",
+    "skarbiec reported=0 inferred=0",
+  ]
+  expect ask(state, "UNREACHED zamek") == ["rzeka", "skarbiec"]
+  expect ask(state_after([]), "UNREACHED zamek").size == 8
+}
