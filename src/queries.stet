@@ -9,6 +9,8 @@ import ./story { Story }
 import ./tree { Fate, Node }
 
 pub type Query =
+  | stories
+  | playthroughs(story: Name)
   | tree(PlaythroughId)
   | route(PlaythroughId)
   | choices(story: Name)
@@ -20,6 +22,8 @@ pub type Refusal = bad_arguments | bad_name | unknown_command | unknown_story | 
 
 pub fn parse(command: Str, words: [Str]) -> Query fails Refusal {
   match command {
+    "STORIES" => if words.is_empty() { :stories } else { fail :bad_arguments }
+    "PLAYTHROUGHS" => :playthroughs(parse_story(words))
     "TREE" => :tree(parse_playthrough(words))
     "ROUTE" => :route(parse_playthrough(words))
     "CHOICES" => :choices(parse_story(words))
@@ -48,6 +52,8 @@ fn parse_name(word: Str) -> Name fails Refusal { names.parse(word) else fail :ba
 
 pub fn answer(state: State, query: Query) -> List<Text> fails Refusal {
   match query {
+    :stories => list_stories(state)
+    :playthroughs(name) => list_playthroughs(state, name)
     :tree(id) => steps_of(state, id).map(((fate, step)) => "{fate.name} {describe(step)}")
     :route(id) => steps_of(state, id).filter_map(((fate, step)) => {
       if fate is :kept and not is_save_or_reload(step) { describe(step) } else { none }
@@ -65,6 +71,25 @@ pub fn answer(state: State, query: Query) -> List<Text> fails Refusal {
 
 fn find_story(state: State, name: Name) -> Frozen<Story> fails Refusal {
   state.stories.get(name) else fail :unknown_story
+}
+
+// ## What has been collected
+
+fn list_stories(state: State) -> List<Text> {
+  state.stories.all().to_list().map(((name, story)) => {
+    "{name} scenes={story.scenes.size} reports={state.report_count(name)}"
+  })
+}
+
+fn list_playthroughs(state: State, name: Name) -> List<Text> fails Refusal {
+  _ = find_story(state, name)
+  state.playthroughs_of(name).map(id => {
+    reported = state.reports_of(id)
+    (last_number, last) = reported.last() else panic("a playthrough is known by its reports")
+    reloads = reported.count(((_, report)) => report.event is :reload(_))
+    "{id.tester} {id.name} reports={reported.size} lost={last_number - reported.size} "
+      + "reloads={reloads} last={last.scene}"
+  })
 }
 
 // ## One playthrough

@@ -164,3 +164,22 @@ test "a scene is reached by a report or by inference, even on an undone branch" 
   expect ask(state, "UNREACHED zamek") == ["rzeka", "skarbiec"]
   expect ask(state_after([]), "UNREACHED zamek").size == 8
 }
+
+// ## What has been collected
+
+test "stories and playthroughs are listed by name" {
+  var state = state_after([
+    ("łucja", "1", "1 scene karczma"),
+    ("ania", "b", "1 scene karczma; 9 reload most 5 0"),
+    ("ania", "a", "3 scene las"),
+  ])
+  _ = state.add_story("zamek-2", castle())
+  expect ask(state, "STORIES") == ["zamek scenes=8 reports=4", "zamek-2 scenes=8 reports=0"]
+  expect ask(state, "PLAYTHROUGHS zamek") == [
+    "ania a reports=1 lost=2 reloads=0 last=las",
+    "ania b reports=2 lost=7 reloads=1 last=most",
+    "łucja 1 reports=1 lost=0 reloads=0 last=karczma",
+  ]
+  expect ask(state, "PLAYTHROUGHS zamek-2").is_empty()
+  expect ask(state, "PLAYTHROUGHS zam") fails :unknown_story
+}

@@ -105,7 +105,7 @@ fn State.add_report(
   if not can_follow(report, earlier.first()?.latest_reload) { return :conflict }
   if later is [next] and not can_follow(next, report.latest_reload) { return :conflict }
 
-  if @reports.count_under(id.story) >= max_reports_per_story { return :story_full }
+  if @report_count(id.story) >= max_reports_per_story { return :story_full }
   @reports.insert(key, report)
   :saved
 }
@@ -115,6 +115,8 @@ fn State.add_report(
 fn can_follow(report: Report, latest_reload: Number?) -> Bool {
   report.event is :reload(_) or report.latest_reload == latest_reload
 }
+
+pub fn State.report_count(self, story_name: Name) -> Int { @reports.count_under(story_name) }
 
 // The reports are in order of their numbers.
 pub fn State.reports_of(self, id: PlaythroughId) -> List<(Number, Report)> {
