@@ -179,3 +179,20 @@ test "whatever fails, a datagram is saved whole or not at all, and what a writer
     expect afterward == whole or (afterward == "ERR unknown_playthrough" and seen != whole)
   })
 }
+
+test "testers who report at once, while a writer reads, are all counted" {
+  with_castle(() => {
+    _ = simulate(
+      only: [],
+      () => tasks.all(
+        () => tasks.map_index(
+          3,
+          i => report("tester-{i}", "2 choice karczma las; 3 reload karczma 1 0"),
+        ),
+        () => expect ask("UNDONE zamek").starts_with("OK"),
+      ),
+    )
+    expect ask("UNDONE zamek")
+      == "OK 1\nkarczma las offered=3 taken=3 kept=0 undone=3 unsure=0 popularity=0%"
+  })
+}
