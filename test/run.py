@@ -1,0 +1,122 @@
+#!/usr/bin/env python3
+"""Runs the built server over real sockets, with the largest story and a long playthrough.
+
+The number of reports is the first argument. slow/largest.sh passes the most that a story may have.
+"""
+import os
+import socket
+import subprocess
+import sys
+import threading
+import time
+
+REPORTS = int(sys.argv[1]) if len(sys.argv) > 1 else 50_000
+SCENES = 10_000
+PORT = int(os.environ["PORT"])
+TOKEN, KEY = "a-writer-token-for-tests", "a-build-key-for-tests"
+
+
+def start_server():
+    address = f"127.0.0.1:{PORT}"
+    server = subprocess.Popen(
+        [os.environ["PROGRAM"], "--writers", address, "--builds", address],
+        env={**os.environ, "WRITER_TOKENS": f"ola:{TOKEN}", "BUILD_KEY": KEY},
+        stdout=subprocess.PIPE,
+    )
+    assert server.stdout.readline().startswith(b"writers connect to")
+    return server
+
+
+def ask(request):
+    """Returns the lines of a reply that has to be OK."""
+    with socket.create_connection(("127.0.0.1", PORT), timeout=300) as connection:
+        connection.sendall(f"AUTH {TOKEN}\n{request}\n".encode())
+        replies = connection.makefile(encoding="utf-8")
+        assert replies.readline() == "OK\n"
+        head = replies.readline().split()
+        assert head[:1] == ["OK"], (request[:40], head)
+        return [replies.readline().rstrip("\n") for _ in range(int(head[1]) if head[1:] else 0)]
+
+
+def timed(request):
+    began = time.monotonic()
+    lines = ask(request)
+    print(f"{request.splitlines()[0]}: {len(lines)} lines in {time.monotonic() - began:.2f} s")
+    return lines
+
+
+def name(scene):
+    return f"scena_{scene % SCENES}_".ljust(98, "x") + "ż"
+
+
+def saved_count():
+    return int(ask("STORIES")[0].split("reports=")[1])
+
+
+def send(tester, lines):
+    """Sends reports in full datagrams, pausing so that the system's buffer drops none."""
+    expected = saved_count()
+    with socket.socket(socket.AF_INET, socket.SOCK_DGRAM) as build:
+        for burst in range(0, len(lines), 640):
+            for at in range(burst, min(burst + 640, len(lines)), 64):
+                text = f"{KEY} epos {tester} 1\n" + "\n".join(lines[at:at + 64])
+                build.sendto(text.encode(), ("127.0.0.1", PORT))
+            expected += len(lines[burst:burst + 640])
+            deadline = time.monotonic() + 60
+            while saved_count() < expected:
+                assert time.monotonic() < deadline, ask("STATUS")
+                time.sleep(0.002)
+
+
+def main():
+    # The scenes form a ring. Each also leads back to four earlier ones, so filling a gap explores
+    # the whole story behind the tester, which is the slowest case.
+    story = "".join(
+        f"scene {name(i)}\nchoice dalej {name(i + 1)}\n"
+        + "".join(f"next {name(max(i - back, 0))}\n" for back in range(1, 5))
+        for i in range(SCENES)
+    )
+    server = start_server()
+    try:
+        timed(f"LOAD epos\n{story}END")
+
+        # Ania's build sends only scenes, and Bartek's loses every other one.
+        gaps = REPORTS // 20
+        steady = REPORTS - gaps - 64
+        began = time.monotonic()
+        send("ania", [f"{i + 1} scene {name(i)} dalej" for i in range(steady)])
+        send("bartek", [f"{i + 1} scene {name(i)}" for i in range(0, 2 * gaps, 2)])
+        print(f"{steady + gaps} reports in {time.monotonic() - began:.2f} s")
+
+        assert len(timed("TREE epos ania 1")) == steady
+        route = timed("ROUTE epos bartek 1")
+        assert len(route) == 3 * gaps - 2 and route[1:3] == ["- lost 1", f"- inferred {name(1)}"]
+        assert len(timed("PLAYTHROUGHS epos")) == 2
+        assert len(timed("CHOICES epos")) == SCENES
+        assert timed("UNDONE epos") == []
+        assert timed("UNREACHED epos") == []
+
+        # Reports are still collected while a long answer is worked out.
+        reader = threading.Thread(target=timed, args=["SCENES epos"])
+        reader.start()
+        began = time.monotonic()
+        send("celina", [f"{i + 1} save {name(0)}" for i in range(64)])
+        print(f"a datagram was saved meanwhile in {time.monotonic() - began:.2f} s")
+        reader.join()
+
+        before = ask("SCENES epos")
+        assert before[1] == f"{name(1)} reported=1 inferred=1"
+        server.kill()
+        server.wait()
+        began = time.monotonic()
+        server = start_server()
+        print(f"restarted in {time.monotonic() - began:.2f} s")
+        assert saved_count() == REPORTS and ask("SCENES epos") == before
+
+        server.terminate()
+        assert server.wait(30) == 0
+    finally:
+        server.kill()
+
+
+main()
