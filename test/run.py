@@ -90,7 +90,9 @@ def main():
 
         assert len(timed("TREE epos ania 1")) == steady
         route = timed("ROUTE epos bartek 1")
-        assert len(route) == 3 * gaps - 2 and route[1:3] == ["- lost 1", f"- inferred {name(1)}"]
+        laps = (2 * gaps - 2) // SCENES  # The links back are a way around the ring's last scene.
+        assert len(route) == 3 * gaps - 2 - laps
+        assert route[1:3] == ["- lost 1", f"- inferred {name(1)}"]
         assert len(timed("PLAYTHROUGHS epos")) == 2
         assert len(timed("CHOICES epos")) == SCENES
         assert timed("UNDONE epos") == []
