@@ -50,6 +50,7 @@ fn run_commands(edit connection: listener.Connection) {
       }
       ["STATUS"] => send_listing(edit connection, Counters.lines())
       [command, ..] => {
+        connection.flush()  // Earlier replies shouldn't wait for a long answer.
         lines = answer(command, words[1..]) catch queries.Refusal(refusal) {
           connection.send("ERR {refusal.name}\n")
 
