@@ -1,4 +1,6 @@
 // The reports that test builds send, and the datagrams that carry them.
+must not panic  // Anyone can send a datagram, and a panic here would stop the server.
+
 import sha256
 import ./names { Name }
 
