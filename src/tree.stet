@@ -30,6 +30,12 @@ pub fn grow(reports: [(Number, Report)]) -> Tree {
     }
   }
 
+  // The final route runs back from the latest node, from parent to parent.
+  claim is_in_order(result.nodes) and (result.nodes.is_empty() or result.fates.last() == :kept)
+  claim every at in 0..result.nodes.size {
+    if result.fates[at] is :kept { leads_back(result.fates, at, result.origin(at)) }
+  }
+
   nodes = with_recovered_saves(reports)
   Tree { fates: fates_of(nodes), nodes }
 }
