@@ -8,12 +8,32 @@
   inferred only if no route in the story avoids it, even when the detour is too long for the gap.
 - **What if a lost reload may have undone a choice?** Here that choice is `unsure`. It counts
   neither toward the final route nor as undone.
+- **What if a playthrough's very last reports are lost?** No server could tell, so the final route is
+  the one as of the latest report that arrived. Builds are asked to repeat their last reports.
 
 ## Rules that must always hold
 1. A missing scene is inferred only when no route avoids it.
 2. An inferred scene is always labeled as inferred, and never passes for one that was reported.
-3. A choice undone by reloading never counts toward the final route, even when reports were lost.
+3. A choice undone by reloading never counts toward the final route, even if the reload's own datagram
+   was lost, so long as any later report arrives.
 4. A choice's popularity counts only testers who were offered it, and each of them once.
 5. The same reports give the same answers, in whatever order and however often they arrive.
 6. A story or a report that a writer has seen saved is never changed or lost.
 7. Only writers can load or read a story, and only test builds can report.
+
+## Other rules
+- Only scenes are inferred, never choices or offers. A tester who's inferred to have crossed a scene
+  doesn't count as offered its choices.
+- Nothing is inferred after a branch's last report, not even the scene that its last choice leads to.
+- A scene or an offer on an undone branch still counts as reached or offered.
+- Counts are of testers, over all their playthroughs. One who takes a choice, reloads and takes it again
+  counts as both `undone` and `kept`.
+- Loading a save from an abandoned branch puts that branch back on the final route.
+- A report that names a scene or a choice that the story lacks is refused, and leaves a gap. So is one
+  that contradicts an earlier arrival, or follows a refused reload. A malformed datagram is dropped whole.
+- A reload that names a report that isn't a save is shown after `unknown`.
+- Reports that arrive before their story is loaded, or while the disk is full, are lost.
+- Names are case-sensitive, but it doesn't matter whether an accent is typed as a separate character.
+- Loading the same story again under its name succeeds, and changes nothing.
+- A wrong token, an unknown command, a line over 1,024 bytes, a story over 200,000 lines or 16 MiB, or ten
+  idle minutes close a writer's connection.
