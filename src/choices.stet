@@ -51,22 +51,7 @@ pub fn Tester.add_playthrough(edit self, tree: Tree) {
       })
   }
 
-  for at, node in tree.nodes {
-    invariant every choice: ChoiceId {
-      @offers.has(choice)
-        == ((old @offers).has(choice)
-          or any i in 0..at { shows_offer(tree.nodes[i].report, choice) })
-    }
-
-    invariant every choice: ChoiceId {
-      @has_kept(choice)
-        == ((old self).has_kept(choice) or any i in 0..at {
-          tree.fates[i] is :kept and shows_taking(tree.nodes[i].report, choice)
-        })
-    }
-
-    @add_report(node.report, tree.fates[at])
-  }
+  for at, node in tree.nodes { @add_report(node.report, tree.fates[at]) }
 }
 
 fn Tester.add_report(edit self, report: Report, fate: Fate) {
@@ -96,15 +81,7 @@ fn Tester.add_offers(edit self, scene: Name, offered: [Name]) {
       and @has_kept(choice) == (old self).has_kept(choice)
   }
 
-  for at, name in offered {
-    invariant every choice: ChoiceId {
-      @offers.has(choice)
-          == ((old @offers).has(choice) or (choice.0 == scene and offered[..at].has(choice.1)))
-        and @has_kept(choice) == (old self).has_kept(choice)
-    }
-
-    _ = @offers.get_or_insert((scene, name), Outcome {})
-  }
+  for name in offered { _ = @offers.get_or_insert((scene, name), Outcome {}) }
 }
 
 // Each of these is a number of testers.

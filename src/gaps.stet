@@ -108,7 +108,6 @@ fn unavoidable(links: Links, entries: [SceneId], route: [SceneId]) -> List<Scene
   // Each scene's position along the route, from 1, or 0 if it's not on the route.
   var ranks = List.filled(links.size, 0)
   for at, scene in route {
-    invariant ranks.size == links.size
     invariant every id, rank in ranks { rank == 0 or (0 < rank <= at and route[rank - 1] == id) }
     invariant at == 0 or ranks.get(route[at - 1]) == at
 
@@ -117,26 +116,13 @@ fn unavoidable(links: Links, entries: [SceneId], route: [SceneId]) -> List<Scene
 
   var met = copy entries, done = 0, furthest = 0, is_explored = List.filled(links.size, false)
   for at in 0..route.size - 1 {
-    invariant every scene in found { is_gate(links, entries, route[route.size - 1], scene) }
-    invariant 0 <= done <= met.size and is_explored.size == links.size
-    invariant every entry in entries { met.has(entry) }
+    // No scene that has been looked at is beyond `furthest`, and those off the route are explored.
     invariant every scene in met[..done] {
       scene < links.size and ranks[scene] <= furthest and (ranks[scene] > 0 or is_explored[scene])
     }
 
-    invariant every scene in 0..links.size {
-      if is_explored[scene] or 0 < ranks[scene] <= at {
-        every next in links[scene] { met.has(next) }
-      }
-    }
-
     while done < met.size and furthest < route.size {
-      invariant 0 <= done <= met.size and is_explored.size == links.size
-      invariant every entry in entries { met.has(entry) }
-      invariant every scene in met[..done] {
-        scene < links.size and ranks[scene] <= furthest and (ranks[scene] > 0 or is_explored[scene])
-      }
-
+      // All that follows an explored scene, or one of the route's that has had its turn, is met.
       invariant every scene in 0..links.size {
         if is_explored[scene] or 0 < ranks[scene] <= at {
           every next in links[scene] { met.has(next) }
@@ -190,20 +176,4 @@ proof fn only_exit_is_gate(
   require is_fenced(links, region, gate), not region.has(goal)
   require every entry in entries { region.has(entry) }
   claim is_gate(links, entries, goal, gate)
-
-  prove every walk: [SceneId] {
-    if is_walk(links, walk) and region.has(walk[0]) {
-      region.has(walk[walk.size - 1]) or walk[..walk.size - 1].has(gate)
-    }
-  } by {
-    stays_inside(links, region, gate, walk, walk.size - 1)
-  }
-}
-
-proof fn stays_inside(links: Links, region: [SceneId], gate: SceneId, walk: [SceneId], steps: Int) {
-  require is_fenced(links, region, gate), is_walk(links, walk), region.has(walk[0])
-  require 0 <= steps < walk.size
-  claim region.has(walk[steps]) or walk[..steps].has(gate)
-
-  if steps > 0 { stays_inside(links, region, gate, walk, steps - 1) }
 }

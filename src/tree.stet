@@ -112,8 +112,6 @@ fn fates_of(nodes: [Node]) -> List<Fate> {
   var at = nodes.size - 1
   fates[at] = :kept
   while origin_of(nodes, at) is :after(parent) {
-    invariant 0 <= at < nodes.size and fates.size == nodes.size
-    invariant fates[at] is :kept and fates[nodes.size - 1] is :kept
     invariant every earlier in 0..at { fates[earlier] is :unsure }
     invariant every later in at + 1..nodes.size {
       if fates[later] is :kept {
