@@ -54,6 +54,14 @@ test "a report is never saved without the reload that it follows" {
   ]) == [:conflict, :skipped, :saved, :saved]
 }
 
+test "a server holds a thousand stories, and a retry still succeeds when it's full" {
+  var state = State {}
+  story = castle()
+  for i in 0..1_000 { expect state.add_story("s{i}", story) == :loaded }
+
+  expect state.add_story("another", story) == :full and state.add_story("s0", story) == :loaded
+}
+
 test "the store's rules refuse to change or remove a story or a report" {
   var before = state_with_castle()
   _ = before.add_reports(datagram_of("1 scene las"))

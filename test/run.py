@@ -106,6 +106,12 @@ def main():
         print(f"a datagram was saved meanwhile in {time.monotonic() - began:.2f} s")
         reader.join()
 
+        if REPORTS == 1_000_000:
+            with socket.socket(socket.AF_INET, socket.SOCK_DGRAM) as build:
+                build.sendto(f"{KEY} epos darek 1\n1 save {name(0)}".encode(), ("127.0.0.1", PORT))
+            time.sleep(2)
+            assert "reports story_full count=1 latest=epos/darek/1/1" in ask("STATUS")
+
         before = ask("SCENES epos")
         assert before[1] == f"{name(1)} reported=1 inferred=1"
         server.kill()
