@@ -5,7 +5,7 @@ import random { Rng }
 pub const scene_count = 8
 
 // Some names begin with others, so that a search by prefix would mix them up.
-pub const testers: List<Text> = ["an", "ania", "ania2", "łucja"]
+const testers: List<Text> = ["an", "ania", "ania2", "łucja"]
 const playthrough_names: List<Text> = ["1", "10", "2"]
 
 // A way out of a scene. One that isn't a choice is a `next` link.

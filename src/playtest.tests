@@ -1,6 +1,7 @@
 // Compares the server's answers with what simulated testers really did.
 import random
 import ./builds { Delivery, Exits, Playtest, Playthrough, true_route }
+import ./model
 import ./queries
 import ./samples { datagram_of, story_of }
 import ./state { State }
@@ -121,4 +122,39 @@ test "reordering and repeating datagrams changes no answer" (seed: u64) {
   for playthrough in playtest.playthroughs {
     expect ask_about(in_order, "TREE", playthrough) == ask_about(out_of_order, "TREE", playthrough)
   }
+}
+
+test "a scene that nobody entered is unreached, and one that somebody reported isn't" (seed: u64) {
+  (playtest, state) = played(seed)
+  unreached = ask(state, "UNREACHED")
+  for scene in 0..builds.scene_count {
+    if unreached.has("s{scene}") {
+      expect playtest.playthroughs.all(each => each.arrived.all(report => report.scene != scene))
+    } else {
+      expect playtest.playthroughs.any(each => each.sent.any(report => report.scene == scene))
+    }
+  }
+}
+
+test "each tree and route is exactly the model's" (seed: u64) {
+  (playtest, state) = played(seed)
+  for playthrough in playtest.playthroughs {
+    expect ask_about(state, "TREE", playthrough) == model.tree(playtest.exits, playthrough)
+    expect ask_about(state, "ROUTE", playthrough) == model.route(playtest.exits, playthrough)
+  }
+}
+
+test "each count is exactly the model's" (seed: u64) {
+  (playtest, state) = played(seed)
+  expect ask(state, "PLAYTHROUGHS") == model.playthroughs(playtest)
+
+  choices = model.choices(playtest)
+  undone = choices.filter(line => count_in(line, "undone") > 0)
+  expect ask(state, "CHOICES") == choices
+  expect ask(state, "UNDONE") == undone.sorted_by(line => -count_in(line, "undone"))
+
+  scenes = model.scenes(playtest)
+  expect ask(state, "SCENES") == scenes
+  expect ask(state, "UNREACHED").map(scene => "{scene} reported=0 inferred=0")
+    == scenes.filter(line => line.ends_with(" reported=0 inferred=0"))
 }

@@ -1,0 +1,169 @@
+// The answers that README.md promises, worked out slowly from what simulated testers really did.
+// This uses none of the server's code.
+import ./builds { Exits, Playtest, Playthrough, Sent, true_route }
+
+// ## One playthrough
+
+// The reports that arrived, and the saves that those reloaded.
+fn known(playthrough: Playthrough) -> List<Sent> {
+  playthrough.sent.filter(report => {
+    playthrough.arrived.any(
+      each => each.number == report.number or each.act == :reload(report.number)
+    )
+  })
+}
+
+// Whether this is the first that's known of a branch whose reload was lost.
+fn is_adrift(playthrough: Playthrough, report: Sent) -> Bool {
+  earlier = known(playthrough).filter(each => each.number < report.number)
+  report.act is not :reload(_)
+    and not earlier.is_empty()
+    and earlier.all(each => each.number < report.branch)
+}
+
+fn fate(playthrough: Playthrough, report: Sent) -> Text {
+  route = true_route(playthrough)
+  is_unsure = known(playthrough).any(later => {
+    later.number > report.number and route.has(later.number) and is_adrift(playthrough, later)
+  })
+
+  if is_unsure { "unsure" } else if route.has(report.number) { "kept" } else { "undone" }
+}
+
+// The reports that were lost on the way to this one, since the last that's known.
+fn gap(playthrough: Playthrough, report: Sent) -> List<Sent> {
+  if report.act is :reload(_) or is_adrift(playthrough, report) { return [] }
+  previous = known(playthrough).last_where(each => each.number < report.number)?.number else 0
+  playthrough.sent[previous..report.number - 1]
+}
+
+// Of the scenes that were really entered in a gap, those without which there's no way across it.
+fn inferred(exits: Exits, playthrough: Playthrough, report: Sent) -> List<Int> {
+  lost = gap(playthrough, report)
+  first = lost.first() else return []
+  entries: List<Int> = match playthrough.sent.get(first.number - 2) {
+    none => [0]
+    some(previous) if previous.act is :choose(choice) => [exits[previous.scene][choice].target]
+    some(previous) if previous.scene == report.scene and report.act is not :enter => return []
+    some(previous) => exits[previous.scene].map(exit => exit.target)
+  }
+
+  var scenes = List<Int>()
+  for entered in lost.filter(each => each.act is :enter and report.route.has(each.number)) {
+    is_needed = if entered.scene == report.scene {
+      report.act is not :enter
+    } else {
+      not reachable(exits, entries, entered.scene).has(report.scene)
+    }
+
+    if is_needed { scenes.push_unique(entered.scene) }
+  }
+
+  scenes
+}
+
+fn reachable(exits: Exits, entries: [Int], avoided: Int) -> Set<Int> {
+  var reached = Set.of(entries)
+  for _ in 0..exits.size {
+    for scene in reached.keys().filter(each => each != avoided) {
+      reached.extend(exits[scene].map(exit => exit.target))
+    }
+  }
+
+  reached
+}
+
+fn steps_to(exits: Exits, playthrough: Playthrough, report: Sent) -> List<Text> {
+  var steps = List<Text>()
+  if is_adrift(playthrough, report) { steps.push("- unknown") }
+  lost = gap(playthrough, report).size
+  if lost > 0 { steps.push("- lost {lost}") }
+  for scene in inferred(exits, playthrough, report) { steps.push("- inferred s{scene}") }
+
+  steps.push(match report.act {
+    :enter => "{report.number} scene s{report.scene}"
+    :choose(choice) => "{report.number} choice s{report.scene} c{choice}"
+    :save if playthrough.arrived.has(report) => "{report.number} save s{report.scene}"
+    :save => "{report.number} save s{report.scene} recovered"
+    :reload(save) => "{report.number} reload s{report.scene} {save}"
+  })
+
+  steps
+}
+
+pub fn tree(exits: Exits, playthrough: Playthrough) -> List<Text> {
+  known(playthrough).flat_map(report => {
+    label = fate(playthrough, report)
+    steps_to(exits, playthrough, report).map(step => "{label} {step}")
+  })
+}
+
+pub fn route(exits: Exits, playthrough: Playthrough) -> List<Text> {
+  tree(exits, playthrough)
+    .filter(
+      line => line.starts_with("kept") and not (line.words().get(2) is some("save" | "reload"))
+    )
+    .map(line => copy line.trim_prefix("kept "))
+}
+
+// ## A whole playtest
+
+pub fn playthroughs(playtest: Playtest) -> List<Text> {
+  playtest.playthroughs.map(each => {
+    last = each.arrived[each.arrived.size - 1]
+    lost = each.sent[..last.number].count(report => not each.arrived.has(report))
+    reloads = each.arrived.count(report => report.act is :reload(_))
+    "{each.tester} {each.name} reports={each.arrived.size} lost={lost} reloads={reloads} "
+      + "last=s{last.scene}"
+  })
+}
+
+fn testers_who(playtest: Playtest, did: fn(Playthrough) -> Bool) -> Set<Text> {
+  Set.of(playtest.playthroughs.filter_map(each => if did(each) { copy each.tester } else { none }))
+}
+
+pub fn choices(playtest: Playtest) -> List<Text> {
+  var lines = List<Text>()
+  for scene, ways in playtest.exits {
+    for choice, exit in ways {
+      if exit.is_choice { lines.push(choice_line(playtest, scene, choice)) }
+    }
+  }
+
+  lines
+}
+
+fn choice_line(playtest: Playtest, scene: Int, choice: Int) -> Text {
+  offered = testers_who(playtest, each => {
+    each.arrived.any(report => report.scene == scene and report.offered.has(choice))
+  }).size
+
+  taken = taker_count(playtest, scene, choice, ["kept", "undone", "unsure"])
+  kept = taker_count(playtest, scene, choice, ["kept"])
+  undone = taker_count(playtest, scene, choice, ["undone"])
+  unsure = taker_count(playtest, scene, choice, ["unsure"])
+  popularity = if offered == 0 { "-" } else { "{(100.0 * F64(kept) / F64(offered)).round()}%" }
+  "s{scene} c{choice} offered={offered} taken={taken} kept={kept} undone={undone} unsure={unsure} "
+    + "popularity={popularity}"
+}
+
+fn taker_count(playtest: Playtest, scene: Int, choice: Int, fates: [Text]) -> Int {
+  testers_who(playtest, each => each.arrived.any(report => {
+    report.scene == scene and report.act == :choose(choice) and fates.has(fate(each, report))
+  })).size
+}
+
+pub fn scenes(playtest: Playtest) -> List<Text> {
+  var reported = List.filled(builds.scene_count, Set<Text>()), crossed = copy reported
+  for each in playtest.playthroughs {
+    for report in each.arrived { reported[report.scene].add(each.tester) }
+    for report in known(each) {
+      for scene in inferred(playtest.exits, each, report) { crossed[scene].add(each.tester) }
+    }
+  }
+
+  List.filled_by(builds.scene_count, scene => {
+    only_inferred = crossed[scene].difference(reported[scene])
+    "s{scene} reported={reported[scene].size} inferred={only_inferred.size}"
+  })
+}
