@@ -21,6 +21,9 @@ pub type Tree { pub readonly nodes: List<Node>, pub readonly fates: List<Fate> }
 
 // The reports have to be in order of their numbers.
 pub fn grow(reports: [(Number, Report)]) -> Tree {
+  claim holds_just(result.nodes, reports)
+  claim if reports.all_distinct(each => each.0) { result.nodes.all_distinct(node => node.number) }
+
   // Nothing that happened between a save and a reload of it is on a route with that reload.
   claim every at, node in result.nodes {
     if result.fates[at] is :kept and node.report.event is :reload(save) {
@@ -59,12 +62,48 @@ spec fn is_in_order(nodes: [Node]) -> Bool {
   }
 }
 
+// Every report is a node, and so is every save that was reloaded. Nothing else is.
+pub spec fn holds_just(nodes: [Node], reports: [(Number, Report)]) -> Bool {
+  (every (number, report) in reports { nodes.has(Node { number, report }) })
+    and (every (_, report) in reports {
+      if report.event is :reload(save) { has_number(nodes, save.number) }
+    })
+    and every node in nodes { comes_from(node, reports) }
+}
+
+spec fn has_number(nodes: [Node], number: Int) -> Bool {
+  any node in nodes { node.number == number }
+}
+
+spec fn comes_from(node: Node, reports: [(Number, Report)]) -> Bool {
+  if not node.is_recovered { return reports.has((node.number, node.report)) }
+  (every (number, _) in reports { number != node.number }) and any (_, reload) in reports {
+    reload.event is :reload(save)
+      and save.number == node.number
+      and node.report
+        == Report { scene: reload.scene, event: :save, latest_reload: save.latest_reload }
+  }
+}
+
 fn with_recovered_saves(reports: [(Number, Report)]) -> List<Node> {
-  claim is_in_order(result)
+  claim is_in_order(result) and holds_just(result, reports)
+  claim if reports.all_distinct(each => each.0) { result.all_distinct(node => node.number) }
 
   var nodes = reports.map(((number, report)) => Node { number, report })
   var known = Set.of(nodes.map(node => node.number))
-  for (_, reload) in reports {
+  for at, (_, reload) in reports {
+    invariant every number: Number { known.has(number) == has_number(nodes, number) }
+    invariant every (number, report) in reports {
+      known.has(number) and nodes.has(Node { number, report })
+    }
+
+    invariant every (_, report) in reports[..at] {
+      if report.event is :reload(save) { known.has(save.number) }
+    }
+
+    invariant every node in nodes { comes_from(node, reports) }
+    invariant if reports.all_distinct(each => each.0) { nodes.all_distinct(node => node.number) }
+
     if reload.event is :reload(save) and known.add(save.number) {
       report = Report { scene: reload.scene, event: :save, latest_reload: save.latest_reload }
       nodes.push(Node { number: save.number, report, is_recovered: true })
