@@ -1,6 +1,9 @@
 // A playthrough as a tree. Each reload starts a branch at the save that it loaded, and the final
 // route is the path from the latest report back to the root.
+import ./history { are_some_of, is_history, is_on_route, was_played }
 import ./reports { Number, Report }
+
+part proofs/tree
 
 // A recovered node is a save whose own report was lost, and that's known from a reload.
 pub data Node { number: Number, report: Report, is_recovered: Bool = false }
@@ -24,6 +27,16 @@ pub fn grow(reports: [(Number, Report)]) -> Tree {
   claim holds_just(result.nodes, reports)
   claim if reports.all_distinct(each => each.0) { result.nodes.all_distinct(node => node.number) }
 
+  // Whatever was played, and whichever of its reports were lost, no fate is wrong.
+  claim every played: [Report] {
+    if is_history(played) and are_some_of(played, reports) and reports.last() is some((last, _)) {
+      every at, node in result.nodes {
+        was_played(played, node.number, node.report)
+          and is_true_fate(played, result.nodes, node.number, result.fates[at], last)
+      }
+    }
+  }
+
   // Nothing that happened between a save and a reload of it is on a route with that reload.
   claim every at, node in result.nodes {
     if result.fates[at] is :kept and node.report.event is :reload(save) {
@@ -40,7 +53,36 @@ pub fn grow(reports: [(Number, Report)]) -> Tree {
   }
 
   nodes = with_recovered_saves(reports)
-  Tree { fates: fates_of(nodes), nodes }
+  fates = fates_of(nodes)
+  prove every played: [Report] {
+    if is_history(played) and are_some_of(played, reports) and reports.last() is some((last, _)) {
+      every at, node in nodes {
+        was_played(played, node.number, node.report)
+          and is_true_fate(played, nodes, node.number, fates[at], last)
+      }
+    }
+  } by {
+    nodes_were_played(played, reports, nodes)
+    fates_are_true(played, nodes, fates, nodes.size - 1)
+  }
+
+  Tree { nodes, fates }
+}
+
+// A report is kept only if it's on the true route to report `last`, undone only if it isn't, and
+// unsure only if a later reload was lost.
+spec fn is_true_fate(played: [Report], nodes: [Node], number: Int, fate: Fate, last: Int) -> Bool {
+  match fate {
+    :kept => is_on_route(played, number, last)
+    :undone => not is_on_route(played, number, last)
+    :unsure => hides_reload(played, nodes, number, last)
+  }
+}
+
+spec fn hides_reload(played: [Report], nodes: [Node], from: Int, to: Int) -> Bool {
+  any number in from + 1..to {
+    history.is_reload(played, number) and not has_number(nodes, number)
+  }
 }
 
 pub fn Tree.origin(self, at: Size) -> Origin { origin_of(@nodes, at) }

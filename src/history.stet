@@ -1,0 +1,99 @@
+// What really happened in a playthrough, for claims to compare the server's answers with. A history
+// is every report that a build made, whether or not it arrived, so report N is at position N - 1.
+// Nothing here runs, and it uses none of the server's code.
+import ./names { Name }
+import ./reports { Number, Report, Save }
+
+// Each report knows the latest reload, and each reload names a save that was really made.
+pub spec fn is_history(played: [Report]) -> Bool {
+  every at in 0..played.size { is_truthful(played, at) }
+}
+
+pub spec fn is_truthful(played: [Report], at: Int) -> Bool {
+  report = played.get(at) else return false
+  :reload(save) = report.event else return report.latest_reload == played.get(at - 1)?.latest_reload
+  report.latest_reload is some(own)
+    and own == at + 1
+    and save.number <= at
+    and was_played(played, save.number, Report {
+      scene: report.scene,
+      event: :save,
+      latest_reload: save.latest_reload,
+    })
+}
+
+pub spec fn was_played(played: [Report], number: Int, report: Report) -> Bool {
+  1 <= number <= played.size and played[number - 1] == report
+}
+
+// Any of the history's reports may be missing, and the rest are in order.
+pub spec fn are_some_of(played: [Report], arrived: [(Number, Report)]) -> Bool {
+  (every (number, report) in arrived { was_played(played, number, report) })
+    and every later in 0..arrived.size {
+      every earlier in 0..later { arrived[earlier].0 < arrived[later].0 }
+    }
+}
+
+// Whether a report was on the tester's route when they made report `last`. Each report follows the
+// one before it, except that a reload follows its save.
+pub spec fn is_on_route(played: [Report], number: Int, last: Int) -> Bool {
+  decreases max(last, 0)
+
+  if last <= number or last < 1 { return last == number }
+  if played.get(last - 1) is some(report) and report.event is :reload(save) and save.number < last {
+    return is_on_route(played, number, save.number)
+  }
+
+  is_on_route(played, number, last - 1)
+}
+
+pub spec fn is_reload(played: [Report], number: Int) -> Bool {
+  1 <= number <= played.size and played[number - 1].event is :reload(_)
+}
+
+// If a slip above ruled out every history with a reload, the claims about histories would say
+// nothing.
+pub proof fn an_undone_choice_is_a_history(played: [Report], scene: Name, choice: Name) {
+  require played == [
+    Report { scene, event: :save },
+    Report { scene, event: :choice(choice, []) },
+    Report { scene, event: :reload(Save { number: 1 }), latest_reload: 3 },
+    Report { scene, event: :choice(choice, []), latest_reload: 3 },
+  ]
+  claim is_history(played)
+  claim every number in 1..=4 { is_on_route(played, number, 4) == (number != 2) }
+}
+
+// ## Lemmas
+
+// If two reports agree on the latest reload, the tester went straight from one to the other. If
+// they don't, the second names a reload that came after the first.
+pub proof fn compare_reloads(played: [Report], from: Int, to: Int) {
+  require is_history(played), 1 <= from <= to <= played.size
+  decreases to
+  claim if played[from - 1].latest_reload == played[to - 1].latest_reload {
+    every number in 1..=from {
+      is_on_route(played, number, to) == is_on_route(played, number, from)
+    }
+  } else {
+    played[to - 1].latest_reload is some(reload)
+      and from < reload <= to
+      and is_reload(played, reload)
+  }
+
+  if from < to {
+    prove is_truthful(played, to - 1)
+    reload_is_earlier(played, from)
+    compare_reloads(played, from, to - 1)
+  }
+}
+
+proof fn reload_is_earlier(played: [Report], number: Int) {
+  require is_history(played), 1 <= number <= played.size
+  decreases number
+  claim if played[number - 1].latest_reload is some(reload) { reload <= number }
+
+  prove is_truthful(played, number - 1)
+
+  if number > 1 { reload_is_earlier(played, number - 1) }
+}

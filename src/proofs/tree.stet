@@ -1,0 +1,66 @@
+// Why a tree's fates are right about what was really played.
+part of tree
+
+spec fn is_tree_of(played: [Report], nodes: [Node]) -> Bool {
+  (every node in nodes { was_played(played, node.number, node.report) })
+    and (every node in nodes {
+      if node.report.event is :reload(save) { has_number(nodes, save.number) }
+    })
+    and every later in 0..nodes.size {
+      every earlier in 0..later { nodes[earlier].number < nodes[later].number }
+    }
+}
+
+// A recovered save is just the one that was lost, and it's never the latest node.
+proof fn nodes_were_played(played: [Report], reports: [(Number, Report)], nodes: [Node]) {
+  require is_history(played), are_some_of(played, reports), reports.size > 0
+  require holds_just(nodes, reports), is_in_order(nodes), nodes.all_distinct(node => node.number)
+  claim is_tree_of(played, nodes)
+  claim nodes.size > 0 and nodes[nodes.size - 1].number == reports[reports.size - 1].0
+
+  prove every (number, _) in reports { history.is_truthful(played, number - 1) }
+  prove every node in nodes {
+    was_played(played, node.number, node.report) and node.number <= reports[reports.size - 1].0
+  }
+
+  prove has_number(nodes, reports[reports.size - 1].0)
+}
+
+// The true route to a node goes through its parent, and through no node in between. A parent is
+// unknown only if a reload was lost just before the node.
+proof fn origin_is_true(played: [Report], nodes: [Node], at: Size) {
+  require is_history(played), is_tree_of(played, nodes), at < nodes.size
+  claim match origin_of(nodes, at) {
+    :start => at == 0
+    :after(parent) => every other in 0..at {
+      is_on_route(played, nodes[other].number, nodes[at].number)
+        == is_on_route(played, nodes[other].number, nodes[parent].number)
+    }
+    :unknown => at > 0 and hides_reload(played, nodes, nodes[at - 1].number, nodes[at].number)
+  }
+
+  prove history.is_truthful(played, nodes[at].number - 1)
+
+  if nodes[at].report.event is :reload(save) {
+    prove has_number(nodes, save.number)
+    prove origin_of(nodes, at) is :after(parent) and nodes[parent].number == save.number
+  } else if at > 0 {
+    history.compare_reloads(played, nodes[at - 1].number, nodes[at].number)
+  }
+}
+
+proof fn fates_are_true(played: [Report], nodes: [Node], fates: [Fate], at: Size) {
+  require is_history(played), is_tree_of(played, nodes)
+  require fates.size == nodes.size, at < nodes.size, fates[at] is :kept
+  require every each in 0..nodes.size {
+    if fates[each] is :kept { leads_back(fates, each, origin_of(nodes, each)) }
+  }
+
+  decreases at
+  claim every other in 0..=at {
+    is_true_fate(played, nodes, nodes[other].number, fates[other], nodes[at].number)
+  }
+
+  origin_is_true(played, nodes, at)
+  if origin_of(nodes, at) is :after(parent) { fates_are_true(played, nodes, fates, parent) }
+}
