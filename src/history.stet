@@ -34,6 +34,22 @@ pub spec fn are_some_of(played: [Report], arrived: [(Number, Report)]) -> Bool {
     }
 }
 
+// What a build owes the server: a datagram's lines are reports that it made, and each comes with
+// the latest reload before it. A line doesn't carry `latest_reload`, so this says nothing of that
+// field.
+pub spec fn is_well_sent(played: [Report], lines: [(Number, Report)]) -> Bool {
+  every (number, line) in lines {
+    played.get(number - 1) is some(report)
+      and report.scene == line.scene
+      and report.event == line.event
+      and if report.latest_reload is some(reload) {
+        any (other, _) in lines { other == reload }
+      } else {
+        true
+      }
+  }
+}
+
 // Whether a report was on the tester's route when they made report `last`. Each report follows the
 // one before it, except that a reload follows its save.
 pub spec fn is_on_route(played: [Report], number: Int, last: Int) -> Bool {

@@ -2,7 +2,10 @@
 must not panic  // Anyone can send a datagram, and a panic here would stop the server.
 
 import sha256
+import ./history { are_some_of, is_history, is_well_sent }
 import ./names { Name }
+
+part proofs/reports
 
 pub const max_datagram_bytes = 8_192
 const max_reports_per_datagram = 64
@@ -44,6 +47,18 @@ pub fn Event.offered(self) -> List<Name> {
 // repeats its latest reload in every datagram, so a report never arrives without the reload that it
 // follows.
 pub fn parse(bytes: [u8], key_hash: [u8; 32]) -> Datagram fails Unreadable {
+  // Only a test build can report.
+  claim if succeeds { sha256.sha256(bytes[..bytes.find_or_end(' ')]) == key_hash }
+
+  // If the build repeats its reloads, each report is given the one that it really followed.
+  claim if succeeds {
+    every played: [Report] {
+      if is_history(played) and is_well_sent(played, result.reports) {
+        are_some_of(played, result.reports)
+      }
+    }
+  }
+
   (key, rest) = bytes.cut(' ')
   if not sha256.constant_time_eq(sha256.sha256(key), key_hash) { fail :bad_key }
   if bytes.size > max_datagram_bytes { fail :malformed }
@@ -51,12 +66,16 @@ pub fn parse(bytes: [u8], key_hash: [u8; 32]) -> Datagram fails Unreadable {
 }
 
 fn parse_text(text: Str) -> Datagram? {
+  claim if result is some(datagram) { follow_reloads_above(datagram.reports) }
+
   lines = text.lines()
   [story_name, tester, name] = try parse_names((try lines.first()).words().list()) else return none
   if not 1 <= lines.size - 1 <= max_reports_per_datagram { return none }
 
   var reports = List<(Number, Report)>(), latest_reload: Number? = none
   for line in lines[1..] {
+    invariant follow_reloads_above(reports) and latest_reload == reload_above(reports, reports.size)
+
     words = line.words().list()
     [digits, kind, scene, ..] = words else return none
     number = try parse_number(digits)
