@@ -1,6 +1,7 @@
 // The saved data, and the rules that every change to it has to follow.
 import server/saved_state
 import server/store
+import ./history { are_some_of, is_history, was_played }
 import ./names { Name }
 import ./reports { Datagram, Number, PlaythroughId, Report }
 import ./story { Story }
@@ -63,13 +64,78 @@ pub type Outcome =
   | story_full
   | skipped  // It follows a reload that was refused.
 
+pub spec fn State.report_at(self, id: PlaythroughId, number: Number) -> Report? {
+  @reports.row((id.story, id.tester, id.name, number))
+}
+
+// All that's saved of this playthrough is from that history.
+pub spec fn State.agrees_with(self, id: PlaythroughId, played: [Report]) -> Bool {
+  is_history(played) and every number: Number {
+    if @report_at(id, number) is some(report) { was_played(played, number, report) }
+  }
+}
+
+// The story has the scene and the choices that the report names.
+spec fn fits(story: Story, report: Report) -> Bool {
+  story.scenes.get(report.scene) is some(scene) and match report.event {
+    :scene(offered) => every choice in offered { scene.choices.has(choice) }
+    :choice(taken, others) => scene.choices.has(taken)
+      and every choice in others { scene.choices.has(choice) }
+    :save | :reload(_) => true
+  }
+}
+
+spec fn State.can_take(self, datagram: Datagram) -> Bool {
+  @stories.row(datagram.playthrough.story) is some(story)
+    and (every (_, report) in datagram.reports { fits(story, report) })
+    and @reports.count_in(:under(datagram.playthrough.story)) + datagram.reports.size
+      <= max_reports_per_story
+}
+
 // Returns an outcome for each of the datagram's reports.
 pub fn State.add_reports(edit self, datagram: Datagram) -> List<Outcome> {
+  // It only ever adds reports, and only the datagram's.
+  claim every id: PlaythroughId {
+    every number: Number {
+      @report_at(id, number) == (old self).report_at(id, number)
+        or (id == datagram.playthrough
+          and (old self).report_at(id, number) is none
+          and @report_at(id, number) is some(report)
+          and datagram.reports.has((number, report)))
+    }
+  }
+
+  // True reports that fit the story are all saved while there's room, whichever others came first.
+  // So what's saved doesn't depend on the order of datagrams, or on how often each arrives.
+  claim every played: [Report] {
+    if (old self).agrees_with(datagram.playthrough, played)
+        and are_some_of(played, datagram.reports)
+        and (old self).can_take(datagram) {
+      every (number, report) in datagram.reports {
+        @report_at(datagram.playthrough, number) == report
+      }
+    }
+  }
+
   story = @stories.get(datagram.playthrough.story)
     else return datagram.reports.map(_ => Outcome.unknown_story)
 
   var outcomes = List<Outcome>(), has_reload_failed = false
-  for (number, report) in datagram.reports {
+  for at, (number, report) in datagram.reports {
+    invariant @reports.count_in(:under(datagram.playthrough.story))
+      <= (old @reports).count_in(:under(datagram.playthrough.story)) + at
+    invariant every played: [Report] {
+      if (old self).agrees_with(datagram.playthrough, played)
+          and are_some_of(played, datagram.reports)
+          and (old self).can_take(datagram) {
+        not has_reload_failed
+          and @agrees_with(datagram.playthrough, played)
+          and every (done, saved) in datagram.reports[..at] {
+            @report_at(datagram.playthrough, done) == saved
+          }
+      }
+    }
+
     is_reload = report.event is :reload(_)
     outcome = if has_reload_failed and not is_reload {
       Outcome.skipped
@@ -91,6 +157,24 @@ fn State.add_report(
   number: Number,
   report: Report,
 ) -> Outcome {
+  claim @reports.differs_only_at(old @reports, (id.story, id.tester, id.name, number))
+  claim if result is :saved {
+    (old self).report_at(id, number) is none
+  } else {
+    identical(self, old self)
+  }
+
+  claim if result is :saved | :repeated { @report_at(id, number) == report }
+  claim (result is :unknown_scene | :unknown_choice) == not fits(story, report)
+  claim if result is :story_full { @reports.count_in(:under(id.story)) >= max_reports_per_story }
+  claim if result is :conflict {
+    every played: [Report] {
+      not (@agrees_with(id, played) and was_played(played, number, report))
+    }
+  }
+
+  claim not (result is :unknown_story | :skipped)
+
   scene = story.scenes.get(report.scene) else return :unknown_scene
   if not report.event.offered().all(choice => scene.choices.has(choice)) { return :unknown_choice }
 
@@ -100,20 +184,31 @@ fn State.add_report(
   }
 
   playthrough = (id.story, id.tester, id.name)
-  earlier = @reports.all().under(playthrough).before(key).reversed().limit(1).values()
-  later = @reports.all().under(playthrough).after(key).limit(1).values()
-  if not can_follow(report, earlier.first()?.latest_reload) { return :conflict }
-  if later is [next] and not can_follow(next, report.latest_reload) { return :conflict }
+  earlier = @reports.all().under(playthrough).before(key).reversed().limit(1).to_list()
+  later = @reports.all().under(playthrough).after(key).limit(1).to_list()
+  if earlier is [(at, other)] and not agree(number, report, at.3, other) { return :conflict }
+  if later is [(at, other)] and not agree(number, report, at.3, other) { return :conflict }
 
   if @report_count(id.story) >= max_reports_per_story { return :story_full }
   @reports.insert(key, report)
   :saved
 }
 
-// Neighboring reports have to agree on the latest reload, unless the second one is a new reload.
-// So a gap can hide a reload only if it ends at another.
-fn can_follow(report: Report, latest_reload: Number?) -> Bool {
-  report.event is :reload(_) or report.latest_reload == latest_reload
+// Two reports have to name the same latest reload, unless one names a reload that came after the
+// other. So a gap can hide a reload only if it ends at another.
+fn agree(number: Number, report: Report, other_number: Number, other: Report) -> Bool {
+  claim every played: [Report] {
+    if is_history(played)
+        and was_played(played, number, report)
+        and was_played(played, other_number, other) {
+      result
+    }
+  } by {
+    history.compare_reloads(played, min(number, other_number), max(number, other_number))
+  }
+
+  report.latest_reload == other.latest_reload
+    or max(report.latest_reload else 0, other.latest_reload else 0) > min(number, other_number)
 }
 
 pub fn State.report_count(self, story_name: Name) -> Int { @reports.count_under(story_name) }

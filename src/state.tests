@@ -1,3 +1,4 @@
+import random { Rng }
 import ./samples { castle, datagram_of }
 
 const ania: PlaythroughId = PlaythroughId { story: "zamek", tester: "ania", name: "1" }
@@ -52,6 +53,50 @@ test "a report is never saved without the reload that it follows" {
     "5 reload las 2 0",
     "5 reload las 3 0; 6 scene most; 7 reload las 2 0; 8 save las",
   ]) == [:conflict, :skipped, :saved, :saved]
+}
+
+// Its lines are well formed, but needn't agree with any other datagram's.
+fn careless_datagram(edit rng: Rng) -> Datagram {
+  var lines = List<Text>(), number = rng.below(12)
+  for _ in 0..=rng.below(3) {
+    number += 1 + rng.below(3)
+    is_reload = number > 2 and rng.below(3) == 0
+    lines.push(
+      if is_reload { "{number} reload las {1 + rng.below(2)} 0" } else { "{number} save las" }
+    )
+  }
+
+  datagram_of(lines.join(";"))
+}
+
+fn name_their_reloads(saved: [(Number, Report)]) -> Bool {
+  saved.all(((number, report)) => {
+    reloads = saved.filter(((other, each)) => other <= number and each.event is :reload(_))
+    report.latest_reload == reloads.map(each => each.0).max()
+  })
+}
+
+test "a new report is refused just when some report would name the wrong reload" (seed: u64) {
+  var rng = random.new(seed), state = state_with_castle(), saved = List<(Number, Report)>()
+  for _ in 0..12 {
+    datagram = careless_datagram(edit rng)
+    for at, outcome in state.add_reports(datagram) {
+      line = datagram.reports[at]
+      is_acceptable = saved.all(each => each.0 != line.0) and name_their_reloads(saved + [line])
+      match outcome {
+        :saved => expect is_acceptable
+        :repeated => expect saved.has(line)
+        :skipped => expect datagram.reports[..at].any(
+          each => each.0 == line.1.latest_reload and not saved.has(each)
+        )
+        else => expect outcome == :conflict and not is_acceptable and not saved.has(line)
+      }
+
+      if outcome is :saved { saved.push(line) }
+    }
+  }
+
+  expect state.reports_of(ania) == saved.sorted_by(each => each.0)
 }
 
 test "a server holds a thousand stories, and a retry still succeeds when it's full" {
