@@ -28,10 +28,13 @@ pub spec fn was_played(played: [Report], number: Int, report: Report) -> Bool {
 
 // Any of the history's reports may be missing, and the rest are in order.
 pub spec fn are_some_of(played: [Report], arrived: [(Number, Report)]) -> Bool {
-  (every (number, report) in arrived { was_played(played, number, report) })
-    and every later in 0..arrived.size {
-      every earlier in 0..later { arrived[earlier].0 < arrived[later].0 }
-    }
+  (every (number, report) in arrived { was_played(played, number, report) }) and is_rising(arrived)
+}
+
+pub spec fn is_rising(arrived: [(Number, Report)]) -> Bool {
+  every later in 0..arrived.size {
+    every earlier in 0..later { arrived[earlier].0 < arrived[later].0 }
+  }
 }
 
 // What a build owes the server: a datagram's lines are reports that it made, and each comes with

@@ -213,12 +213,46 @@ fn agree(number: Number, report: Report, other_number: Number, other: Report) ->
 
 pub fn State.report_count(self, story_name: Name) -> Int { @reports.count_under(story_name) }
 
-// The reports are in order of their numbers.
+// Returns all of a playthrough's reports, in order of their numbers.
 pub fn State.reports_of(self, id: PlaythroughId) -> List<(Number, Report)> {
-  @reports.all().under((id.story, id.tester, id.name)).map(row => (row.key().3, row.value()))
+  claim every (number, report) in result { @report_at(id, number) == report }
+  claim every number: Number {
+    if @report_at(id, number) is some(report) { result.has((number, report)) }
+  }
+
+  claim history.is_rising(result)
+  claim every played: [Report] {
+    if @agrees_with(id, played) { are_some_of(played, result) }
+  }
+
+  var found = List<(Number, Report)>()
+  for row in @reports.all().under((id.story, id.tester, id.name)) {
+    invariant every number: Number {
+      if @report_at(id, number) is some(report) {
+        found.has((number, report))
+          or _rest.rows_left().get((id.story, id.tester, id.name, number)) is not none
+      }
+    }
+
+    invariant history.is_rising(found)
+    invariant every (number, report) in found { @report_at(id, number) == report }
+    invariant every left: Number {
+      if _rest.rows_left().get((id.story, id.tester, id.name, left)) is not none {
+        every (number, _) in found { number < left }
+      }
+    }
+
+    key = row.key()
+    prove key.0 == id.story
+    prove key.1 == id.tester and key.2 == id.name
+    found.push((key.3, row.value()))
+  }
+
+  found
 }
 
-// Returns a story's playthroughs, sorted by tester and then by name.
+// Returns a story's playthroughs, sorted by tester and then by name. It skips from each to the
+// next, which a proof can't follow, so state.tests compares it with a plain list.
 pub fn State.playthroughs_of(self, story_name: Name) -> List<PlaythroughId> {
   var found = List<PlaythroughId>(), next = @reports.all().under(story_name).limit(1).keys()
   while next is [(_, tester, name, _)] {

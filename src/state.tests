@@ -26,6 +26,28 @@ test "reports are kept in order, once each, and apart from other playthroughs" {
   expect state.reports_of(ania) == datagram_of("9 scene las; 10 scene most").reports
 }
 
+// Each name begins with the first, and `-` and `.` sort before any letter or digit.
+const close_names: List<Name> = ["a", "a-", "a.a", "a0", "aż"]
+type NameIndex = Int where 0 <= it < 5
+
+test "each playthrough of a story is listed once, in order" (
+  sent: [(NameIndex, NameIndex, NameIndex, Number)],
+) {
+  var state = State {}, ids = Set<PlaythroughId>()
+  for name in close_names { _ = state.add_story(name, castle()) }
+  for (story, tester, name, number) in sent {
+    header = "{close_names[story]} {close_names[tester]} {close_names[name]}"
+    datagram = datagram_of("{number} save las", header)
+    _ = state.add_reports(datagram)
+    ids.add(datagram.playthrough)
+  }
+
+  for name in close_names {
+    expect state.playthroughs_of(name)
+      == ids.keys().filter(id => id.story == name).sorted_by(id => (id.tester[..], id.name[..]))
+  }
+}
+
 test "a report has to name things that are in the story" {
   expect outcomes_after([
     "1 scene młyn; 2 scene most las; 3 choice most las; 4 choice most walcz las; 5 save most",
