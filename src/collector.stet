@@ -73,7 +73,7 @@ fn enqueue(bytes: [u8], key_hash: [u8; 32]) {
 
 fn save(batch: [Datagram]) {
   outcomes = tasks.uncanceled(30s, () => {
-    database.change(rules.no_caller(), (state, _) => batch.map(each => state.add_reports(each)))
+    database.change(rules.no_caller(), (state, _) => state.add_batch(batch))
   }) catch e {
     Log.line("can't save {batch.size} datagrams: {e}")
     for _ in batch { Counters.add("datagrams save_failed", none) }

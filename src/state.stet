@@ -27,10 +27,13 @@ pub State is saved_state.Stored {
   // This runs after every change, and nothing is saved if a rule is broken.
   fn rules(before: State, after: State, edit tx: saved_state.Tx) {
     stories_are_fixed = after.stories.all_old_rows(before.stories, _ => false)
-    tx.guard_rule("a story is never changed or removed", stories_are_fixed)
+    kept_stories_are_fixed = tx.keeps_rule("a story is never changed or removed", stories_are_fixed)
+    proved require kept_stories_are_fixed
 
     reports_are_fixed = after.reports.all_old_rows(before.reports, _ => false)
-    tx.guard_rule("a report is never changed or removed", reports_are_fixed)
+    kept_reports_are_fixed =
+      tx.keeps_rule("a report is never changed or removed", reports_are_fixed)
+    proved require kept_reports_are_fixed
   }
 }
 
@@ -41,6 +44,12 @@ pub type Loading = loaded | name_taken | full
 // Reports only make sense against the graph that their build had, so a story is never replaced.
 // Loading the same one again succeeds, which makes it safe to retry.
 pub fn State.add_story(edit self, name: Name, story: Story) -> Loading {
+  // A writer who's told that a story is loaded can rely on its scenes being the ones that are
+  // saved.
+  claim if result is :loaded {
+    @stories.row(name) is some(saved) and saved.scenes == story.scenes
+  }
+
   if @stories.get(name) is some(saved) {
     // `==` ignores the order of scenes, but the first one is the start.
     is_same = saved.scenes == story.scenes and saved.scenes.key_at(0) == story.scenes.key_at(0)
@@ -92,17 +101,28 @@ spec fn State.can_take(self, datagram: Datagram) -> Bool {
       <= max_reports_per_story
 }
 
+pub fn State.add_batch(edit self, batch: [Datagram]) -> List<List<Outcome>> {
+  var outcomes = List<List<Outcome>>()
+  for datagram in batch {
+    invariant every key: ReportKey {
+      (old @reports).row(key) is none or identical(@reports.row(key), (old @reports).row(key))
+    }
+
+    outcomes.push(@add_reports(datagram))
+  }
+
+  outcomes
+}
+
 // Returns an outcome for each of the datagram's reports.
 pub fn State.add_reports(edit self, datagram: Datagram) -> List<Outcome> {
   // It only ever adds reports, and only the datagram's.
-  claim every id: PlaythroughId {
-    every number: Number {
-      @report_at(id, number) == (old self).report_at(id, number)
-        or (id == datagram.playthrough
-          and (old self).report_at(id, number) is none
-          and @report_at(id, number) is some(report)
-          and datagram.reports.has((number, report)))
-    }
+  claim every key: ReportKey {
+    identical(@reports.row(key), (old @reports).row(key))
+      or ((old @reports).row(key) is none
+        and PlaythroughId { story: key.0, tester: key.1, name: key.2 } == datagram.playthrough
+        and @reports.row(key) is some(report)
+        and datagram.reports.has((key.3, report)))
   }
 
   // True reports that fit the story are all saved while there's room, whichever others came first.
