@@ -9,7 +9,7 @@ pub type Place = before(SceneId) | inside(SceneId)
 // For each scene, the scenes that can come straight after it.
 pub type Links = List<List<SceneId>>
 
-spec fn can_enter(links: Links, from: Place, scene: Int) -> Bool {
+pub spec fn can_enter(links: Links, from: Place, scene: Int) -> Bool {
   match from {
     :before(next) => scene == next
     :inside(current) => leads_to(links, current, scene)
@@ -21,8 +21,23 @@ spec fn leads_to(links: Links, from: Int, to: Int) -> Bool {
 }
 
 // Each scene leads to the next. A walk may be of any length, and may go round in circles.
-spec fn is_walk(links: Links, walk: [SceneId]) -> Bool {
+pub spec fn is_walk(links: Links, walk: [SceneId]) -> Bool {
   walk.size > 0 and every i in 1..walk.size { leads_to(links, walk[i - 1], walk[i]) }
+}
+
+pub spec fn no_route_avoids(links: Links, from: Place, to: Place, inferred: [SceneId]) -> Bool {
+  every walk: [SceneId] {
+    if is_walk(links, walk) and can_enter(links, from, walk[0]) {
+      match to {
+        :before(goal) => if walk[walk.size - 1] == goal {
+          every scene in inferred { walk[..walk.size - 1].has(scene) }
+        }
+        :inside(goal) => if walk[walk.size - 1] == goal {
+          every scene in inferred { walk.has(scene) }
+        }
+      }
+    }
+  }
 }
 
 // Returns the scenes that every route between two places enters, in order. Returns none if no route
@@ -30,20 +45,10 @@ spec fn is_walk(links: Links, walk: [SceneId]) -> Bool {
 // graph says nothing about where the tester went.
 pub fn fill(links: Links, from: Place, to: Place, lost: Int) -> List<SceneId>? {
   // A scene is inferred only when no route avoids it.
-  claim if result is some(inferred) {
-    every walk: [SceneId] {
-      if is_walk(links, walk) and can_enter(links, from, walk[0]) {
-        match to {
-          :before(goal) => if walk[walk.size - 1] == goal {
-            every scene in inferred { walk[..walk.size - 1].has(scene) }
-          }
-          :inside(goal) => if walk[walk.size - 1] == goal {
-            every scene in inferred { walk.has(scene) }
-          }
-        }
-      }
-    }
-  }
+  claim if result is some(inferred) { no_route_avoids(links, from, to, inferred) }
+
+  // The tester may have stayed where they were, and no scene is missing if no report is.
+  claim if result is some(inferred) and (from == to or lost <= 0) { inferred.is_empty() }
 
   if from == to { return List<SceneId>() }
   entries: List<SceneId> = match from {
@@ -67,12 +72,17 @@ fn shortest_route(
   max_scenes: Int,
 ) -> List<SceneId>? {
   claim if result is some(route) { route.last() == goal }
+  claim if result is some(route) and max_scenes <= 1 { route.size <= max_scenes }
 
   // The Map keeps its order, so it's the search's queue too.
   var visits = Map<SceneId, Visit>(), at = 0
   for entry in entries { visits[entry] = Visit { previous: none, length: 1 } }
 
   while not visits.has(goal) {
+    invariant every _, each in visits {
+      each.length >= if each.previous is none { 1 } else { 2 }
+    }
+
     if at == visits.size or visits.value_at(at).length >= max_scenes { return none }
     scene = visits.key_at(at)
     visit = Visit { previous: scene, length: visits.value_at(at).length + 1 }
@@ -101,6 +111,7 @@ type Visit { previous: SceneId?, length: Int }
 // So one pass over the graph settles all of them.
 fn unavoidable(links: Links, entries: [SceneId], route: [SceneId]) -> List<SceneId> {
   claim every scene in result { is_gate(links, entries, route[route.size - 1], scene) }
+  claim if route.size < 2 { result.is_empty() }
 
   var found = List<SceneId>()
   if route.size < 2 { return found }

@@ -1,9 +1,11 @@
 // Lays out a playthrough as writers see it: its tree, with each gap marked and filled.
-import ./gaps { Links, Place }
+import ./gaps { Links, Place, SceneId }
 import ./names { Name }
 import ./reports { Report }
 import ./story { Story }
 import ./tree { Fate, Node, Tree }
+
+part proofs/steps
 
 // An inferred scene is a case of its own, so that nothing can take it for a reported one.
 pub type Step =
@@ -14,12 +16,23 @@ pub type Step =
   | unknown  // What led to the next step can't be told.
 
 // The steps are in the order that they were played, and a gap shares the fate of the node after it.
-// `links` are the story's.
 pub fn of(story: Story, links: Links, tree: Tree) -> List<(Fate, Step)> {
+  proved require story.has_links(links)
+
+  // The known steps are just the tree's nodes, and a scene is inferred only when no route from one
+  // of those to the next avoids it.
+  claim known_count(result) == tree.nodes.size and are_steps_of(story, tree, result)
+
   var steps = List<(Fate, Step)>()
   for at, node in tree.nodes {
+    invariant known_count(steps) == at and are_steps_of(story, tree, steps)
+
     fate = tree.fates[at]
-    for step in gap_before(story, links, tree, at) { steps.push((fate, step)) }
+    for step in gap_before(story, links, tree, at) {
+      invariant known_count(steps) == at and are_steps_of(story, tree, steps)
+
+      steps.push((fate, step))
+    }
 
     steps.push((fate, :known(node)))
   }
@@ -27,7 +40,69 @@ pub fn of(story: Story, links: Links, tree: Tree) -> List<(Fate, Step)> {
   steps
 }
 
+spec fn known_count(steps: [(Fate, Step)]) -> Int { steps.count(each => each.1 is :known(_)) }
+
+spec fn are_steps_of(story: Story, tree: Tree, steps: [(Fate, Step)]) -> Bool {
+  every i, (fate, step) in steps { is_step_to(story, tree, known_count(steps[..i]), fate, step) }
+}
+
+// The step is that node, or is in the gap before it.
+spec fn is_step_to(story: Story, tree: Tree, at: Int, fate: Fate, step: Step) -> Bool {
+  0 <= at < tree.nodes.size and fate == tree.fates[at] and match step {
+    :known(node) => node == tree.nodes[at]
+    :inferred(scene) => may_infer(story, tree.nodes.get(at - 1), tree.nodes[at], scene)
+    :lost(_) | :jump | :unknown => true
+  }
+}
+
+// Reports are missing between the nodes, the second carries on the first one's branch, and every
+// route between them enters the scene. With no `from`, the routes are from the story's start.
+spec fn may_infer(story: Story, from: Node?, to: Node, scene: Name) -> Bool {
+  to.number > (from?.number else 0) + 1
+    and to.report.event is not :reload(_)
+    and (if from is some(node) {
+      node.report.latest_reload == to.report.latest_reload
+    } else {
+      true
+    })
+    and is_unavoidable(story, from?.report, to.report, scene)
+}
+
+// If `to` reports entering a scene, that entry isn't part of the gap.
+spec fn is_unavoidable(story: Story, from: Report?, to: Report, scene: Name) -> Bool {
+  every route: [Name] {
+    if is_route(story, from, to, route) {
+      if to.event is :scene(_) { route[..route.size - 1].has(scene) } else { route.has(scene) }
+    }
+  }
+}
+
+// A tester could enter just these scenes after making one report, up to and including another.
+spec fn is_route(story: Story, from: Report?, to: Report, route: [Name]) -> Bool {
+  if route.is_empty() {
+    return from is some(report)
+      and report.scene == to.scene
+      and report.event is not :choice(_, _)
+      and to.event is not :scene(_)
+  }
+
+  can_come_next(story, from, route[0])
+    and (every i in 1..route.size { story.leads_to(route[i - 1], route[i]) })
+    and route[route.size - 1] == to.scene
+}
+
+spec fn can_come_next(story: Story, from: Report?, scene: Name) -> Bool {
+  report = from else return scene == story.scenes.key_at(0)
+  :choice(taken, _) = report.event else return story.leads_to(report.scene, scene)
+  story.scenes.get(report.scene) is some(left) and left.choices.get(taken) == scene
+}
+
 fn gap_before(story: Story, links: Links, tree: Tree, at: Size) -> List<Step> {
+  proved require story.has_links(links)
+  claim every step in result {
+    step is not :known(_) and is_step_to(story, tree, at, tree.fates[at], step)
+  }
+
   from = match tree.origin(at) {
     :start => Place.before(0)
     :after(parent) => place_after(story, tree.nodes[parent].report)
@@ -35,21 +110,32 @@ fn gap_before(story: Story, links: Links, tree: Tree, at: Size) -> List<Step> {
   }
 
   lost = tree.lost_before(at)
-  var steps: List<Step> = if lost > 0 { [:lost(lost)] } else { [] }
-  match gaps.fill(links, from, place_before(story, tree.nodes[at].report), lost) {
-    some(scenes) => for scene in scenes { steps.push(:inferred(story.scenes.key_at(scene))) }
-    none => steps.push(:jump)
-  }
-
-  steps
+  steps: List<Step> = if lost > 0 { [:lost(lost)] } else { [] }
+  report = tree.nodes[at].report
+  to = place_before(story, report)
+  scenes = gaps.fill(links, from, to, lost) else return steps + [:jump]
+  proof names_are_unavoidable(
+    story,
+    links,
+    tree.nodes.get(at - 1)?.report,
+    report,
+    from,
+    to,
+    scenes,
+  )
+  steps + scenes.map(scene => Step.inferred(story.scenes.key_at(scene)))
 }
 
 fn place_before(story: Story, report: Report) -> Place {
+  claim is_place_before(story, report, result)
+
   scene = story.id_of(report.scene)
   if report.event is :scene(_) { :before(scene) } else { :inside(scene) }
 }
 
 fn place_after(story: Story, report: Report) -> Place {
+  claim is_place_after(story, report, result)
+
   :choice(taken, _) = report.event else return :inside(story.id_of(report.scene))
   :before(story.id_of(story.scenes[report.scene].choices[taken]))
 }

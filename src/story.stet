@@ -18,7 +18,23 @@ pub fn Story.id_of(self, scene: Name) -> SceneId {
   @scenes.position(scene) else panic("links and reports are checked against the story's scenes")
 }
 
+pub spec fn Story.leads_to(self, from: Name, to: Name) -> Bool {
+  @scenes.get(from) is some(scene)
+    and (scene.next.has(to) or any _, target in scene.choices { target == to })
+}
+
+// No link is left out, and none is made up.
+pub spec fn Story.has_links(self, links: Links) -> Bool {
+  links.size == @scenes.size and every from in 0..links.size {
+    every to in 0..links.size {
+      links[from].has(to) == @leads_to(@scenes.key_at(from), @scenes.key_at(to))
+    }
+  }
+}
+
 pub fn Story.links(self) -> Links {
+  claim @has_links(result)
+
   @scenes.map((_, scene) => (scene.choices.values() + scene.next).map(target => @id_of(target)))
 }
 
