@@ -13,11 +13,17 @@ data Outcome { is_kept: Bool = false, is_undone: Bool = false, is_unsure: Bool =
 // One tester's choices, over all of their playthroughs.
 pub type Tester { offers: Map<ChoiceId, Outcome> = Map() }
 
-spec fn Tester.has_kept(self, choice: ChoiceId) -> Bool {
-  @offers.get(choice) is some(outcome) and outcome.is_kept
+pub spec fn Tester.was_offered(self, choice: ChoiceId) -> Bool { @offers.has(choice) }
+
+pub spec fn Tester.took(self, choice: ChoiceId, fate: Fate) -> Bool {
+  @offers.get(choice) is some(outcome) and match fate {
+    :kept => outcome.is_kept
+    :undone => outcome.is_undone
+    :unsure => outcome.is_unsure
+  }
 }
 
-spec fn shows_offer(report: Report, choice: ChoiceId) -> Bool {
+pub spec fn shows_offer(report: Report, choice: ChoiceId) -> Bool {
   report.scene == choice.0 and match report.event {
     :scene(offered) => offered.has(choice.1)
     :choice(taken, others) => taken == choice.1 or others.has(choice.1)
@@ -25,8 +31,14 @@ spec fn shows_offer(report: Report, choice: ChoiceId) -> Bool {
   }
 }
 
-spec fn shows_taking(report: Report, choice: ChoiceId) -> Bool {
+pub spec fn shows_taking(report: Report, choice: ChoiceId) -> Bool {
   report.scene == choice.0 and report.event is :choice(taken, _) and taken == choice.1
+}
+
+pub spec fn has_taking(tree: Tree, choice: ChoiceId, fate: Fate) -> Bool {
+  any at in 0..tree.nodes.size {
+    tree.fates[at] == fate and shows_taking(tree.nodes[at].report, choice)
+  }
 }
 
 pub fn Tester.new() -> Tester {
@@ -43,15 +55,25 @@ pub fn Tester.add_playthrough(edit self, tree: Tree) {
         or any at in 0..tree.nodes.size { shows_offer(tree.nodes[at].report, choice) })
   }
 
-  // They count as keeping it exactly when they took it on a final route.
+  // They count as kept, undone or unsure exactly when they took it in a report with that fate.
   claim every choice: ChoiceId {
-    @has_kept(choice)
-      == ((old self).has_kept(choice) or any at in 0..tree.nodes.size {
-        tree.fates[at] is :kept and shows_taking(tree.nodes[at].report, choice)
-      })
+    every fate: Fate {
+      @took(choice, fate) == ((old self).took(choice, fate) or has_taking(tree, choice, fate))
+    }
   }
 
-  for at, node in tree.nodes { @add_report(node.report, tree.fates[at]) }
+  for at, node in tree.nodes {
+    invariant every choice: ChoiceId {
+      every fate: Fate {
+        @took(choice, fate)
+          == ((old self).took(choice, fate) or any done in 0..at {
+            tree.fates[done] == fate and shows_taking(tree.nodes[done].report, choice)
+          })
+      }
+    }
+
+    @add_report(node.report, tree.fates[at])
+  }
 }
 
 fn Tester.add_report(edit self, report: Report, fate: Fate) {
@@ -60,8 +82,10 @@ fn Tester.add_report(edit self, report: Report, fate: Fate) {
   }
 
   claim every choice: ChoiceId {
-    @has_kept(choice)
-      == ((old self).has_kept(choice) or (fate is :kept and shows_taking(report, choice)))
+    every each: Fate {
+      @took(choice, each)
+        == ((old self).took(choice, each) or (each == fate and shows_taking(report, choice)))
+    }
   }
 
   @add_offers(report.scene, report.event.offered())
@@ -78,7 +102,7 @@ fn Tester.add_offers(edit self, scene: Name, offered: [Name]) {
   claim every choice: ChoiceId {
     @offers.has(choice)
         == ((old @offers).has(choice) or (choice.0 == scene and offered.has(choice.1)))
-      and @has_kept(choice) == (old self).has_kept(choice)
+      and every fate: Fate { @took(choice, fate) == (old self).took(choice, fate) }
   }
 
   for name in offered { _ = @offers.get_or_insert((scene, name), Outcome {}) }
@@ -130,9 +154,15 @@ pub fn Tally.add(edit self, tester: Tester) {
   claim every choice: ChoiceId {
     spec before = (old self).counts_of(choice)
     spec after = @counts_of(choice)
-    if tester.offers.has(choice) {
+    spec kept = if tester.took(choice, :kept) { 1 } else { 0 }
+    spec undone = if tester.took(choice, :undone) { 1 } else { 0 }
+    spec unsure = if tester.took(choice, :unsure) { 1 } else { 0 }
+    if tester.was_offered(choice) {
       after.offered == before.offered + 1
-        and after.kept == before.kept + if tester.has_kept(choice) { 1 } else { 0 }
+        and after.taken == before.taken + min(kept + undone + unsure, 1)
+        and after.kept == before.kept + kept
+        and after.undone == before.undone + undone
+        and after.unsure == before.unsure + unsure
     } else {
       after == before
     }

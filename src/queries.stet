@@ -1,12 +1,13 @@
 // Answers writers' questions. Each answer is a list of lines.
-import ./choices { Counts, Tally, Tester }
+import ./choices { ChoiceId, Counts, Tally, Tester }
 import ./coverage { Coverage, Reach, Visits }
+import ./history
 import ./names { Name }
-import ./reports { PlaythroughId }
-import ./state { State }
+import ./reports { Number, PlaythroughId, Report }
+import ./state { ByTester, State }
 import ./steps { Step }
 import ./story { Story }
-import ./tree { Fate, Node }
+import ./tree { Fate, Node, Tree }
 
 pub type Query =
   | stories
@@ -94,11 +95,32 @@ fn list_playthroughs(state: State, name: Name) -> List<Text> fails Refusal {
 
 // ## One playthrough
 
+fn tree_of(state: State, id: PlaythroughId) -> Tree {
+  // A choice counts as kept only if it was really taken on the final route, and as undone only if
+  // it was really taken off that route.
+  claim every played: [Report] {
+    if state.agrees_with(id, played) and state.reports_of(id).last() is some((last, _)) {
+      every choice: ChoiceId {
+        every fate: Fate {
+          if fate is not :unsure and choices.has_taking(result, choice, fate) {
+            any at in 0..played.size {
+              choices.shows_taking(played[at], choice)
+                and history.is_on_route(played, at + 1, last) == (fate is :kept)
+            }
+          }
+        }
+      }
+    }
+  }
+
+  tree.grow(state.reports_of(id))
+}
+
 fn steps_of(state: State, id: PlaythroughId) -> List<(Fate, Step)> fails Refusal {
   story = find_story(state, id.story)
-  reported = state.reports_of(id)
-  if reported.is_empty() { fail :unknown_playthrough }
-  steps.of(story, story.links(), tree.grow(reported))
+  grown = tree_of(state, id)
+  if grown.nodes.is_empty() { fail :unknown_playthrough }
+  steps.of(story, story.links(), grown)
 }
 
 fn is_save_or_reload(step: Step) -> Bool {
@@ -132,15 +154,19 @@ data ChoiceRow { scene: Name, choice: Name, counts: Counts }
 
 // Returns every choice, in the story's order.
 fn choice_rows(state: State, name: Name) -> List<ChoiceRow> fails Refusal {
-  story = find_story(state, name)
-  var tally = Tally()
-  for playthroughs in state.playthroughs_of(name).chunks_by(id => id.tester) {
-    var tester = Tester()
-    for id in playthroughs { tester.add_playthrough(tree.grow(state.reports_of(id))) }
-
-    tally.add(tester)
+  claim if succeeds {
+    every row in result {
+      counts_testers(
+        state,
+        state.playthroughs_by_tester(name).values(),
+        (row.scene, row.choice),
+        row.counts,
+      )
+    }
   }
 
+  story = find_story(state, name)
+  tally = tally_of(state, state.playthroughs_by_tester(name).values())
   var rows = List<ChoiceRow>()
   for scene, links in story.scenes {
     for choice, _ in links.choices {
@@ -149,6 +175,70 @@ fn choice_rows(state: State, name: Name) -> List<ChoiceRow> fails Refusal {
   }
 
   rows
+}
+
+// Each tester is given as their playthroughs, and counts once if any of those qualifies.
+spec fn counts_testers(
+  state: State,
+  testers: [List<PlaythroughId>],
+  choice: ChoiceId,
+  counts: Counts,
+) -> Bool {
+  counts.offered == testers.count(ids => was_offered(state, ids, choice))
+    and counts.kept == testers.count(ids => took(state, ids, choice, :kept))
+    and counts.undone == testers.count(ids => took(state, ids, choice, :undone))
+    and counts.unsure == testers.count(ids => took(state, ids, choice, :unsure))
+    and counts.taken == testers.count(ids => {
+      took(state, ids, choice, :kept)
+        or took(state, ids, choice, :undone)
+        or took(state, ids, choice, :unsure)
+    })
+}
+
+spec fn was_offered(state: State, ids: [PlaythroughId], choice: ChoiceId) -> Bool {
+  any id in ids {
+    any number: Number {
+      state.report_at(id, number) is some(report) and choices.shows_offer(report, choice)
+    }
+  }
+}
+
+spec fn took(state: State, ids: [PlaythroughId], choice: ChoiceId, fate: Fate) -> Bool {
+  any id in ids {
+    tree_of(state, id) returns _ and choices.has_taking(tree_of(state, id), choice, fate)
+  }
+}
+
+fn tally_of(state: State, testers: [List<PlaythroughId>]) -> Tally {
+  claim every choice: ChoiceId {
+    counts_testers(state, testers, choice, result.counts_of(choice))
+  }
+
+  var tally = Tally()
+  for at, ids in testers {
+    invariant every choice: ChoiceId {
+      counts_testers(state, testers[..at], choice, tally.counts_of(choice))
+    }
+
+    tally.add(tester_of(state, ids))
+  }
+
+  tally
+}
+
+fn tester_of(state: State, ids: [PlaythroughId]) -> Tester {
+  claim every choice: ChoiceId {
+    result.was_offered(choice) == was_offered(state, ids, choice)
+  }
+
+  claim every choice: ChoiceId {
+    every fate: Fate { result.took(choice, fate) == took(state, ids, choice, fate) }
+  }
+
+  var tester = Tester()
+  for id in ids { tester.add_playthrough(tree_of(state, id)) }
+
+  tester
 }
 
 fn describe_choice(row: ChoiceRow) -> Text {

@@ -271,9 +271,26 @@ pub fn State.reports_of(self, id: PlaythroughId) -> List<(Number, Report)> {
   found
 }
 
+pub type ByTester = Map<Name, List<PlaythroughId>>
+
+pub fn State.playthroughs_by_tester(self, story_name: Name) -> ByTester {
+  // No tester is split in two, or mixed with another.
+  claim every tester, ids in result {
+    every id in ids { id.story == story_name and id.tester == tester }
+  }
+
+  claim every id in @playthroughs_of(story_name) {
+    result.get(id.tester) is some(ids) and ids.has(id)
+  }
+
+  @playthroughs_of(story_name).group_by(id => copy id.tester)
+}
+
 // Returns a story's playthroughs, sorted by tester and then by name. It skips from each to the
 // next, which a proof can't follow, so state.tests compares it with a plain list.
 pub fn State.playthroughs_of(self, story_name: Name) -> List<PlaythroughId> {
+  claim every id in result { id.story == story_name }
+
   var found = List<PlaythroughId>(), next = @reports.all().under(story_name).limit(1).keys()
   while next is [(_, tester, name, _)] {
     found.push(PlaythroughId { story: story_name, tester, name })
