@@ -1,6 +1,7 @@
 // Answers writers' questions. Each answer is a list of lines.
 import ./choices { ChoiceId, Counts, Tally, Tester }
 import ./coverage { Coverage, Reach, Visits }
+import ./gaps { Links }
 import ./history
 import ./names { Name }
 import ./reports { Number, PlaythroughId, Report }
@@ -128,6 +129,10 @@ fn is_save_or_reload(step: Step) -> Bool {
 }
 
 fn describe(step: Step) -> Text {
+  // An inferred scene is labeled, and only a known step begins with a number.
+  claim result.starts_with("- inferred ") == (step is :inferred(_))
+  claim result.size > 0 and result[0].is_digit() == (step is :known(_))
+
   match step {
     :known(node) => describe_node(node)
     :lost(count) => "- lost {count}"
@@ -254,19 +259,55 @@ data SceneRow { scene: Name, reach: Reach? }
 
 // Returns every scene, in the story's order.
 fn scene_rows(state: State, name: Name) -> List<SceneRow> fails Refusal {
+  // A tester counts as reporting a scene just when one of their saved reports names it.
+  claim if succeeds {
+    every row in result {
+      (row.reach?.reported else 0) == state.playthroughs_by_tester(name)
+        .values()
+        .count(ids => has_reported(state, ids, row.scene))
+    }
+  }
+
   story = find_story(state, name)
   links = story.links()
+  testers = state.playthroughs_by_tester(name).values()
   var coverage = Coverage()
-  for playthroughs in state.playthroughs_of(name).chunks_by(id => id.tester) {
-    var visits = Visits()
-    for id in playthroughs {
-      for (_, step) in steps.of(story, links, tree.grow(state.reports_of(id))) { visits.add(step) }
+  for at, ids in testers {
+    invariant every scene: Name {
+      (coverage.reach_of(scene)?.reported else 0)
+        == testers[..at].count(each => has_reported(state, each, scene))
     }
 
-    coverage.add(visits)
+    coverage.add(visits_of(state, story, links, ids))
   }
 
   story.scenes.map((scene, _) => SceneRow { scene, reach: coverage.reach_of(scene) })
+}
+
+spec fn has_reported(state: State, ids: [PlaythroughId], scene: Name) -> Bool {
+  any id in ids {
+    any number: Number {
+      state.report_at(id, number) is some(report) and report.scene == scene
+    }
+  }
+}
+
+fn visits_of(state: State, story: Story, links: Links, ids: [PlaythroughId]) -> Visits {
+  proved require story.has_links(links)
+  claim every scene: Name {
+    result.reported.has(scene) == has_reported(state, ids, scene)
+  }
+
+  var visits = Visits()
+  for at, id in ids {
+    invariant every scene: Name {
+      visits.reported.has(scene) == has_reported(state, ids[..at], scene)
+    }
+
+    visits.add_playthrough(story, links, tree_of(state, id))
+  }
+
+  visits
 }
 
 fn describe_scene(row: SceneRow) -> Text {

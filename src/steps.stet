@@ -22,10 +22,12 @@ pub fn of(story: Story, links: Links, tree: Tree) -> List<(Fate, Step)> {
   // The known steps are just the tree's nodes, and a scene is inferred only when no route from one
   // of those to the next avoids it.
   claim known_count(result) == tree.nodes.size and are_steps_of(story, tree, result)
+  claim every at, node in tree.nodes { result.has((tree.fates[at], :known(node))) }
 
   var steps = List<(Fate, Step)>()
   for at, node in tree.nodes {
     invariant known_count(steps) == at and are_steps_of(story, tree, steps)
+    invariant every done in 0..at { steps.has((tree.fates[done], :known(tree.nodes[done]))) }
 
     fate = tree.fates[at]
     for step in gap_before(story, links, tree, at) {
