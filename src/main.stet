@@ -14,6 +14,15 @@ import ./collector { Counters, Waiting }
 import ./state { database }
 import ./talk
 
+// There's no way to a story but a writer's commands, which handle_connection guards.
+claim never uses talk.run_commands except [talk.handle_connection]
+claim never uses saved_state.Database.state except [talk.run_commands]
+claim never uses saved_state.Database.change except [talk.run_commands, collector.save]
+claim never uses state.State.add_story except [talk.run_commands]
+
+// Whoever sends a datagram learns nothing.
+claim never uses Udp.send
+
 data Options is cli.Cli {
   writers: net.Address,  // where writers connect, over TCP
   builds: net.Address,   // where test builds send reports, over UDP

@@ -68,6 +68,34 @@ test "nothing runs for a client that hasn't signed in" {
   })
 }
 
+test "a stranger gets the same reply whether or not a story and its reports exist" {
+  with_server(() => {
+    (greeting, expected) = each(
+      ("", "ERR sign_in_first\n"),
+      ("AUTH {build_key}\n", "ERR bad_token\n"),
+      ("AUTH {writer_token}x\n", "ERR bad_token\n"),
+    )
+    if each(false, true) {
+      expect ask("LOAD zamek\n{castle_text}\nEND") == "OK"
+      report("ania", "1 scene karczma")
+    }
+
+    for i, request in ["STATUS", "STORIES", "SCENES zamek", "TREE zamek ania 1"] {
+      reply = write_bytes("stranger-{i}", "{greeting}{request}\n", 10s)
+      expect reply.bytes() == expected and reply.is_closed()
+    }
+  })
+}
+
+test "a report is saved only if it has the builds' key" {
+  with_castle(() => {
+    key = each("", "{writer_token}", "{build_key}x", "{build_key[1..]}")
+    send_datagram("stranger", "{key} zamek ania 1\n1 scene las")
+    report("ania", "1 scene karczma")
+    expect ask("TREE zamek ania 1") == "OK 1\nkept 1 scene karczma"
+  })
+}
+
 // ## Loading stories
 
 test "a loaded story survives a power failure, and is never replaced" {

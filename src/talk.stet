@@ -5,6 +5,7 @@ import server/auth_throttle
 import server/config
 import server/listener
 import server/rules
+import server/saved_state
 import ./collector { Counters }
 import ./names
 import ./queries
@@ -23,6 +24,17 @@ pub const options: listener.Options = listener.Options {
 }
 
 pub fn handle_connection(edit connection: listener.Connection, writers: config.Tokens) {
+  // Nothing is read or changed for a client until its token has been accepted, so no reply to a
+  // stranger can depend on a story or a report.
+  claim before run_commands(_) {
+    any auth_throttle.verify_token_text(_, _, tokens) returned outcome {
+      outcome is :valid(_) and identical(tokens, writers)
+    }
+  }
+
+  claim never uses saved_state.Store except [run_commands]
+  claim never uses Counters except [run_commands]
+
   connection.mark_idle()
   ["AUTH", token] =
     read_line(edit connection).words().list() else return connection.send("ERR sign_in_first\n")
