@@ -1,7 +1,7 @@
 // These tests run the real main on a simulated network, disk and clock.
 import tasks
 import server/scenarios {
-  close, power_loss, send_sigterm, set_disk_fault, start, udp_connect_to, write_bytes,
+  close, power_loss, send_sigterm, set_disk_fault, start, udp_connect_to, wait, write_bytes,
 }
 import ./samples { castle_text }
 
@@ -136,6 +136,26 @@ test "a line that's too long or isn't a command closes the connection" {
   })
 }
 
+test "a writer isn't told OK for a story that the disk couldn't take" {
+  with_server(() => {
+    set_disk_fault(:full)
+    expect ask("LOAD demo\nscene a\nEND\nSTORIES") == "ERR try_later\nOK 0"
+
+    set_disk_fault(:ok)
+    expect ask("LOAD demo\nscene b\nEND\nUNREACHED demo") == "OK\nOK 1\nb"
+  })
+}
+
+test "ten idle minutes close a writer's connection" {
+  with_server(() => {
+    expect write_bytes("ola", "AUTH {writer_token}\n", 10s).bytes() == "OK\n"
+    wait(590s)
+    expect write_bytes("ola", "STORIES\n", 10s).bytes() == "OK 0\n"
+    wait(610s)
+    expect write_bytes("ola", "", 1s).is_closed()
+  })
+}
+
 // ## Collecting reports
 
 test "STATUS shows what became of each datagram" {
@@ -205,6 +225,26 @@ test "whatever fails, a datagram is saved whole or not at all, and what a writer
     whole = "OK 2\n1 scene karczma\n2 choice karczma las"
     afterward = ask("ROUTE zamek ania 1", "reader")
     expect afterward == whole or (afterward == "ERR unknown_playthrough" and seen != whole)
+  })
+}
+
+test "after a power failure, a late report still joins the branch that it was made on" {
+  with_castle(() => {
+    report("ania", "4 reload karczma 2 0; 5 choice karczma rzeka las")
+    seen = ask("TREE zamek ania 1")
+    power_loss()
+    start([])
+    expect ask("TREE zamek ania 1") == seen
+
+    report("ania", "1 scene karczma; 3 choice karczma las")
+    expect ask("TREE zamek ania 1") == """
+      OK 5
+      kept 1 scene karczma
+      kept 2 save karczma recovered
+      undone 3 choice karczma las
+      kept 4 reload karczma 2
+      kept 5 choice karczma rzeka
+      """
   })
 }
 

@@ -92,6 +92,7 @@ test "a question about something that doesn't exist is refused" {
   expect ask(state, "TREE młyn ania 1") fails :unknown_story
   expect ask(state, "ROUTE zamek ania 2") fails :unknown_playthrough
   expect ask(state, "ROUTE zamek ania") fails :bad_arguments
+  expect ask(state, each("STORIES zamek", "CHOICES", "SCENES zamek ania")) fails :bad_arguments
   expect ask(state, "ROUTE zamek ania ?") fails :bad_name
 }
 

@@ -68,6 +68,17 @@ def send(tester, lines):
                 time.sleep(0.002)
 
 
+def check_story_limits():
+    """A story may have 200,000 lines and 16 MiB, not counting line ends, and no more."""
+    most_lines = "scene a\n" + "#\n" * 199_999
+    most_bytes = "scene a".ljust(512) + "\n" + ("#" * 512 + "\n") * 32_767
+    for story in most_lines, most_bytes:
+        assert ask(f"LOAD granica\n{story}END") == []
+        with socket.create_connection(("127.0.0.1", PORT), timeout=60) as connection:
+            connection.sendall(f"AUTH {TOKEN}\nLOAD granica\n{story}#\n".encode())
+            assert connection.makefile().read() == "OK\nERR too_long\n"
+
+
 def main():
     # The scenes form a ring. Each also leads back to four earlier ones, so filling a gap explores
     # the whole story behind the tester, which is the slowest case.
@@ -120,6 +131,8 @@ def main():
         server = start_server()
         print(f"restarted in {time.monotonic() - began:.2f} s")
         assert saved_count() == REPORTS and ask("SCENES epos") == before
+
+        check_story_limits()
 
         server.terminate()
         assert server.wait(30) == 0
