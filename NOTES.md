@@ -1,6 +1,10 @@
 # Notes
 
 ## Open questions about the spec
+- **Should rules 3 and 5 hold for a faulty build too?** Today they rely on a build that repeats its
+  reloads and matches the story, as README.md spells out. Otherwise a reload can be refused, and the
+  choice that it undid counts as kept. Accepting a late reload would help only when it does arrive, and
+  would take away the `conflict` in STATUS that gives such a build away.
 - **What is "popularity"?** Here it's the testers who kept a choice on a final route, out of the
   testers who were offered it. Counting everyone who tried it would make a choice that all of them
   regret look popular. That count is shown too, as `taken`.

@@ -144,6 +144,37 @@ test "UNDONE ranks the choices that were taken back, and leaves out the unsure" 
   ]
 }
 
+// ## What README.md says the rules assume of a build
+
+// The tester saves in `a` and takes `x`. Returns the choices' counts after some more datagrams.
+fn choices_after(datagrams: [Str]) -> List<Text> {
+  var state = State.new()
+  _ = state.add_story("zamek", samples.story_of("scene a\nchoice x a\nchoice y a"))
+  _ = state.add_reports(datagram_of("1 scene a x y; 2 save a; 3 choice a x y"))
+  for lines in datagrams { _ = state.add_reports(datagram_of(lines)) }
+
+  choice_rows(state, "zamek")
+    .map(row => "{row.choice} kept={row.counts.kept} undone={row.counts.undone}")
+}
+
+test "if a build repeats its reload, the reload's own datagram may be early, late or lost" {
+  (reload, repeat) = ("4 reload a 2 0", "4 reload a 2 0; 5 choice a y x")
+  counts =
+    each(choices_after([reload, repeat]), choices_after([repeat, reload]), choices_after([repeat]))
+  expect counts == ["x kept=0 undone=1", "y kept=1 undone=0"]
+}
+
+test "if a build doesn't repeat its reload, whichever arrives first stands" {
+  (reload, choice) = ("4 reload a 2 0", "5 choice a y x")
+  expect choices_after([reload, choice]) == ["x kept=0 undone=1", "y kept=0 undone=0"]
+  expect choices_after([choice, reload]) == ["x kept=1 undone=0", "y kept=1 undone=0"]
+}
+
+test "a reload in a scene that the story lacks undoes nothing" {
+  expect choices_after(["4 reload b 2 0; 5 choice a y x"])
+    == ["x kept=1 undone=0", "y kept=0 undone=0"]
+}
+
 // ## Scenes
 
 test "a scene is reached by a report or by inference, even on an undone branch" {
