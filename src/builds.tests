@@ -64,7 +64,8 @@ pub fn play(edit rng: Rng) -> Playtest {
     for name in playthrough_names.first_items(rng.below(4)) {
       var build = Build {}
       build.enter(exits, 0, edit rng)
-      for _ in 0..rng.below(40) { build.take_turn(exits, edit rng) }
+      is_hesitant = rng.below(2) == 0
+      for _ in 0..rng.below(40) { build.take_turn(exits, is_hesitant, edit rng) }
 
       datagrams = surviving_datagrams(build.sent, edit rng)
       for numbers in datagrams {
@@ -102,12 +103,15 @@ fn surviving_datagrams(sent: [Sent], edit rng: Rng) -> List<List<Int>> {
 
 type Build { scene: Int = 0, branch: Int = 0, route: List<Int> = [], sent: List<Sent> = [] }
 
-fn Build.take_turn(edit self, exits: Exits, edit rng: Rng) {
-  roll = rng.below(6)
+// A hesitant tester keeps saving, and reloading their latest save. So their final route often runs
+// through a branch that's short enough to be lost whole.
+fn Build.take_turn(edit self, exits: Exits, is_hesitant: Bool, edit rng: Rng) {
+  roll = rng.below(if is_hesitant { 3 } else { 6 })
   saves = @sent.filter(report => report.act is :save)
   if roll == 0 {
     @send(:save, "save s{@scene}")
-  } else if roll == 1 and rng.choice(saves) is some(save) {
+  } else if roll == 1
+      and rng.choice(saves.last_items(if is_hesitant { 1 } else { saves.size })) is some(save) {
     @scene = save.scene
     @route = save.route
     @branch = @sent.size + 1

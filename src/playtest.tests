@@ -158,3 +158,15 @@ test "each count is exactly the model's" (seed: u64) {
   expect ask(state, "UNREACHED").map(scene => "{scene} reported=0 inferred=0")
     == scenes.filter(line => line.ends_with(" reported=0 inferred=0"))
 }
+
+// The tests above would pass without trying the hard cases, if the playtests didn't have them.
+test "at least a quarter of the playtests have each kind of step" {
+  shown = List.filled_by(40, seed => {
+    (playtest, state) = played(u64(seed))
+    playtest.playthroughs.flat_map(each => ask_about(state, "TREE", each)).join("\n")
+  })
+
+  for word in ["undone", "inferred", "recovered", "unsure", "unknown"] {
+    expect shown.count(trees => trees.contains(word)) >= 10
+  }
+}

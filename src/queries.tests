@@ -87,6 +87,11 @@ test "a branch whose reload was lost isn't joined to the one before it" {
   ]
 }
 
+test "a route leaves out a choice that's unsure" {
+  state = state_after([("ania", "1", "2 choice karczma las; 20 reload brama 15 4; 21 scene wieża")])
+  expect ask(state, "ROUTE zamek ania 1") == ["- unknown", "21 scene wieża"]
+}
+
 test "a question about something that doesn't exist is refused" {
   state = state_after([("ania", "1", "1 scene karczma")])
   expect ask(state, "TREE młyn ania 1") fails :unknown_story
