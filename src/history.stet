@@ -101,7 +101,6 @@ pub proof fn compare_reloads(played: [Report], from: Int, to: Int) {
   }
 
   if from < to {
-    prove is_truthful(played, to - 1)
     reload_is_earlier(played, from)
     compare_reloads(played, from, to - 1)
   }
@@ -111,8 +110,6 @@ proof fn reload_is_earlier(played: [Report], number: Int) {
   require is_history(played), 1 <= number <= played.size
   decreases number
   claim if played[number - 1].latest_reload is some(reload) { reload <= number }
-
-  prove is_truthful(played, number - 1)
 
   if number > 1 { reload_is_earlier(played, number - 1) }
 }

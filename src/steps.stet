@@ -26,9 +26,6 @@ pub fn of(story: Story, links: Links, tree: Tree) -> List<(Fate, Step)> {
 
   var steps = List<(Fate, Step)>()
   for at, node in tree.nodes {
-    invariant known_count(steps) == at and are_steps_of(story, tree, steps)
-    invariant every done in 0..at { steps.has((tree.fates[done], :known(tree.nodes[done]))) }
-
     fate = tree.fates[at]
     for step in gap_before(story, links, tree, at) {
       invariant known_count(steps) == at and are_steps_of(story, tree, steps)

@@ -62,6 +62,7 @@ pub fn grow(reports: [(Number, Report)]) -> Tree {
       }
     }
   } by {
+    // Every node was really played, so the fates can be followed back from the latest one.
     nodes_were_played(played, reports, nodes)
     fates_are_true(played, nodes, fates, nodes.size - 1)
   }
@@ -133,16 +134,8 @@ fn with_recovered_saves(reports: [(Number, Report)]) -> List<Node> {
 
   var nodes = reports.map(((number, report)) => Node { number, report })
   var known = Set.of(nodes.map(node => node.number))
-  for at, (_, reload) in reports {
+  for (_, reload) in reports {
     invariant every number: Number { known.has(number) == has_number(nodes, number) }
-    invariant every (number, report) in reports {
-      known.has(number) and nodes.has(Node { number, report })
-    }
-
-    invariant every (_, report) in reports[..at] {
-      if report.event is :reload(save) { known.has(save.number) }
-    }
-
     invariant every node in nodes { comes_from(node, reports) }
     invariant if reports.all_distinct(each => each.0) { nodes.all_distinct(node => node.number) }
 

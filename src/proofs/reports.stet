@@ -31,8 +31,6 @@ proof fn line_was_played(played: [Report], lines: [(Number, Report)], at: Int) {
   decreases at
   claim history.was_played(played, lines[at].0, lines[at].1)
 
-  prove history.is_truthful(played, lines[at].0 - 1) and history.is_truthful(played, 0)
-
   if at == 0 {
     history.compare_reloads(played, 1, lines[at].0)
   } else {

@@ -17,13 +17,6 @@ proof fn nodes_were_played(played: [Report], reports: [(Number, Report)], nodes:
   require holds_just(nodes, reports), is_in_order(nodes), nodes.all_distinct(node => node.number)
   claim is_tree_of(played, nodes)
   claim nodes.size > 0 and nodes[nodes.size - 1].number == reports[reports.size - 1].0
-
-  prove every (number, _) in reports { history.is_truthful(played, number - 1) }
-  prove every node in nodes {
-    was_played(played, node.number, node.report) and node.number <= reports[reports.size - 1].0
-  }
-
-  prove has_number(nodes, reports[reports.size - 1].0)
 }
 
 // The true route to a node goes through its parent, and through no node in between. A parent is
@@ -39,12 +32,7 @@ proof fn origin_is_true(played: [Report], nodes: [Node], at: Size) {
     :unknown => at > 0 and hides_reload(played, nodes, nodes[at - 1].number, nodes[at].number)
   }
 
-  prove history.is_truthful(played, nodes[at].number - 1)
-
-  if nodes[at].report.event is :reload(save) {
-    prove has_number(nodes, save.number)
-    prove origin_of(nodes, at) is :after(parent) and nodes[parent].number == save.number
-  } else if at > 0 {
+  if at > 0 {
     history.compare_reloads(played, nodes[at - 1].number, nodes[at].number)
   }
 }
