@@ -14,11 +14,12 @@ import ./collector { Counters, Waiting }
 import ./state { database }
 import ./talk
 
-// There's no way to a story but a writer's commands, which handle_connection guards.
+// There's no way to a story or STATUS but a writer's commands, which handle_connection guards.
 claim never uses talk.run_commands except [talk.handle_connection]
 claim never uses saved_state.Database.state except [talk.run_commands]
 claim never uses saved_state.Database.change except [talk.run_commands, collector.save]
 claim never uses state.State.add_story except [talk.run_commands]
+claim never uses Counters.lines except [talk.run_commands]
 
 // Whoever sends a datagram learns nothing.
 claim never uses Udp.send
