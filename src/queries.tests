@@ -149,7 +149,7 @@ test "UNDONE ranks the choices that were taken back, and leaves out the unsure" 
   ]
 }
 
-// ## What README.md says the rules assume of a build
+// ## Builds that are careless, or ahead of the story
 
 // The tester saves in `a` and takes `x`. Returns the choices' counts after some more datagrams.
 fn choices_after(datagrams: [Str]) -> List<Text> {
@@ -169,15 +169,17 @@ test "if a build repeats its reload, the reload's own datagram may be early, lat
   expect counts == ["x kept=0 undone=1", "y kept=1 undone=0"]
 }
 
-test "if a build doesn't repeat its reload, whichever arrives first stands" {
+test "a reload undoes a choice even if a later report arrives without it, and first" {
   (reload, choice) = ("4 reload a 2 0", "5 choice a y x")
-  expect choices_after([reload, choice]) == ["x kept=0 undone=1", "y kept=0 undone=0"]
-  expect choices_after([choice, reload]) == ["x kept=1 undone=0", "y kept=1 undone=0"]
+  expect choices_after([choice, reload]) == ["x kept=0 undone=1", "y kept=1 undone=0"]
+  expect choices_after([reload, choice]) == ["x kept=0 undone=1", "y kept=1 undone=0"]
 }
 
-test "a reload in a scene that the story lacks undoes nothing" {
-  expect choices_after(["4 reload b 2 0; 5 choice a y x"])
-    == ["x kept=1 undone=0", "y kept=0 undone=0"]
+test "a reload undoes a choice even if the story lacks the scene that it returns to" {
+  expect choices_after([
+    "4 scene a x y; 5 save obóz; 6 scene a x y; 7 choice a y x",
+    "8 reload obóz 5 0; 9 scene a x y; 10 choice a x y",
+  ]) == ["x kept=1 undone=0", "y kept=0 undone=1"]
 }
 
 // ## Scenes
