@@ -1,5 +1,5 @@
 // Compares the server's answers with what simulated testers really did.
-import random
+import random { Rng }
 import ./builds { Delivery, Exits, Playtest, Playthrough, true_route }
 import ./model
 import ./queries
@@ -157,6 +157,38 @@ test "each count is exactly the model's" (seed: u64) {
   expect ask(state, "SCENES") == scenes
   expect ask(state, "UNREACHED").map(scene => "{scene} reported=0 inferred=0")
     == scenes.filter(line => line.ends_with(" reported=0 inferred=0"))
+}
+
+// This build sends each report alone, and has a scene that the story lacks. Nothing is lost.
+fn tree_from_careless_build(exits: Exits, playthrough: Playthrough, edit rng: Rng) -> List<Text> {
+  var state = State.new()
+  _ = state.add_story("zamek", story_of(builds.story_text(exits)))
+
+  var lines = playthrough.sent.map(report => report.line.replace(" s7", " obóz"))
+  rng.shuffle(edit lines)
+  for line in lines {
+    _ = state.add_reports(datagram_of(line, "zamek {playthrough.tester} {playthrough.name}"))
+  }
+
+  ask_about(state, "TREE", playthrough)
+}
+
+test "if every reload arrives, a careless build's reports are marked truly, in any order" (
+  seed: u64,
+) {
+  var rng = random.new(seed)
+  playtest = builds.play(edit rng)
+  for playthrough in playtest.playthroughs {
+    tree = tree_from_careless_build(playtest.exits, playthrough, edit rng)
+    usable = playthrough.sent.filter(report => report.scene != 7 or report.act is :reload(_))
+    route = usable[usable.size - 1].route
+    for report in usable {
+      fate = if route.has(report.number) { "kept" } else { "undone" }
+      expect tree.any(line => line.starts_with("{fate} {report.number} "))
+    }
+
+    expect tree == tree_from_careless_build(playtest.exits, playthrough, edit rng)
+  }
 }
 
 // The tests above would pass without trying the hard cases, if the playtests didn't have them.

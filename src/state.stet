@@ -94,11 +94,16 @@ spec fn fits(story: Story, report: Report) -> Bool {
   }
 }
 
-spec fn State.can_take(self, datagram: Datagram) -> Bool {
-  @stories.row(datagram.playthrough.story) is some(story)
-    and (every (_, report) in datagram.reports { fits(story, report) })
+spec fn State.has_room_for(self, datagram: Datagram) -> Bool {
+  @stories.row(datagram.playthrough.story) is not none
     and @reports.count_in(:under(datagram.playthrough.story)) + datagram.reports.size
       <= max_reports_per_story
+}
+
+spec fn State.can_take(self, datagram: Datagram) -> Bool {
+  @has_room_for(datagram)
+    and @stories.row(datagram.playthrough.story) is some(story)
+    and every (_, report) in datagram.reports { fits(story, report) }
 }
 
 pub fn State.add_batch(edit self, batch: [Datagram]) -> List<List<Outcome>> {
@@ -134,6 +139,14 @@ pub fn State.add_reports(edit self, datagram: Datagram) -> List<Outcome> {
       every (number, report) in datagram.reports {
         @report_at(datagram.playthrough, number) == report
       }
+    }
+  }
+
+  // Without its reload, an undone choice would count as kept. So whatever the build has sent, a
+  // reload is turned away only for lack of a story or of room, or because its number is taken.
+  claim if (old self).has_room_for(datagram) {
+    every (number, report) in datagram.reports {
+      if report.event is :reload(_) { @report_at(datagram.playthrough, number) is not none }
     }
   }
 
