@@ -35,6 +35,7 @@
 - Loading a save from an abandoned branch puts that branch back on the final route.
 - A report that names a scene or a choice that the story lacks is refused, and leaves a gap. So is one
   that contradicts an earlier arrival, or follows a refused reload. A malformed datagram is dropped whole.
+- A reload counts even if the story lacks its scene. The way into and out of that scene is a `jump`.
 - A reload that names a report that isn't a save is shown after `unknown`.
 - Reports that arrive before their story is loaded, or while the disk is full, are lost.
 - Names are case-sensitive, but it doesn't matter whether an accent is typed as a separate character.

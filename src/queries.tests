@@ -78,6 +78,18 @@ test "a move that the story doesn't allow is a jump, and nothing is inferred" {
   ]
 }
 
+test "the story has no way into or out of a scene that it lacks" {
+  expect tree_after("1 scene karczma; 4 reload obóz 3 0; 5 scene las") == [
+    "kept 1 scene karczma",
+    "kept - lost 1",
+    "kept - jump",
+    "kept 3 save obóz recovered",
+    "kept 4 reload obóz 3",
+    "kept - jump",
+    "kept 5 scene las",
+  ]
+}
+
 test "a branch whose reload was lost isn't joined to the one before it" {
   expect tree_after("1 scene karczma; 20 reload wieża 15 4") == [
     "unsure 1 scene karczma",

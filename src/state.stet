@@ -84,8 +84,9 @@ pub spec fn State.agrees_with(self, id: PlaythroughId, played: [Report]) -> Bool
   }
 }
 
-// The story has the scene and the choices that the report names.
+// The story has the scene and the choices that the report names. A reload needs neither.
 spec fn fits(story: Story, report: Report) -> Bool {
+  if report.event is :reload(_) { return true }
   story.scenes.get(report.scene) is some(scene) and match report.event {
     :scene(offered) => every choice in offered { scene.choices.has(choice) }
     :choice(taken, others) => scene.choices.has(taken)
@@ -208,8 +209,13 @@ fn State.add_report(
 
   claim not (result is :unknown_story | :skipped)
 
-  scene = story.scenes.get(report.scene) else return :unknown_scene
-  if not report.event.offered().all(choice => scene.choices.has(choice)) { return :unknown_choice }
+  // A reload undoes choices wherever it leads, so it's kept even if the story lacks its scene.
+  if report.event is not :reload(_) {
+    scene = story.scenes.get(report.scene) else return :unknown_scene
+    if not report.event.offered().all(choice => scene.choices.has(choice)) {
+      return :unknown_choice
+    }
+  }
 
   key: ReportKey = (id.story, id.tester, id.name, number)
   if @reports.get(key) is some(saved) {

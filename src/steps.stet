@@ -102,8 +102,8 @@ fn gap_before(story: Story, links: Links, tree: Tree, at: Size) -> List<Step> {
     step is not :known(_) and is_step_to(story, tree, at, tree.fates[at], step)
   }
 
-  from = match tree.origin(at) {
-    :start => Place.before(0)
+  start = match tree.origin(at) {
+    :start => some(Place.before(0))
     :after(parent) => place_after(story, tree.nodes[parent].report)
     :unknown => return [:unknown]
   }
@@ -111,7 +111,10 @@ fn gap_before(story: Story, links: Links, tree: Tree, at: Size) -> List<Step> {
   lost = tree.lost_before(at)
   steps: List<Step> = if lost > 0 { [:lost(lost)] } else { [] }
   report = tree.nodes[at].report
-  to = place_before(story, report)
+  goal = place_before(story, report)
+  if start == goal { return steps }
+
+  (some(from), some(to)) = (start, goal) else return steps + [:jump]
   scenes = gaps.fill(links, from, to, lost) else return steps + [:jump]
   proof names_are_unavoidable(
     story,
@@ -125,16 +128,19 @@ fn gap_before(story: Story, links: Links, tree: Tree, at: Size) -> List<Step> {
   steps + scenes.map(scene => Step.inferred(story.scenes.key_at(scene)))
 }
 
-fn place_before(story: Story, report: Report) -> Place {
-  claim is_place_before(story, report, result)
+// A reload, and the save that's recovered from it, may be in a scene that the story lacks. They
+// then have no place.
+fn place_before(story: Story, report: Report) -> Place? {
+  claim if result is some(place) { is_place_before(story, report, place) }
 
-  scene = story.id_of(report.scene)
-  if report.event is :scene(_) { :before(scene) } else { :inside(scene) }
+  scene = try story.scenes.position(report.scene)
+  if report.event is :scene(_) { Place.before(scene) } else { Place.inside(scene) }
 }
 
-fn place_after(story: Story, report: Report) -> Place {
-  claim is_place_after(story, report, result)
+fn place_after(story: Story, report: Report) -> Place? {
+  claim if result is some(place) { is_place_after(story, report, place) }
 
-  :choice(taken, _) = report.event else return :inside(story.id_of(report.scene))
-  :before(story.id_of(story.scenes[report.scene].choices[taken]))
+  scene = try story.scenes.position(report.scene)
+  :choice(taken, _) = report.event else return Place.inside(scene)
+  Place.before(story.id_of(story.scenes.value_at(scene).choices[taken]))
 }

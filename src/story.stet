@@ -15,7 +15,7 @@ pub data Scene {
 pub data Story { scenes: Map<Name, Scene> } where scenes.size > 0
 
 pub fn Story.id_of(self, scene: Name) -> SceneId {
-  @scenes.position(scene) else panic("links and reports are checked against the story's scenes")
+  @scenes.position(scene) else panic("links are checked against the story's scenes")
 }
 
 pub spec fn Story.leads_to(self, from: Name, to: Name) -> Bool {
