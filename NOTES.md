@@ -1,10 +1,6 @@
 # Notes
 
 ## Open questions about the spec
-- **Should rules 3 and 5 hold for a faulty build too?** Today they rely on a build that repeats its
-  reloads and matches the story, as README.md spells out. Otherwise a reload can be refused, and the
-  choice that it undid counts as kept. Accepting a late reload would help only when it does arrive, and
-  would take away the `conflict` in STATUS that gives such a build away.
 - **What is "popularity"?** Here it's the testers who kept a choice on a final route, out of the
   testers who were offered it. Counting everyone who tried it would make a choice that all of them
   regret look popular. That count is shown too, as `taken`.
@@ -34,7 +30,7 @@
   counts as both `undone` and `kept`.
 - Loading a save from an abandoned branch puts that branch back on the final route.
 - A report that names a scene or a choice that the story lacks is refused, and leaves a gap. So is one
-  that contradicts an earlier arrival, or follows a refused reload. A malformed datagram is dropped whole.
+  whose number a different report has, or that follows a refused reload. A malformed datagram is dropped whole.
 - A reload counts even if the story lacks its scene. The way into and out of that scene is a `jump`.
 - A reload that names a report that isn't a save is shown after `unknown`.
 - Reports that arrive before their story is loaded, or while the disk is full, are lost.

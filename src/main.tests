@@ -176,6 +176,18 @@ test "STATUS shows what became of each datagram" {
   })
 }
 
+test "STATUS gives away a build that doesn't repeat its reloads" {
+  with_castle(() => {
+    report("ania", "4 reload karczma 2 0")
+    report("ania", "5 choice karczma las")
+    expect ask("STATUS") == """
+      OK 2
+      reports reload_not_repeated count=1 latest=zamek/ania/1/5
+      reports saved count=1 latest=zamek/ania/1/4
+      """
+  })
+}
+
 test "a shutdown saves the reports that are waiting for the disk" {
   with_castle(() => {
     set_disk_fault(:slow(500ms))

@@ -65,11 +65,12 @@ pub fn State.add_story(edit self, name: Name, story: Story) -> Loading {
 
 pub type Outcome =
   | saved
-  | repeated  // It had been saved already.
+  | reload_not_repeated  // It's saved, but it or its neighbor was sent without its reload.
+  | repeated             // It had been saved already.
   | unknown_story
   | unknown_scene
   | unknown_choice
-  | conflict  // It contradicts a report that was saved earlier.
+  | conflict  // A different report has its number.
   | story_full
   | skipped  // It follows a reload that was refused.
 
@@ -177,7 +178,10 @@ pub fn State.add_reports(edit self, datagram: Datagram) -> List<Outcome> {
       @add_report(story, datagram.playthrough, number, report)
     }
 
-    if is_reload { has_reload_failed = not (outcome is :saved | :repeated) }
+    if is_reload {
+      has_reload_failed = not (outcome is :saved | :reload_not_repeated | :repeated)
+    }
+
     outcomes.push(outcome)
   }
 
@@ -192,18 +196,22 @@ fn State.add_report(
   report: Report,
 ) -> Outcome {
   claim @reports.differs_only_at(old @reports, (id.story, id.tester, id.name, number))
-  claim if result is :saved {
-    (old self).report_at(id, number) is none
+  claim if result is :saved | :reload_not_repeated {
+    (old self).report_at(id, number) is none and @report_at(id, number) == report
   } else {
     identical(self, old self)
   }
 
-  claim if result is :saved | :repeated { @report_at(id, number) == report }
+  claim if result is :repeated | :conflict {
+    @report_at(id, number) is some(saved)
+      and (result is :repeated) == (saved.scene == report.scene and saved.event == report.event)
+  }
+
   claim (result is :unknown_scene | :unknown_choice) == not fits(story, report)
   claim if result is :story_full { @reports.count_in(:under(id.story)) >= max_reports_per_story }
-  claim if result is :conflict {
+  claim if result is :conflict | :reload_not_repeated {
     every played: [Report] {
-      not (@agrees_with(id, played) and was_played(played, number, report))
+      not ((old self).agrees_with(id, played) and was_played(played, number, report))
     }
   }
 
@@ -219,22 +227,35 @@ fn State.add_report(
 
   key: ReportKey = (id.story, id.tester, id.name, number)
   if @reports.get(key) is some(saved) {
-    return if saved == report { :repeated } else { :conflict }
+    is_same = saved.scene == report.scene and saved.event == report.event
+    return if is_same { :repeated } else { :conflict }
   }
 
+  if @report_count(id.story) >= max_reports_per_story { return :story_full }
+
+  is_consistent = @agrees_with_neighbors(id, number, report)
+  @reports.insert(key, report)
+  if is_consistent { :saved } else { :reload_not_repeated }
+}
+
+// A build that doesn't repeat its reloads does no harm until one is lost, and then nothing shows
+// it. This gives it away sooner.
+fn State.agrees_with_neighbors(self, id: PlaythroughId, number: Number, report: Report) -> Bool {
+  claim every played: [Report] {
+    if @agrees_with(id, played) and was_played(played, number, report) { result }
+  }
+
+  key: ReportKey = (id.story, id.tester, id.name, number)
   playthrough = (id.story, id.tester, id.name)
   earlier = @reports.all().under(playthrough).before(key).reversed().limit(1).to_list()
   later = @reports.all().under(playthrough).after(key).limit(1).to_list()
-  if earlier is [(at, other)] and not agree(number, report, at.3, other) { return :conflict }
-  if later is [(at, other)] and not agree(number, report, at.3, other) { return :conflict }
-
-  if @report_count(id.story) >= max_reports_per_story { return :story_full }
-  @reports.insert(key, report)
-  :saved
+  if earlier is [(at, other)] and not agree(number, report, at.3, other) { return false }
+  if later is [(at, other)] and not agree(number, report, at.3, other) { return false }
+  true
 }
 
-// Two reports have to name the same latest reload, unless one names a reload that came after the
-// other. So a gap can hide a reload only if it ends at another.
+// If a build repeats its reloads, two reports name the same latest one, unless one of them names a
+// reload that came after the other.
 fn agree(number: Number, report: Report, other_number: Number, other: Report) -> Bool {
   claim every played: [Report] {
     if is_history(played)

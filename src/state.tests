@@ -62,12 +62,16 @@ test "of two different reports with one number, the first to arrive stands" {
   expect outcomes_after(["1 scene las", "1 scene most"]) == [:conflict]
 }
 
-test "reports that disagree about the latest reload are refused, whichever comes first" {
-  expect outcomes_after(["5 reload las 2 0", "6 scene most"]) == [:conflict]
-  expect outcomes_after(["6 scene most", "5 reload las 2 0"]) == [:conflict]
+test "reports that disagree about the latest reload are saved, and pointed out" {
+  expect outcomes_after(["5 reload las 2 0", "6 scene most"]) == [:reload_not_repeated]
+  expect outcomes_after(["6 scene most", "5 reload las 2 0"]) == [:reload_not_repeated]
   expect outcomes_after(["8 reload las 2 0", "5 reload las 2 0; 9 scene most"])
-    == [:saved, :conflict]
+    == [:saved, :reload_not_repeated]
   expect outcomes_after(["8 reload las 2 0", "5 reload las 2 0; 7 scene most"]) == [:saved, :saved]
+}
+
+test "a report that's repeated without its reload is still a repeat" {
+  expect outcomes_after(["5 reload las 2 0; 6 scene most", "6 scene most"]) == [:repeated]
 }
 
 test "a report is never saved without the reload that it follows" {
@@ -98,23 +102,30 @@ fn name_their_reloads(saved: [(Number, Report)]) -> Bool {
   })
 }
 
-test "a new report is refused just when some report would name the wrong reload" (seed: u64) {
+test "a new report is always saved, and the first to name a wrong reload is pointed out" (
+  seed: u64,
+) {
   var rng = random.new(seed), state = state_with_castle(), saved = List<(Number, Report)>()
   for _ in 0..12 {
     datagram = careless_datagram(edit rng)
     for at, outcome in state.add_reports(datagram) {
       line = datagram.reports[at]
-      is_acceptable = saved.all(each => each.0 != line.0) and name_their_reloads(saved + [line])
-      match outcome {
-        :saved => expect is_acceptable
-        :repeated => expect saved.has(line)
-        :skipped => expect datagram.reports[..at].any(
+      is_skipped = line.1.event is not :reload(_)
+        and datagram.reports[..at].any(
           each => each.0 == line.1.latest_reload and not saved.has(each)
         )
-        else => expect outcome == :conflict and not is_acceptable and not saved.has(line)
-      }
+      if is_skipped {
+        expect outcome == :skipped
+      } else if saved.first_where(each => each.0 == line.0) is some((_, first)) {
+        expect outcome == if first.event == line.1.event { :repeated } else { :conflict }
+      } else {
+        expect outcome is :saved | :reload_not_repeated
+        if name_their_reloads(saved) {
+          expect (outcome is :saved) == name_their_reloads(saved + [line])
+        }
 
-      if outcome is :saved { saved.push(line) }
+        saved.push(line)
+      }
     }
   }
 

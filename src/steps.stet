@@ -49,22 +49,26 @@ spec fn are_steps_of(story: Story, tree: Tree, steps: [(Fate, Step)]) -> Bool {
 spec fn is_step_to(story: Story, tree: Tree, at: Int, fate: Fate, step: Step) -> Bool {
   0 <= at < tree.nodes.size and fate == tree.fates[at] and match step {
     :known(node) => node == tree.nodes[at]
-    :inferred(scene) => may_infer(story, tree.nodes.get(at - 1), tree.nodes[at], scene)
+    :inferred(scene) => may_infer(story, tree.nodes[..at], tree.nodes[at], scene)
     :lost(_) | :jump | :unknown => true
   }
 }
 
-// Reports are missing between the nodes, the second carries on the first one's branch, and every
-// route between them enters the scene. With no `from`, the routes are from the story's start.
-spec fn may_infer(story: Story, from: Node?, to: Node, scene: Name) -> Bool {
+// Reports are missing just before the node, it carries on the previous one's branch, and every
+// route between the two enters the scene. The first node's routes are from the story's start.
+spec fn may_infer(story: Story, earlier: [Node], to: Node, scene: Name) -> Bool {
+  from = earlier.last()
   to.number > (from?.number else 0) + 1
     and to.report.event is not :reload(_)
-    and (if from is some(node) {
-      node.report.latest_reload == to.report.latest_reload
-    } else {
-      true
-    })
+    and not follows_lost_reload(earlier, to)
     and is_unavoidable(story, from?.report, to.report, scene)
+}
+
+spec fn follows_lost_reload(earlier: [Node], node: Node) -> Bool {
+  earlier.last() is some(previous)
+    and node.report.latest_reload is some(reload)
+    and reload != previous.report.latest_reload
+    and every each in earlier { each.number != reload }
 }
 
 // If `to` reports entering a scene, that entry isn't part of the gap.

@@ -154,14 +154,23 @@ fn origin_of(nodes: [Node], at: Size) -> Origin {
 
   report = nodes[at].report
   if report.event is :reload(save) {
-    parent = nodes[..at].partition_point(node => node.number < save.number)
-    is_a_save =
-      parent < at and nodes[parent].number == save.number and nodes[parent].report.event is :save
-    return if is_a_save { :after(parent) } else { :unknown }
+    parent = position_of(nodes[..at], save.number) else return :unknown
+    return if nodes[parent].report.event is :save { :after(parent) } else { :unknown }
   }
 
   if at == 0 { return :start }
-  if nodes[at - 1].report.latest_reload == report.latest_reload { :after(at - 1) } else { :unknown }
+
+  // The reports of one branch name different reloads if a build doesn't always repeat them. So a
+  // new branch begins here only if the reload that's named is missing.
+  begins_branch = report.latest_reload is some(reload)
+    and reload != nodes[at - 1].report.latest_reload
+    and position_of(nodes[..at], reload) is none
+  if begins_branch { :unknown } else { :after(at - 1) }
+}
+
+fn position_of(nodes: [Node], number: Number) -> Size? {
+  at = nodes.partition_point(node => node.number < number)
+  if at < nodes.size and nodes[at].number == number { at } else { none }
 }
 
 // Going back from a node on the final route, its parent is kept and all that's passed over is
