@@ -216,6 +216,11 @@ test "a scene is reached by a report or by inference, even on an undone branch" 
   expect ask(state_after([]), "UNREACHED zamek").size == 8
 }
 
+test "the only way to a save is reached, even if a reload was lost on the way" {
+  state = state_after([("ania", "1", "1 scene karczma; 20 reload wieża 15 4")])
+  expect ask(state, "UNREACHED zamek") == ["las", "rzeka", "loch", "skarbiec"]
+}
+
 // ## What has been collected
 
 test "stories and playthroughs are listed by name" {
