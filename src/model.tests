@@ -62,7 +62,7 @@ fn inferred(exits: Exits, playthrough: Playthrough, report: Sent) -> List<Int> {
   scenes
 }
 
-fn reachable(exits: Exits, entries: [Int], avoided: Int) -> Set<Int> {
+pub fn reachable(exits: Exits, entries: [Int], avoided: Int) -> Set<Int> {
   var reached = Set.of(entries)
   for _ in 0..exits.size {
     for scene in reached.keys().filter(each => each != avoided) {

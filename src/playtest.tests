@@ -79,6 +79,34 @@ test "an inferred scene was really entered, in that gap and in that order" (seed
   }
 }
 
+// One long outage loses all but the first few reports and the last reload's datagram.
+fn after_outage(playthrough: Playthrough, edit rng: Rng) -> Playthrough? {
+  reload = try playthrough.sent.last_where(report => report.act is :reload(_))
+  first = playthrough.sent[..rng.below(min(reload.number, 8))]
+  Playthrough { ..playthrough, arrived: first + [reload] }
+}
+
+test "after an outage, a tree still has each scene that there's no getting around" (seed: u64) {
+  var rng = random.new(seed)
+  playtest = builds.play(edit rng)
+  for whole in playtest.playthroughs {
+    playthrough = after_outage(whole, edit rng) else continue
+    lines = playthrough.arrived.map(report => report.line).join(";")
+    var state = State.new()
+    collect(edit state, "zamek", playtest.exits, [
+      Delivery { tester: whole.tester, playthrough: whole.name, lines },
+    ])
+
+    tree = ask_about(state, "TREE", playthrough)
+    for scene in 0..builds.scene_count {
+      around = model.reachable(playtest.exits, [0], scene)
+      if playthrough.arrived.any(report => not around.has(report.scene)) {
+        expect tree.any(line => line.words().has("s{scene}"))
+      }
+    }
+  }
+}
+
 fn count_in(line: Str, label: Str) -> Int {
   line.words().filter_map(word => word.strip_prefix("{label}=")?.to_int())[0]
 }
