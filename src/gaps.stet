@@ -40,27 +40,44 @@ pub spec fn no_route_avoids(links: Links, from: Place, to: Place, inferred: [Sce
   }
 }
 
-// Returns the scenes that every route between two places enters, in order. Returns none if no route
-// is short enough for the reports that were lost, as after a debug jump, since then the story's
-// graph says nothing about where the tester went.
-pub fn fill(links: Links, from: Place, to: Place, lost: Int) -> List<SceneId>? {
+// Returns the scenes that every route to a place enters, in order, whichever of the starts it's
+// from. Returns none if no route is short enough for the reports that were lost, as after a debug
+// jump, since then the story's graph says nothing about where the tester went.
+pub fn fill(links: Links, starts: [Place], to: Place, lost: Int) -> List<SceneId>? {
   // A scene is inferred only when no route avoids it.
-  claim if result is some(inferred) { no_route_avoids(links, from, to, inferred) }
-
-  // The tester may have stayed where they were, and no scene is missing if no report is.
-  claim if result is some(inferred) and (from == to or lost <= 0) { inferred.is_empty() }
-
-  if from == to { return List<SceneId>() }
-  entries: List<SceneId> = match from {
-    :before(scene) => [scene]
-    :inside(scene) => links[scene]
+  claim if result is some(inferred) {
+    every from in starts { no_route_avoids(links, from, to, inferred) }
   }
 
+  // The tester may have stayed where they were, and no scene is missing if no report is.
+  claim if result is some(inferred) and (starts.has(to) or lost <= 0) { inferred.is_empty() }
+
+  if starts.has(to) { return List<SceneId>() }
+  entries = entries_from(links, starts)
   match to {
     :before(goal) => unavoidable(links, entries, try shortest_route(links, entries, goal, lost + 1))
     :inside(goal) =>
       unavoidable(links, entries, try shortest_route(links, entries, goal, lost)) + [goal]
   }
+}
+
+// The scenes that can be entered next.
+fn entries_from(links: Links, starts: [Place]) -> List<SceneId> {
+  claim every from in starts {
+    every scene: SceneId {
+      if can_enter(links, from, scene) { result.has(scene) }
+    }
+  }
+
+  var entries = List<SceneId>()
+  for from in starts {
+    match from {
+      :before(scene) => entries.push(scene)
+      :inside(scene) => entries.extend(links[scene])
+    }
+  }
+
+  entries
 }
 
 // Returns a route from one of the entries to the goal, including both, if one has at most that

@@ -39,6 +39,7 @@ fn gap(playthrough: Playthrough, report: Sent) -> List<Sent> {
 
 // Of the scenes that were really entered in a gap, those without which there's no way across it.
 fn inferred(exits: Exits, playthrough: Playthrough, report: Sent) -> List<Int> {
+  if is_adrift(playthrough, report) { return inferred_adrift(exits, playthrough, report) }
   lost = gap(playthrough, report)
   first = lost.first() else return []
   entries: List<Int> = match playthrough.sent.get(first.number - 2) {
@@ -57,6 +58,23 @@ fn inferred(exits: Exits, playthrough: Playthrough, report: Sent) -> List<Int> {
     }
 
     if is_needed { scenes.push_unique(entered.scene) }
+  }
+
+  scenes
+}
+
+// Of the scenes that were really entered on the way to a report whose reload was lost, those
+// without which there's no way to it from the start or from any scene that's shown earlier.
+fn inferred_adrift(exits: Exits, playthrough: Playthrough, report: Sent) -> List<Int> {
+  shown = known(playthrough)
+    .filter(each => each.number < report.number)
+    .flat_map(each => inferred(exits, playthrough, each) + [each.scene])
+  if shown.has(report.scene) { return [] }
+
+  var scenes = List<Int>()
+  for scene in report.route.map(number => playthrough.sent[number - 1].scene) {
+    is_needed = scene == report.scene or not reachable(exits, shown + [0], scene).has(report.scene)
+    if is_needed and not shown.has(scene) { scenes.push_unique(scene) }
   }
 
   scenes

@@ -98,6 +98,7 @@ test "after an outage, a tree still has each scene that there's no getting aroun
     ])
 
     tree = ask_about(state, "TREE", playthrough)
+    expect tree == model.tree(playtest.exits, playthrough)
     for scene in 0..builds.scene_count {
       around = model.reachable(playtest.exits, [0], scene)
       if playthrough.arrived.any(report => not around.has(report.scene)) {

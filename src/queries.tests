@@ -94,6 +94,9 @@ test "a branch whose reload was lost isn't joined to the one before it" {
   expect tree_after("1 scene karczma; 20 reload wieża 15 4") == [
     "unsure 1 scene karczma",
     "kept - unknown",
+    "kept - inferred most",
+    "kept - inferred brama",
+    "kept - inferred wieża",
     "kept 15 save wieża recovered",
     "kept 20 reload wieża 15",
   ]
@@ -101,7 +104,21 @@ test "a branch whose reload was lost isn't joined to the one before it" {
 
 test "a route leaves out a choice that's unsure" {
   state = state_after([("ania", "1", "2 choice karczma las; 20 reload brama 15 4; 21 scene wieża")])
-  expect ask(state, "ROUTE zamek ania 1") == ["- unknown", "21 scene wieża"]
+  expect ask(state, "ROUTE zamek ania 1")
+    == ["- unknown", "- inferred most", "- inferred brama", "21 scene wieża"]
+}
+
+test "a lost reload doesn't make up the scenes that a debug jump skipped" {
+  expect tree_after("1 scene most; 20 reload brama 15 4") == [
+    "unsure - jump",
+    "unsure 1 scene most",
+    "kept - unknown",
+    "kept - inferred brama",
+    "kept 15 save brama recovered",
+    "kept 20 reload brama 15",
+  ]
+  expect tree_after("1 scene karczma; 20 reload skarbiec 15 4")[1..3]
+    == ["kept - unknown", "kept - jump"]
 }
 
 test "a question about something that doesn't exist is refused" {

@@ -13,7 +13,7 @@ pub type Step =
   | lost(count: Int)
   | inferred(Name)
   | jump     // The story has no way from the last step to the next in so few reports.
-  | unknown  // What led to the next step can't be told.
+  | unknown  // It can't be told where this branch began.
 
 // The steps are in the order that they were played, and a gap shares the fate of the node after it.
 pub fn of(story: Story, links: Links, tree: Tree) -> List<(Fate, Step)> {
@@ -24,15 +24,19 @@ pub fn of(story: Story, links: Links, tree: Tree) -> List<(Fate, Step)> {
   claim known_count(result) == tree.nodes.size and are_steps_of(story, tree, result)
   claim every at, node in tree.nodes { result.has((tree.fates[at], :known(node))) }
 
-  var steps = List<(Fate, Step)>()
+  var steps = List<(Fate, Step)>(), visited = Set<Name>()
   for at, node in tree.nodes {
+    invariant every earlier in tree.nodes[..at] { visited.has(earlier.report.scene) }
+
     fate = tree.fates[at]
-    for step in gap_before(story, links, tree, at) {
+    for step in gap_before(story, links, tree, at, visited) {
       invariant known_count(steps) == at and are_steps_of(story, tree, steps)
 
+      if step is :inferred(scene) { visited.add(scene) }
       steps.push((fate, step))
     }
 
+    visited.add(node.report.scene)
     steps.push((fate, :known(node)))
   }
 
@@ -54,14 +58,21 @@ spec fn is_step_to(story: Story, tree: Tree, at: Int, fate: Fate, step: Step) ->
   }
 }
 
-// Reports are missing just before the node, it carries on the previous one's branch, and every
-// route between the two enters the scene. The first node's routes are from the story's start.
+// Reports are missing, and every route to the node enters the scene. The routes are from the
+// previous node, or from the story's start for the first. A lost reload may have gone back to any
+// earlier point, so after one they're from all of those.
 spec fn may_infer(story: Story, earlier: [Node], to: Node, scene: Name) -> Bool {
+  if to.report.event is :reload(_) { return false }
+  if follows_lost_reload(earlier, to) {
+    return to.number > earlier.size + 1
+      and is_unavoidable(story, none, to.report, scene)
+      and every node in earlier {
+        is_unavoidable(story, Report { scene: node.report.scene, event: :save }, to.report, scene)
+      }
+  }
+
   from = earlier.last()
-  to.number > (from?.number else 0) + 1
-    and to.report.event is not :reload(_)
-    and not follows_lost_reload(earlier, to)
-    and is_unavoidable(story, from?.report, to.report, scene)
+  to.number > (from?.number else 0) + 1 and is_unavoidable(story, from?.report, to.report, scene)
 }
 
 spec fn follows_lost_reload(earlier: [Node], node: Node) -> Bool {
@@ -100,26 +111,32 @@ spec fn can_come_next(story: Story, from: Report?, scene: Name) -> Bool {
   story.scenes.get(report.scene) is some(left) and left.choices.get(taken) == scene
 }
 
-fn gap_before(story: Story, links: Links, tree: Tree, at: Size) -> List<Step> {
+// `visited` has the scenes of all the steps so far.
+fn gap_before(story: Story, links: Links, tree: Tree, at: Size, visited: Set<Name>) -> List<Step> {
   proved require story.has_links(links)
+  proved require every i in 0..min(at, tree.nodes.size) { visited.has(tree.nodes[i].report.scene) }
   claim every step in result {
     step is not :known(_) and is_step_to(story, tree, at, tree.fates[at], step)
   }
 
+  report = tree.nodes[at].report
   start = match tree.origin(at) {
     :start => some(Place.before(0))
     :after(parent) => place_after(story, tree.nodes[parent].report)
-    :unknown => return [:unknown]
+    :unknown if report.event is :reload(_) => return [:unknown]
+    :unknown => {
+      missing = tree.nodes[at].number - 1 - at
+      return [Step.unknown] + fill_from_anywhere(story, links, visited, report, missing)
+    }
   }
 
   lost = tree.lost_before(at)
   steps: List<Step> = if lost > 0 { [:lost(lost)] } else { [] }
-  report = tree.nodes[at].report
   goal = place_before(story, report)
   if start == goal { return steps }
 
   (some(from), some(to)) = (start, goal) else return steps + [:jump]
-  scenes = gaps.fill(links, from, to, lost) else return steps + [:jump]
+  scenes = gaps.fill(links, [from], to, lost) else return steps + [:jump]
   proof names_are_unavoidable(
     story,
     links,
@@ -130,6 +147,36 @@ fn gap_before(story: Story, links: Links, tree: Tree, at: Size) -> List<Step> {
     scenes,
   )
   steps + scenes.map(scene => Step.inferred(story.scenes.key_at(scene)))
+}
+
+// Fills the gap after a lost reload, which may have gone back to any scene so far, or to a save
+// that was lost on the way to one.
+fn fill_from_anywhere(
+  story: Story,
+  links: Links,
+  visited: Set<Name>,
+  report: Report,
+  lost: Int,
+) -> List<Step> {
+  proved require story.has_links(links)
+  claim every step in result {
+    step is :jump
+      or (step is :inferred(scene)
+        and lost > 0
+        and is_unavoidable(story, none, report, scene)
+        and every from in visited {
+          is_unavoidable(story, Report { scene: from, event: :save }, report, scene)
+        })
+  }
+
+  if visited.has(report.scene) { return [] }  // This is the usual case, and needs no search.
+
+  to = place_before(story, report) else return [:jump]
+  starts =
+    [Place.before(0)] + visited.filter_map(scene => Place.inside(try story.scenes.position(scene)))
+  scenes = gaps.fill(links, starts, to, lost) else return [:jump]
+  proof unavoidable_from_anywhere(story, links, visited, report, starts, to, scenes)
+  scenes.map(scene => Step.inferred(story.scenes.key_at(scene)))
 }
 
 // A reload, and the save that's recovered from it, may be in a scene that the story lacks. They

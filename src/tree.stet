@@ -21,6 +21,7 @@ pub type Fate =
 // The nodes are in order of their numbers, and each has a fate at the same position.
 pub type Tree { pub readonly nodes: List<Node>, pub readonly fates: List<Fate> }
   where fates.size == nodes.size
+  claim is_in_order(@nodes)
 
 // The reports have to be in order of their numbers.
 pub fn grow(reports: [(Number, Report)]) -> Tree {
@@ -47,7 +48,7 @@ pub fn grow(reports: [(Number, Report)]) -> Tree {
   }
 
   // The final route runs back from the latest node, from parent to parent.
-  claim is_in_order(result.nodes) and (result.nodes.is_empty() or result.fates.last() == :kept)
+  claim result.nodes.is_empty() or result.fates.last() == :kept
   claim every at in 0..result.nodes.size {
     if result.fates[at] is :kept { leads_back(result.fates, at, result.origin(at)) }
   }
@@ -169,6 +170,12 @@ fn origin_of(nodes: [Node], at: Size) -> Origin {
 }
 
 fn position_of(nodes: [Node], number: Number) -> Size? {
+  claim if result is some(at) {
+    at < nodes.size and nodes[at].number == number
+  } else {
+    not (is_in_order(nodes) and has_number(nodes, number))
+  }
+
   at = nodes.partition_point(node => node.number < number)
   if at < nodes.size and nodes[at].number == number { at } else { none }
 }

@@ -68,3 +68,46 @@ proof fn names_are_unavoidable(
     prove goal == :before(walk[walk.size - 1]) or goal == :inside(walk[walk.size - 1])
   }
 }
+
+proof fn unavoidable_from_anywhere(
+  story: Story,
+  links: Links,
+  visited: Set<Name>,
+  to: Report,
+  starts: [Place],
+  goal: Place,
+  inferred: [SceneId],
+) {
+  require story.has_links(links), is_place_before(story, to, goal)
+  require every start in starts { gaps.no_route_avoids(links, start, goal, inferred) }
+  require inferred.is_empty() or not starts.has(goal), starts.has(:before(0))
+  require every from in visited {
+    if story.scenes.has(from) { starts.has(:inside(position_of(story, from))) }
+  }
+
+  claim every id in inferred {
+    if id < story.scenes.size { is_unavoidable(story, none, to, story.scenes.key_at(id)) }
+  }
+
+  claim every from in visited {
+    every id in inferred {
+      if id < story.scenes.size {
+        is_unavoidable(story, Report { scene: from, event: :save }, to, story.scenes.key_at(id))
+      }
+    }
+  } by {
+    if story.scenes.has(from) {
+      names_are_unavoidable(
+        story,
+        links,
+        Report { scene: from, event: :save },
+        to,
+        :inside(position_of(story, from)),
+        goal,
+        inferred,
+      )
+    }
+  }
+
+  names_are_unavoidable(story, links, none, to, :before(0), goal, inferred)
+}
