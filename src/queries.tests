@@ -78,6 +78,14 @@ test "a move that the story doesn't allow is a jump, and nothing is inferred" {
   ]
 }
 
+test "a move is a jump if too few reports are missing for its choices" {
+  // The way by the story needs five: a choice, the forest, the bridge, a choice and the gate.
+  expect tree_after("1 scene karczma; 5 scene wieża")
+    == ["kept 1 scene karczma", "kept - lost 3", "kept - jump", "kept 5 scene wieża"]
+  expect tree_after("1 scene karczma; 2 scene las")
+    == ["kept 1 scene karczma", "kept - jump", "kept 2 scene las"]
+}
+
 test "the story has no way into or out of a scene that it lacks" {
   expect tree_after("1 scene karczma; 4 reload obóz 3 0; 5 scene las") == [
     "kept 1 scene karczma",
