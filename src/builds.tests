@@ -54,11 +54,14 @@ pub fn story_text(exits: Exits) -> Text {
   text
 }
 
-pub fn play(edit rng: Rng) -> Playtest {
-  exits = List.filled_by(scene_count, _ => List.filled_by(1 + rng.below(3), _ => {
+pub fn random_story(edit rng: Rng) -> Exits {
+  List.filled_by(scene_count, _ => List.filled_by(1 + rng.below(3), _ => {
     Exit { is_choice: rng.below(3) > 0, target: rng.below(scene_count) }
   }))
+}
 
+pub fn play(edit rng: Rng) -> Playtest {
+  exits = random_story(edit rng)
   var playthroughs = List<Playthrough>(), deliveries = List<Delivery>()
   for tester in testers {
     for name in playthrough_names.first_items(rng.below(4)) {
