@@ -25,6 +25,7 @@
 - Only scenes are inferred, never choices or offers. A tester who's inferred to have crossed a scene
   doesn't count as offered its choices.
 - Nothing is inferred after a branch's last report, not even the scene that its last choice leads to.
+- A way through a gap needs a lost report for each scene and each choice on it. If none fits, it's a `jump`.
 - A scene or an offer on an undone branch still counts as reached or offered.
 - Counts are of testers, over all their playthroughs. One who takes a choice, reloads and takes it again
   counts as both `undone` and `kept`.

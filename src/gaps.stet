@@ -6,8 +6,10 @@ pub type SceneId = Size
 // Where a tester is in the story. Making a choice puts them before the scene that it leads to.
 pub type Place = before(SceneId) | inside(SceneId)
 
-// For each scene, the scenes that can come straight after it.
-pub type Links = List<List<SceneId>>
+pub data Link { to: SceneId, is_choice: Bool = false }
+
+// For each scene, the ways out of it.
+pub type Links = List<List<Link>>
 
 pub spec fn can_enter(links: Links, from: Place, scene: Int) -> Bool {
   match from {
@@ -16,8 +18,8 @@ pub spec fn can_enter(links: Links, from: Place, scene: Int) -> Bool {
   }
 }
 
-spec fn leads_to(links: Links, from: Int, to: Int) -> Bool {
-  0 <= from < links.size and any next in links[from] { next == to }
+pub spec fn leads_to(links: Links, from: Int, to: Int) -> Bool {
+  0 <= from < links.size and any link in links[from] { link.to == to }
 }
 
 // Each scene leads to the next. A walk may be of any length, and may go round in circles.
@@ -55,9 +57,9 @@ pub fn fill(links: Links, starts: [Place], to: Place, lost: Int) -> List<SceneId
   if starts.has(to) { return List<SceneId>() }
   entries = entries_from(links, starts)
   match to {
-    :before(goal) => unavoidable(links, entries, try shortest_route(links, entries, goal, lost + 1))
+    :before(goal) => unavoidable(links, entries, try shortest_route(links, starts, goal, lost + 1))
     :inside(goal) =>
-      unavoidable(links, entries, try shortest_route(links, entries, goal, lost)) + [goal]
+      unavoidable(links, entries, try shortest_route(links, starts, goal, lost)) + [goal]
   }
 }
 
@@ -73,52 +75,74 @@ fn entries_from(links: Links, starts: [Place]) -> List<SceneId> {
   for from in starts {
     match from {
       :before(scene) => entries.push(scene)
-      :inside(scene) => entries.extend(links[scene])
+      :inside(scene) => add_targets(edit entries, links[scene])
     }
   }
 
   entries
 }
 
-// Returns a route from one of the entries to the goal, including both, if one has at most that
-// many scenes.
+fn add_targets(edit scenes: List<SceneId>, ways: [Link]) {
+  claim scenes == old scenes + ways.map(link => link.to)
+
+  for link in ways { scenes.push(link.to) }
+}
+
+// Returns the scenes that a tester enters on a way from one of the starts into the goal, if there's
+// a way that takes at most that many reports.
 fn shortest_route(
   links: Links,
-  entries: [SceneId],
+  starts: [Place],
   goal: SceneId,
-  max_scenes: Int,
+  max_reports: Int,
 ) -> List<SceneId>? {
   claim if result is some(route) { route.last() == goal }
-  claim if result is some(route) and max_scenes <= 1 { route.size <= max_scenes }
+  claim if result is some(route) and max_reports <= 1 { route.size <= max_reports }
 
   // The Map keeps its order, so it's the search's queue too.
-  var visits = Map<SceneId, Visit>(), at = 0
-  for entry in entries { visits[entry] = Visit { previous: none, length: 1 } }
+  var visits = Map<Place, Visit>(), at = 0
+  for from in starts {
+    visit_next(edit visits, links, from, Visit { previous: none, reports: 1 })
+  }
 
-  while not visits.has(goal) {
+  end = Place.inside(goal)
+  while not visits.has(end) {
     invariant every _, each in visits {
-      each.length >= if each.previous is none { 1 } else { 2 }
+      each.reports >= if each.previous is none { 1 } else { 2 }
     }
 
-    if at == visits.size or visits.value_at(at).length >= max_scenes { return none }
-    scene = visits.key_at(at)
-    visit = Visit { previous: scene, length: visits.value_at(at).length + 1 }
-    for next in links[scene] { _ = visits.get_or_insert(next, visit) }
+    if at == visits.size or visits.value_at(at).reports >= max_reports { return none }
+    place = visits.key_at(at)
+    visit = Visit { previous: place, reports: visits.value_at(at).reports + 1 }
+    visit_next(edit visits, links, place, visit)
     at += 1
   }
 
-  if visits[goal].length > max_scenes { return none }
+  if visits[end].reports > max_reports { return none }
 
-  var route = List<SceneId>(), previous = visits[goal].previous
-  while previous is some(scene) {
-    route.push(scene)
-    previous = visits[scene].previous
+  var route = List<SceneId>(), previous = visits[end].previous
+  while previous is some(place) {
+    if place is :inside(scene) { route.push(scene) }
+    previous = visits[place].previous
   }
 
   route.reversed() + [goal]
 }
 
-type Visit { previous: SceneId?, length: Int }
+type Visit { previous: Place?, reports: Int }
+
+// Adds the places that are one report away. Entering a scene takes a report, and so does a choice.
+fn visit_next(edit visits: Map<Place, Visit>, links: Links, from: Place, visit: Visit) {
+  match from {
+    :before(scene) => _ = visits.get_or_insert(:inside(scene), visit)
+    :inside(scene) => for link in links[scene] {
+      _ = visits.get_or_insert(
+        if link.is_choice { :before(link.to) } else { :inside(link.to) },
+        visit,
+      )
+    }
+  }
+}
 
 // Given a route that has no loops, returns those of its scenes, before the last, that no other
 // route to the last avoids.
@@ -153,7 +177,7 @@ fn unavoidable(links: Links, entries: [SceneId], route: [SceneId]) -> List<Scene
       // All that follows an explored scene, or one of the route's that has had its turn, is met.
       invariant every scene in 0..links.size {
         if is_explored[scene] or 0 < ranks[scene] <= at {
-          every next in links[scene] { met.has(next) }
+          every link in links[scene] { met.has(link.to) }
         }
       }
 
@@ -161,7 +185,7 @@ fn unavoidable(links: Links, entries: [SceneId], route: [SceneId]) -> List<Scene
       furthest = max(furthest, ranks[scene])
       if ranks[scene] == 0 and not is_explored[scene] {
         is_explored[scene] = true
-        met.extend(links[scene])
+        add_targets(edit met, links[scene])
       }
 
       done += 1
@@ -172,7 +196,7 @@ fn unavoidable(links: Links, entries: [SceneId], route: [SceneId]) -> List<Scene
       found.push(route[at])
     }
 
-    met.extend(links[route[at]])
+    add_targets(edit met, links[route[at]])
   }
 
   found
@@ -190,7 +214,7 @@ spec fn is_gate(links: Links, entries: [SceneId], goal: SceneId, gate: SceneId) 
 // No link leaves the region, except from the gate.
 spec fn is_fenced(links: Links, region: [SceneId], gate: SceneId) -> Bool {
   every scene in region {
-    scene == gate or (scene < links.size and every next in links[scene] { region.has(next) })
+    scene == gate or (scene < links.size and every link in links[scene] { region.has(link.to) })
   }
 }
 

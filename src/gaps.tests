@@ -1,5 +1,9 @@
+fn next_links(targets: [List<SceneId>]) -> Links {
+  targets.map(each => each.map(to => Link { to }))
+}
+
 // 0 leads by 1 or 2 to 3, and then to 4 and 5. From 4 there's a way back to 0. Nothing leads to 6.
-const sample: Links = [[1, 2], [3], [3], [4], [5, 0], [], [5]]
+const sample: Links = next_links([[1, 2], [3], [3], [4], [5, 0], [], [5]])
 
 test "a gap is filled with the scenes that can't be avoided" {
   expect fill(sample, [:inside(0)], :before(5), 9) == [3, 4]
@@ -29,34 +33,40 @@ test "with several starts, a scene is inferred only if it can't be avoided from 
 }
 
 test "a detour counts even when it's too long for the gap" {
-  expect fill([[1, 2], [4], [3], [4], []], [:inside(0)], :before(4), 1) == []
+  expect fill(next_links([[1, 2], [4], [3], [4], []]), [:inside(0)], :before(4), 1) == []
 }
 
-// The model lists every route that enters no scene twice, as the scenes that it enters.
-fn routes_between(links: Links, from: Place, to: Place, entered: [SceneId]) -> List<List<SceneId>> {
-  if from == to { return [copy entered] }
+data Route { entered: List<SceneId> = [], choices: Int = 0 }
+
+// The model lists every route that enters no scene twice.
+fn routes_between(links: Links, from: Place, to: Place, route: Route) -> List<Route> {
+  if from == to { return [copy route] }
   match from {
-    :before(scene) if entered.has(scene) => []
-    :before(scene) => routes_between(links, :inside(scene), to, entered + [scene])
-    :inside(scene) =>
-      links[scene].flat_map(next => routes_between(links, :before(next), to, entered))
+    :before(scene) if route.entered.has(scene) => []
+    :before(scene) =>
+      routes_between(links, :inside(scene), to, Route { ..route, entered: route.entered + [scene] })
+    :inside(scene) => links[scene].flat_map(link => {
+      choices = route.choices + (if link.is_choice { 1 } else { 0 })
+      routes_between(links, :before(link.to), to, Route { ..route, choices })
+    })
   }
 }
 
 fn model_fill(links: Links, from: Place, to: Place, lost: Int) -> List<SceneId>? {
-  routes = routes_between(links, from, to, [])
-  short = try routes.first_where(route => route.size <= lost)
-  short.filter(scene => routes.all(route => route.has(scene)))
+  routes = routes_between(links, from, to, Route {})
+  short = try routes.first_where(route => route.entered.size + route.choices <= lost)
+  short.entered.filter(scene => routes.all(route => route.entered.has(scene)))
 }
 
 type SmallId = Int where 0 <= it < 7
+type SmallCount = Int where 0 <= it <= 14
 
 test "every gap in a small story is filled as the model does" (
-  edges: [(SmallId, SmallId)],
-  lost: SmallId,
+  edges: [(SmallId, SmallId, Bool)],
+  lost: SmallCount,
 ) {
-  var links: Links = List.filled(7, List<SceneId>())
-  for (from, to) in edges.first_items(14) { links[from].push(to) }
+  var links: Links = List.filled(7, List<Link>())
+  for (from, to, is_choice) in edges.first_items(14) { links[from].push(Link { to, is_choice }) }
 
   places = List.filled_by(14, i => if i < 7 { Place.before(i) } else { Place.inside(i - 7) })
   for from in places {

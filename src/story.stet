@@ -1,5 +1,5 @@
 // A story's graph of scenes, and the text that writers describe it in.
-import ./gaps { Links, SceneId }
+import ./gaps { Link, Links, SceneId }
 import ./names { Name }
 
 pub const max_scenes = 10_000
@@ -27,7 +27,7 @@ pub spec fn Story.leads_to(self, from: Name, to: Name) -> Bool {
 pub spec fn Story.has_links(self, links: Links) -> Bool {
   links.size == @scenes.size and every from in 0..links.size {
     every to in 0..links.size {
-      links[from].has(to) == @leads_to(@scenes.key_at(from), @scenes.key_at(to))
+      gaps.leads_to(links, from, to) == @leads_to(@scenes.key_at(from), @scenes.key_at(to))
     }
   }
 }
@@ -35,7 +35,10 @@ pub spec fn Story.has_links(self, links: Links) -> Bool {
 pub fn Story.links(self) -> Links {
   claim @has_links(result)
 
-  @scenes.map((_, scene) => (scene.choices.values() + scene.next).map(target => @id_of(target)))
+  @scenes.map((_, scene) => {
+    scene.choices.values().map(target => Link { to: @id_of(target), is_choice: true })
+      + scene.next.map(target => Link { to: @id_of(target) })
+  })
 }
 
 // ## Reading a story

@@ -83,8 +83,8 @@ def main():
     # The scenes form a ring. Each also leads back to four earlier ones, so filling a gap explores
     # the whole story behind the tester, which is the slowest case.
     story = "".join(
-        f"scene {name(i)}\nchoice dalej {name(i + 1)}\n"
-        + "".join(f"next {name(max(i - back, 0))}\n" for back in range(1, 5))
+        f"scene {name(i)}\nnext {name(i + 1)}\nchoice wróć {name(max(i - 1, 0))}\n"
+        + "".join(f"next {name(max(i - back, 0))}\n" for back in range(2, 5))
         for i in range(SCENES)
     )
     server = start_server()
@@ -95,7 +95,7 @@ def main():
         gaps = REPORTS // 20
         steady = REPORTS - gaps - 64
         began = time.monotonic()
-        send("ania", [f"{i + 1} scene {name(i)} dalej" for i in range(steady)])
+        send("ania", [f"{i + 1} scene {name(i)} wróć" for i in range(steady)])
         send("bartek", [f"{i + 1} scene {name(i)}" for i in range(0, 2 * gaps, 2)])
         print(f"{steady + gaps} reports in {time.monotonic() - began:.2f} s")
 
