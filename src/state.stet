@@ -44,10 +44,17 @@ pub type Loading = loaded | name_taken | full
 // Reports only make sense against the graph that their build had, so a story is never replaced.
 // Loading the same one again succeeds, which makes it safe to retry.
 pub fn State.add_story(edit self, name: Name, story: Story) -> Loading {
-  // A writer who's told that a story is loaded can rely on its scenes being the ones that are
-  // saved.
+  // A writer who's told that a story is loaded can rely on its scenes and its start being the ones
+  // that are saved.
   claim if result is :loaded {
-    @stories.row(name) is some(saved) and saved.scenes == story.scenes
+    @stories.row(name) is some(saved)
+      and saved.scenes == story.scenes
+      and saved.scenes.key_at(0) == story.scenes.key_at(0)
+  }
+
+  // A story with a new name is loaded while there's room.
+  claim if (old @stories).row(name) is none and (old @stories).size() < max_stories {
+    result is :loaded
   }
 
   if @stories.get(name) is some(saved) {
