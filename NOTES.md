@@ -7,7 +7,12 @@
 - **Does the number of lost reports narrow the "possible routes"?** Here it doesn't. A scene is
   inferred only if no route in the story avoids it, even when the detour is too long for the gap.
 - **What if a lost reload may have undone a choice?** Here that choice is `unsure`. It counts
-  neither toward the final route nor as undone.
+  neither toward the final route nor as undone, so it lowers the popularity. That goes for all before
+  the lost reload, even a choice that came before any save and so can't have been undone.
+- **Should a tree show the reports that were lost just before a reload?** Here it has no `lost` line for
+  them, so an abandoned branch can look shorter than it was. The numbers and PLAYTHROUGHS show the loss.
+- **Should a report count if the story lacks just one of its offered choices?** Here it's refused whole,
+  so a build that's ahead of its story loses the choice that was taken there too. STATUS shows it.
 - **What if a playthrough's very last reports are lost?** No server could tell, so the final route is
   the one as of the latest report that arrived. Builds are asked to repeat their last reports.
 
@@ -15,7 +20,7 @@
 1. A missing scene is inferred only when no route avoids it.
 2. An inferred scene is always labeled as inferred, and never passes for one that was reported.
 3. A choice undone by reloading never counts toward the final route, even if the reload's own datagram
-   was lost, so long as any later report arrives.
+   was lost, so long as a later datagram that repeats it arrives.
 4. A choice's popularity counts only testers who were offered it, and each of them once.
 5. The same reports give the same answers, in whatever order and however often they arrive.
 6. A story or a report that a writer has seen saved is never changed or lost.
