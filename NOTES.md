@@ -36,7 +36,7 @@
   counts as both `undone` and `kept`.
 - Loading a save from an abandoned branch puts that branch back on the final route.
 - A report that names a scene or a choice that the story lacks is refused, and leaves a gap. So is one
-  whose number a different report has, or that follows a refused reload. A malformed datagram is dropped whole.
+  whose number is taken, or that follows a refused reload. A malformed datagram is dropped whole.
 - A reload counts even if the story lacks its scene. The way into and out of that scene is a `jump`.
 - A reload that names a report that isn't a save is shown after `unknown`.
 - Reports that arrive before their story is loaded, or while the disk is full, are lost.

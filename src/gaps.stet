@@ -192,6 +192,7 @@ fn unavoidable(links: Links, entries: [SceneId], route: [SceneId]) -> List<Scene
     }
 
     if furthest <= at + 1 {
+      // What has been met holds the entries but not the goal, and only this scene leads out of it.
       proof only_exit_is_gate(links, entries, met, route[route.size - 1], route[at])
       found.push(route[at])
     }

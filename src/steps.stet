@@ -26,8 +26,6 @@ pub fn of(story: Story, links: Links, tree: Tree) -> List<(Fate, Step)> {
 
   var steps = List<(Fate, Step)>(), visited = Set<Name>()
   for at, node in tree.nodes {
-    invariant every earlier in tree.nodes[..at] { visited.has(earlier.report.scene) }
-
     fate = tree.fates[at]
     for step in gap_before(story, links, tree, at, visited) {
       invariant known_count(steps) == at and are_steps_of(story, tree, steps)

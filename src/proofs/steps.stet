@@ -57,15 +57,11 @@ proof fn names_are_unavoidable(
     }
   } by {
     spec walk = route.map(name => position_of(story, name))
-    prove route.size > 0
-    prove every i in 0..route.size { story.scenes.has(route[i]) } by {
-      prove i == route.size - 1 or story.leads_to(route[i], route[i + 1])
-    }
+    prove every i in 0..route.size { story.scenes.has(route[i]) }
 
     prove every i in 0..route.size { is_named(story, walk[i], route[i]) }
     prove gaps.is_walk(links, walk)
     prove gaps.can_enter(links, start, walk[0])
-    prove goal == :before(walk[walk.size - 1]) or goal == :inside(walk[walk.size - 1])
   }
 }
 
