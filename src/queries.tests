@@ -1,9 +1,9 @@
 import ./samples { castle, datagram_of }
 
 // Each datagram is given as a tester, a playthrough's name and its reports.
-fn state_after(datagrams: [(Str, Str, Str)]) -> State {
+fn state_after(datagrams: [(Str, Str, Str)], story: Story = castle()) -> State {
   var state = State.new()
-  _ = state.add_story("zamek", castle())
+  _ = state.add_story("zamek", story)
   for (tester, name, lines) in datagrams {
     expect state.add_reports(datagram_of(lines, "zamek {tester} {name}"))
       .all(each => each is :saved)
@@ -136,6 +136,42 @@ test "a question about something that doesn't exist is refused" {
   expect ask(state, "ROUTE zamek ania") fails :bad_arguments
   expect ask(state, each("STORIES zamek", "CHOICES", "SCENES zamek ania")) fails :bad_arguments
   expect ask(state, "ROUTE zamek ania ?") fails :bad_name
+}
+
+// ## Lost reloads
+
+// README.md's example, and then some datagrams from another tester.
+fn example_with(tester: Str, datagrams: [Str]) -> State {
+  story = samples.story_of("""
+    scene karczma
+      choice walcz most
+      choice uciekaj las
+    scene most
+      next loch
+    scene loch
+    scene las
+    scene skarbiec
+    """)
+  example = "1 scene karczma walcz uciekaj; 2 save karczma; 3 choice karczma walcz uciekaj; "
+    + "6 save loch; 7 reload karczma 2 0; 8 choice karczma uciekaj walcz; 9 scene las"
+  var sent: List<(Str, Str, Str)> = [("łucja", "1", example)]
+  for lines in datagrams { sent.push((tester, "1", lines)) }
+
+  state_after(sent, story)
+}
+
+const ania_datagrams: [Str] = [
+  "1 scene karczma walcz uciekaj; 2 choice karczma walcz uciekaj; 3 scene most; 4 save most",
+  "5 scene loch",
+  "9 reload most 7 6; 10 scene loch",
+]
+
+test "a choice that was made before any save is kept, even if a reload is lost later" {
+  state = example_with("ania", ania_datagrams)
+  expect ask(state, "ROUTE zamek ania 1")
+    == ["1 scene karczma", "2 choice karczma walcz", "3 scene most", "- unknown", "10 scene loch"]
+  expect ask(state, "CHOICES zamek")[0]
+    == "karczma walcz offered=2 taken=2 kept=1 undone=1 unsure=0 popularity=50%"
 }
 
 // ## Choices
