@@ -21,7 +21,17 @@ fn is_adrift(playthrough: Playthrough, report: Sent) -> Bool {
     and earlier.all(each => each.number < report.branch)
 }
 
+// All that came before this report is known, and none of it was a save. These builds only reload
+// real saves.
+fn is_in_opening(playthrough: Playthrough, report: Sent) -> Bool {
+  playthrough.sent[..report.number - 1].all(
+    earlier => earlier.act is not :save and playthrough.arrived.has(earlier)
+  )
+}
+
 fn fate(playthrough: Playthrough, report: Sent) -> Text {
+  if is_in_opening(playthrough, report) { return "kept" }
+
   route = true_route(playthrough)
   is_unsure = known(playthrough).any(later => {
     later.number > report.number and route.has(later.number) and is_adrift(playthrough, later)

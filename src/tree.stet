@@ -21,12 +21,16 @@ pub type Fate =
 // The nodes are in order of their numbers, and each has a fate at the same position.
 pub type Tree { pub readonly nodes: List<Node>, pub readonly fates: List<Fate> }
   where fates.size == nodes.size
-  claim is_in_order(@nodes)
+  claim is_in_order(@nodes) and @nodes.all_distinct(node => node.number)
 
-// The reports have to be in order of their numbers.
+  // No reload can go back into the opening, so none of it is ever unsure or undone.
+  claim every at, node in @nodes {
+    if is_in_opening(@nodes, node.number) { @fates[at] is :kept }
+  }
+
 pub fn grow(reports: [(Number, Report)]) -> Tree {
+  proved require history.is_rising(reports)
   claim holds_just(result.nodes, reports)
-  claim if reports.all_distinct(each => each.0) { result.nodes.all_distinct(node => node.number) }
 
   // Whatever was played, and whichever of its reports were lost, no fate is wrong.
   claim every played: [Report] {
@@ -78,6 +82,18 @@ spec fn is_true_fate(played: [Report], nodes: [Node], number: Int, fate: Fate, l
     :kept => is_on_route(played, number, last)
     :undone => not is_on_route(played, number, last)
     :unsure => hides_reload(played, nodes, number, last)
+  }
+}
+
+// The opening runs from report 1 up to and including the first that is a save, or that a reload
+// names as its save. It ends before any number that's missing, since that may have been a save.
+spec fn is_in_opening(nodes: [Node], number: Int) -> Bool {
+  (every earlier in 1..=number { has_number(nodes, earlier) }) and every node in nodes {
+    match node.report.event {
+      :save => number <= node.number
+      :reload(save) => number <= save.number
+      :scene(_) | :choice(_, _) => true
+    }
   }
 }
 
