@@ -6,9 +6,6 @@
   regret look popular. That count is shown too, as `taken`.
 - **Does the number of lost reports narrow the "possible routes"?** Here it doesn't. A scene is
   inferred only if no route in the story avoids it, even when the detour is too long for the gap.
-- **What if a lost reload may have undone a choice?** Here that choice is `unsure`. It counts
-  neither toward the final route nor as undone, so it lowers the popularity. That goes for all before
-  the lost reload, even a choice that came before any save and so can't have been undone.
 - **Should a tree show the reports that were lost just before a reload?** Here it has no `lost` line for
   them, so an abandoned branch can look shorter than it was. The numbers and PLAYTHROUGHS show the loss.
 - **Should a report count if the story lacks just one of its offered choices?** Here it's refused whole,
@@ -25,8 +22,11 @@
 5. The same reports give the same answers, in whatever order and however often they arrive.
 6. A story or a report that a writer has seen saved is never changed or lost.
 7. Only writers can load or read a story, and only test builds can report.
+8. A step of a playthrough's opening is never `unsure` or `undone`. README.md defines the opening.
 
 ## Other rules
+- A choice that a lost reload may have undone is `unsure`. That's neither kept nor undone, so it lowers
+  the popularity.
 - Only scenes are inferred, never choices or offers. A tester who's inferred to have crossed a scene
   doesn't count as offered its choices.
 - Nothing is inferred after a branch's last report, not even the scene that its last choice leads to.

@@ -100,7 +100,7 @@ test "the story has no way into or out of a scene that it lacks" {
 
 test "a branch whose reload was lost isn't joined to the one before it" {
   expect tree_after("1 scene karczma; 20 reload wieża 15 4") == [
-    "unsure 1 scene karczma",
+    "kept 1 scene karczma",
     "kept - unknown",
     "kept - inferred most",
     "kept - inferred brama",
@@ -118,8 +118,8 @@ test "a route leaves out a choice that's unsure" {
 
 test "a lost reload doesn't make up the scenes that a debug jump skipped" {
   expect tree_after("1 scene most; 20 reload brama 15 4") == [
-    "unsure - jump",
-    "unsure 1 scene most",
+    "kept - jump",
+    "kept 1 scene most",
     "kept - unknown",
     "kept - inferred brama",
     "kept 15 save brama recovered",

@@ -21,7 +21,7 @@ pub type Fate =
 // The nodes are in order of their numbers, and each has a fate at the same position.
 pub type Tree { pub readonly nodes: List<Node>, pub readonly fates: List<Fate> }
   where fates.size == nodes.size
-  claim is_in_order(@nodes) and @nodes.all_distinct(node => node.number)
+  claim is_rising(@nodes)
 
   // No reload can go back into the opening, so none of it is ever unsure or undone.
   claim every at, node in @nodes {
@@ -54,7 +54,9 @@ pub fn grow(reports: [(Number, Report)]) -> Tree {
   // The final route runs back from the latest node, from parent to parent.
   claim result.nodes.is_empty() or result.fates.last() == :kept
   claim every at in 0..result.nodes.size {
-    if result.fates[at] is :kept { leads_back(result.fates, at, result.origin(at)) }
+    if result.fates[at] is :kept {
+      leads_back(result.nodes, result.fates, at, result.origin(at))
+    }
   }
 
   nodes = with_recovered_saves(reports)
@@ -119,6 +121,12 @@ pub fn Tree.lost_before(self, at: Size) -> Int {
 spec fn is_in_order(nodes: [Node]) -> Bool {
   every later in 0..nodes.size {
     every earlier in 0..later { nodes[earlier].number <= nodes[later].number }
+  }
+}
+
+spec fn is_rising(nodes: [Node]) -> Bool {
+  every later in 0..nodes.size {
+    every earlier in 0..later { nodes[earlier].number < nodes[later].number }
   }
 }
 
@@ -196,34 +204,86 @@ fn position_of(nodes: [Node], number: Number) -> Size? {
   if at < nodes.size and nodes[at].number == number { at } else { none }
 }
 
+// The nodes begin with the opening, and this is how many it has.
+fn opening_size(nodes: [Node]) -> Size {
+  proved require is_rising(nodes)
+  claim result <= nodes.size
+  claim every at, node in nodes { is_in_opening(nodes, node.number) == (at < result) }
+
+  last = first_save(nodes) else nodes.size
+  var size = 0
+  while size < min(last, nodes.size) and nodes[size].number == size + 1 {
+    invariant every at in 0..size { nodes[at].number == at + 1 }
+    invariant every number in 1..=size { has_number(nodes, number) }
+
+    size += 1
+  }
+
+  prove every at in 0..size { is_in_opening(nodes, nodes[at].number) }
+  prove if size < nodes.size and nodes[size].number != size + 1 { not has_number(nodes, size + 1) }
+  size
+}
+
+// The lowest number that is a save's, or that a reload names as its save.
+fn first_save(nodes: [Node]) -> Number? {
+  claim every node in nodes {
+    if save_of(node) is some(save) { result is some(first) and first <= save }
+  }
+
+  claim if result is some(first) {
+    any node in nodes { save_of(node) == first }
+  }
+
+  nodes.filter_map(save_of).min()
+}
+
+fn save_of(node: Node) -> Number? {
+  match node.report.event {
+    :save => node.number
+    :reload(save) => save.number
+    :scene(_) | :choice(_, _) => none
+  }
+}
+
 // Going back from a node on the final route, its parent is kept and all that's passed over is
-// undone. If it has no known parent, nothing before it is called either kept or undone.
-spec fn leads_back(fates: [Fate], at: Int, origin: Origin) -> Bool {
+// undone. If it has no known parent, all before it is unsure, apart from the opening.
+spec fn leads_back(nodes: [Node], fates: [Fate], at: Int, origin: Origin) -> Bool {
   match origin {
     :after(parent) => fates.get(parent) == :kept
       and every other in parent + 1..at { fates.get(other) == :undone }
-    :start | :unknown => every other in 0..at { fates.get(other) == :unsure }
+    :start | :unknown => every other in 0..min(at, nodes.size) {
+      fates.get(other) == if is_in_opening(nodes, nodes[other].number) { :kept } else { :unsure }
+    }
   }
 }
 
 fn fates_of(nodes: [Node]) -> List<Fate> {
+  proved require is_rising(nodes)
   claim result.size == nodes.size and (nodes.is_empty() or result[nodes.size - 1] is :kept)
+  claim every at, node in nodes {
+    if is_in_opening(nodes, node.number) { result[at] is :kept }
+  }
+
   claim every at in 0..nodes.size {
-    if result[at] is :kept { leads_back(result, at, origin_of(nodes, at)) }
+    if result[at] is :kept { leads_back(nodes, result, at, origin_of(nodes, at)) }
   }
 
   var fates = List.filled(nodes.size, Fate.unsure)
   if nodes.is_empty() { return fates }
 
+  opening = opening_size(nodes)
+  fates[..opening].fill(:kept)
+
   var at = nodes.size - 1
   fates[at] = :kept
   while origin_of(nodes, at) is :after(parent) {
-    invariant every earlier in 0..at { fates[earlier] is :unsure }
+    invariant every earlier in 0..opening { fates[earlier] is :kept }
+    invariant every earlier in opening..at { fates[earlier] is :unsure }
     invariant every later in at + 1..nodes.size {
       if fates[later] is :kept {
         origin_of(nodes, later) is :after(from)
           and from >= at
-          and leads_back(fates, later, :after(from))
+          and leads_back(nodes, fates, later, :after(from))
       }
     }
 

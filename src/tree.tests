@@ -41,11 +41,11 @@ test "a lost save is recovered, once, from the reloads that name it" {
     == Node { number: 4, report: Report { scene: "b", event: :save }, is_recovered: true }
 }
 
-test "when a whole branch is lost, what came before it is unsure" {
+test "when a whole branch is lost, what came between the opening and it is unsure" {
   // Report 3 was a reload, which may or may not have undone the choice.
   tree = tree_of("1 save a; 2 choice a x; 7 reload b 5 3; 8 choice b z")
-  expect numbers_with(tree, :kept) == [5, 7, 8]
-  expect numbers_with(tree, :unsure) == [1, 2]
+  expect numbers_with(tree, :kept) == [1, 5, 7, 8]
+  expect numbers_with(tree, :unsure) == [2]
 }
 
 test "a later reload to a known save settles what was unsure" {
@@ -55,7 +55,19 @@ test "a later reload to a known save settles what was unsure" {
 }
 
 test "a reload that names something other than a save leads nowhere known" {
-  tree = tree_of("1 scene a; 2 choice a x; 3 reload a 2 0")
-  expect numbers_with(tree, :kept) == [3]
-  expect numbers_with(tree, :unsure) == [1, 2]
+  tree = tree_of("1 scene a; 2 choice a x; 3 scene b; 4 reload a 2 0")
+  expect tree.origin(3) == :unknown
+  expect numbers_with(tree, :kept) == [1, 2, 4]
+  expect numbers_with(tree, :unsure) == [3]
+}
+
+test "the opening ends with the first save, or before the first missing number" {
+  (beginning, unsure) = each(
+    ("1 scene a; 2 choice a x; 3 scene b", List<Int>()),
+    ("1 scene a; 2 save a; 3 choice a x; 4 save b", [3, 4]),
+    ("1 scene a; 3 choice a x; 4 save b", [3, 4]),
+    ("2 choice a x; 3 save b", [2, 3]),
+    ("1 scene a; 3 choice a x; 4 reload a 2 0", [3, 4]),  // The recovered save is its last report.
+  )
+  expect numbers_with(tree_of("{beginning}; 9 reload c 8 7"), :unsure) == unsure
 }

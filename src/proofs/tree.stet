@@ -6,9 +6,7 @@ spec fn is_tree_of(played: [Report], nodes: [Node]) -> Bool {
     and (every node in nodes {
       if node.report.event is :reload(save) { has_number(nodes, save.number) }
     })
-    and every later in 0..nodes.size {
-      every earlier in 0..later { nodes[earlier].number < nodes[later].number }
-    }
+    and is_rising(nodes)
 }
 
 // A recovered save is just the one that was lost, and it's never the latest node.
@@ -37,16 +35,39 @@ proof fn origin_is_true(played: [Report], nodes: [Node], at: Size) {
   }
 }
 
+// Nothing was saved before the opening's last report, so every route goes through all of it.
+proof fn opening_is_on_route(played: [Report], nodes: [Node], number: Int, last: Int) {
+  require is_history(played), is_tree_of(played, nodes), is_in_opening(nodes, number)
+  require 1 <= number <= last <= played.size
+  decreases last
+  claim is_on_route(played, number, last)
+
+  if last == number { return }
+  if played[last - 1].event is :reload(save) {
+    opening_is_on_route(played, nodes, number, save.number)
+  } else {
+    opening_is_on_route(played, nodes, number, last - 1)
+  }
+}
+
 proof fn fates_are_true(played: [Report], nodes: [Node], fates: [Fate], at: Size) {
   require is_history(played), is_tree_of(played, nodes)
   require fates.size == nodes.size, at < nodes.size, fates[at] is :kept
   require every each in 0..nodes.size {
-    if fates[each] is :kept { leads_back(fates, each, origin_of(nodes, each)) }
+    if fates[each] is :kept { leads_back(nodes, fates, each, origin_of(nodes, each)) }
   }
 
   decreases at
   claim every other in 0..=at {
     is_true_fate(played, nodes, nodes[other].number, fates[other], nodes[at].number)
+  }
+
+  prove every other in 0..=at {
+    if is_in_opening(nodes, nodes[other].number) {
+      is_on_route(played, nodes[other].number, nodes[at].number)
+    }
+  } by {
+    opening_is_on_route(played, nodes, nodes[other].number, nodes[at].number)
   }
 
   origin_is_true(played, nodes, at)
