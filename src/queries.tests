@@ -174,6 +174,105 @@ test "a choice that was made before any save is kept, even if a reload is lost l
     == "karczma walcz offered=2 taken=2 kept=1 undone=1 unsure=0 popularity=50%"
 }
 
+fn example_tree(tester: Str, datagrams: [Str]) -> Text {
+  ask(example_with(tester, datagrams), "TREE zamek {tester} 1").join("\n")
+}
+
+const celina_datagrams: [Str] = [
+  "1 scene karczma walcz uciekaj; 2 save karczma; 3 choice karczma walcz uciekaj",
+  "7 reload karczma 2 0; 8 choice karczma uciekaj walcz",
+]
+
+test "the reports that were lost just before a reload are shown, and aren't on the route" {
+  expect example_tree("celina", celina_datagrams) == """
+    kept 1 scene karczma
+    kept 2 save karczma
+    undone 3 choice karczma walcz
+    undone - lost 3
+    kept 7 reload karczma 2
+    kept 8 choice karczma uciekaj
+    """
+  expect ask(example_with("celina", celina_datagrams), "ROUTE zamek celina 1")
+    == ["1 scene karczma", "8 choice karczma uciekaj"]
+}
+
+test "the reports that were lost just before an unsure reload are unsure" {
+  expect example_tree("celina", celina_datagrams + ["12 reload karczma 11 10"]) == """
+    kept 1 scene karczma
+    kept 2 save karczma
+    unsure 3 choice karczma walcz
+    unsure - lost 3
+    unsure 7 reload karczma 2
+    unsure 8 choice karczma uciekaj
+    unsure - lost 2
+    kept - unknown
+    kept 11 save karczma recovered
+    kept 12 reload karczma 11
+    """
+}
+
+test "the reports that were lost on each side of a recovered save are shown" {
+  expect example_tree("ania", ania_datagrams) == """
+    kept 1 scene karczma
+    kept 2 choice karczma walcz
+    kept 3 scene most
+    kept 4 save most
+    unsure 5 scene loch
+    unsure - lost 1
+    kept - unknown
+    kept 7 save most recovered
+    undone - lost 1
+    kept 9 reload most 7
+    kept 10 scene loch
+    """
+}
+
+test "the reports that were lost just before an undone `unknown` are undone" {
+  expect example_tree("ania", ania_datagrams + ["12 reload most 4 0"]) == """
+    kept 1 scene karczma
+    kept 2 choice karczma walcz
+    kept 3 scene most
+    kept 4 save most
+    undone 5 scene loch
+    undone - lost 1
+    undone - unknown
+    undone 7 save most recovered
+    undone - lost 1
+    undone 9 reload most 7
+    undone 10 scene loch
+    undone - lost 1
+    kept 12 reload most 4
+    """
+}
+
+test "a lost report may have been a save, so what follows it can be unsure" {
+  expect example_tree("basia", [
+    "1 scene karczma walcz uciekaj; 3 choice karczma walcz uciekaj; 4 scene most",
+    "8 reload most 7 6",
+  ]) == """
+    kept 1 scene karczma
+    unsure - lost 1
+    unsure 3 choice karczma walcz
+    unsure 4 scene most
+    unsure - lost 2
+    kept - unknown
+    kept 7 save most recovered
+    kept 8 reload most 7
+    """
+}
+
+test "a reload that names a report which isn't a save ends the opening, and hides no loss" {
+  expect example_tree("dorota", [
+    "1 scene karczma walcz uciekaj; 2 choice karczma walcz uciekaj; 4 reload karczma 1 0",
+  ]) == """
+    kept 1 scene karczma
+    unsure 2 choice karczma walcz
+    unsure - lost 1
+    kept - unknown
+    kept 4 reload karczma 1
+    """
+}
+
 // ## Choices
 
 test "popularity is out of the testers who were offered the choice" {
