@@ -40,16 +40,29 @@ fn fate(playthrough: Playthrough, report: Sent) -> Text {
   if is_unsure { "unsure" } else if route.has(report.number) { "kept" } else { "undone" }
 }
 
-// The reports that were lost on the way to this one, since the last that's known.
+// The reports that were lost between the last that's known and this one.
 fn gap(playthrough: Playthrough, report: Sent) -> List<Sent> {
-  if report.act is :reload(_) or is_adrift(playthrough, report) { return [] }
   previous = known(playthrough).last_where(each => each.number < report.number)?.number else 0
   playthrough.sent[previous..report.number - 1]
+}
+
+fn gap_fate(playthrough: Playthrough, report: Sent) -> Text {
+  next = fate(playthrough, report)
+  if is_adrift(playthrough, report) {
+    return if next == "undone" { "undone" } else { "unsure" }
+  }
+
+  if report.act is :reload(_) {
+    return if next == "unsure" { "unsure" } else { "undone" }
+  }
+
+  next
 }
 
 // Of the scenes that were really entered in a gap, those without which there's no way across it.
 fn inferred(exits: Exits, playthrough: Playthrough, report: Sent) -> List<Int> {
   if is_adrift(playthrough, report) { return inferred_adrift(exits, playthrough, report) }
+  if report.act is :reload(_) { return [] }
   lost = gap(playthrough, report)
   first = lost.first() else return []
   entries: List<Int> = match playthrough.sent.get(first.number - 2) {
@@ -104,8 +117,6 @@ pub fn reachable(exits: Exits, entries: [Int], avoided: Int) -> Set<Int> {
 fn steps_to(exits: Exits, playthrough: Playthrough, report: Sent) -> List<Text> {
   var steps = List<Text>()
   if is_adrift(playthrough, report) { steps.push("- unknown") }
-  lost = gap(playthrough, report).size
-  if lost > 0 { steps.push("- lost {lost}") }
   for scene in inferred(exits, playthrough, report) { steps.push("- inferred s{scene}") }
 
   steps.push(match report.act {
@@ -122,7 +133,14 @@ fn steps_to(exits: Exits, playthrough: Playthrough, report: Sent) -> List<Text> 
 pub fn tree(exits: Exits, playthrough: Playthrough) -> List<Text> {
   known(playthrough).flat_map(report => {
     label = fate(playthrough, report)
-    steps_to(exits, playthrough, report).map(step => "{label} {step}")
+    lost = gap(playthrough, report).size
+    above: List<Text> = if lost > 0 {
+      ["{gap_fate(playthrough, report)} - lost {lost}"]
+    } else {
+      []
+    }
+
+    above + steps_to(exits, playthrough, report).map(step => "{label} {step}")
   })
 }
 

@@ -220,6 +220,46 @@ test "if every reload arrives, a careless build's reports are marked truly, in a
   }
 }
 
+// This build reports anything, and its reloads name any earlier numbers. A third of it is lost.
+fn tree_from_lying_build(edit rng: Rng) -> List<Text> {
+  var state = State.new()
+  _ = state.add_story("zamek", story_of("scene a\nchoice x b\nscene b\nnext a"))
+
+  var lines = List<Text>()
+  for number in 1..=12 {
+    if number < 12 and rng.below(3) == 0 { continue }
+    reports: List<Text> = ["scene a", "scene b", "choice a x", "save a", "save b"]
+    if number > 1 and rng.below(4) == 0 {
+      save = 1 + rng.below(number - 1)
+      lines.push("{number} reload a {save} {rng.below(save)}")
+    } else {
+      lines.push("{number} {reports[rng.below(reports.size)]}")
+    }
+  }
+
+  for datagram in lines.chunks(1 + rng.below(12)) {
+    _ = state.add_reports(datagram_of(datagram.join(";")))
+  }
+
+  queries.answer(state, queries.parse("TREE", ["zamek", "ania", "1"]))
+}
+
+test "whatever a build sends, TREE accounts for each number once" (seed: u64) {
+  var rng = random.new(seed), next = 1
+  for line in tree_from_lying_build(edit rng) {
+    match line.words().list() {
+      [_, "-", "lost", count] => next += count.to_int() else panic("it's a number")
+      [_, "-", ..] => {}
+      else => {
+        expect line.words().get(1)?.to_int() == next
+        next += 1
+      }
+    }
+  }
+
+  expect next == 13
+}
+
 // The tests above would pass without trying the hard cases, if the playtests didn't have them.
 test "at least a quarter of the playtests have each kind of step" {
   shown = List.filled_by(40, seed => {

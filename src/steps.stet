@@ -24,6 +24,9 @@ pub fn of(story: Story, links: Links, tree: Tree) -> List<(Fate, Step)> {
   claim known_count(result) == tree.nodes.size and are_steps_of(story, tree, result)
   claim every at, node in tree.nodes { result.has((tree.fates[at], :known(node))) }
 
+  // Every number from 1 to the last is there exactly once, as a node or within a `lost` step.
+  claim is_fully_numbered(result)
+
   var steps = List<(Fate, Step)>(), visited = Set<Name>()
   for at, node in tree.nodes {
     fate = tree.fates[at]
@@ -42,6 +45,26 @@ pub fn of(story: Story, links: Links, tree: Tree) -> List<(Fate, Step)> {
 }
 
 spec fn known_count(steps: [(Fate, Step)]) -> Int { steps.count(each => each.1 is :known(_)) }
+
+// Each node has the next number that the steps above it haven't accounted for. A gap has one `lost`
+// step, directly below the node before it.
+spec fn is_fully_numbered(steps: [(Fate, Step)]) -> Bool {
+  every i, (_, step) in steps {
+    match step {
+      :known(node) => node.number == number_count(steps[..i]) + 1
+      :lost(count) => count > 0 and (i == 0 or steps[i - 1].1 is :known(_))
+      :inferred(_) | :jump | :unknown => true
+    }
+  }
+}
+
+spec fn number_count(steps: [(Fate, Step)]) -> Int {
+  steps.sum(each => match each.1 {
+    :known(_) => 1
+    :lost(count) => count
+    :inferred(_) | :jump | :unknown => 0
+  })
+}
 
 spec fn are_steps_of(story: Story, tree: Tree, steps: [(Fate, Step)]) -> Bool {
   every i, (fate, step) in steps { is_step_to(story, tree, known_count(steps[..i]), fate, step) }
