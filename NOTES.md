@@ -6,8 +6,6 @@
   regret look popular. That count is shown too, as `taken`.
 - **Does the number of lost reports narrow the "possible routes"?** Here it doesn't. A scene is
   inferred only if no route in the story avoids it, even when the detour is too long for the gap.
-- **Should a tree show the reports that were lost just before a reload?** Here it has no `lost` line for
-  them, so an abandoned branch can look shorter than it was. The numbers and PLAYTHROUGHS show the loss.
 - **Should a report count if the story lacks just one of its offered choices?** Here it's refused whole,
   so a build that's ahead of its story loses the choice that was taken there too. STATUS shows it.
 - **What if a playthrough's very last reports are lost?** No server could tell, so the final route is
@@ -23,6 +21,8 @@
 6. A story or a report that a writer has seen saved is never changed or lost.
 7. Only writers can load or read a story, and only test builds can report.
 8. A step of a playthrough's opening is never `unsure` or `undone`. README.md defines the opening.
+9. A tree accounts for every number from 1 to its last exactly once: as a report, as a recovered save, or
+   within a `lost` line.
 
 ## Other rules
 - A choice that a lost reload may have undone is `unsure`. That's neither kept nor undone, so it lowers

@@ -54,6 +54,18 @@ test "a report is called kept or undone only if it really was" (seed: u64) {
   }
 }
 
+test "lost reports are called undone only if they all really were" (seed: u64) {
+  (playtest, state) = played(seed)
+  for playthrough in playtest.playthroughs {
+    var previous = 0
+    for line in ask_about(state, "TREE", playthrough) {
+      previous = line.words().get(1)?.to_int() else previous
+      count = line.strip_prefix("undone - lost ")?.to_int() else continue
+      expect not true_route(playthrough).any(number => previous < number <= previous + count)
+    }
+  }
+}
+
 test "an inferred scene was really entered, in that gap and in that order" (seed: u64) {
   (playtest, state) = played(seed)
   for playthrough in playtest.playthroughs {

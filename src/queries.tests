@@ -64,6 +64,7 @@ test "a lost beginning is filled from the story's start" {
     "kept - inferred karczma",
     "kept - inferred most",
     "kept 5 save most recovered",
+    "undone - lost 3",
     "kept 9 reload most 5",
   ]
 }
@@ -101,11 +102,13 @@ test "the story has no way into or out of a scene that it lacks" {
 test "a branch whose reload was lost isn't joined to the one before it" {
   expect tree_after("1 scene karczma; 20 reload wieża 15 4") == [
     "kept 1 scene karczma",
+    "unsure - lost 13",
     "kept - unknown",
     "kept - inferred most",
     "kept - inferred brama",
     "kept - inferred wieża",
     "kept 15 save wieża recovered",
+    "undone - lost 4",
     "kept 20 reload wieża 15",
   ]
 }
@@ -120,12 +123,14 @@ test "a lost reload doesn't make up the scenes that a debug jump skipped" {
   expect tree_after("1 scene most; 20 reload brama 15 4") == [
     "kept - jump",
     "kept 1 scene most",
+    "unsure - lost 13",
     "kept - unknown",
     "kept - inferred brama",
     "kept 15 save brama recovered",
+    "undone - lost 4",
     "kept 20 reload brama 15",
   ]
-  expect tree_after("1 scene karczma; 20 reload skarbiec 15 4")[1..3]
+  expect tree_after("1 scene karczma; 20 reload skarbiec 15 4")[2..4]
     == ["kept - unknown", "kept - jump"]
 }
 
@@ -271,6 +276,16 @@ test "a reload that names a report which isn't a save ends the opening, and hide
     kept - unknown
     kept 4 reload karczma 1
     """
+}
+
+test "the reports that were lost before a reload don't explain a save in another scene" {
+  expect tree_after("1 scene karczma; 2 save karczma; 9 reload most 2 0") == [
+    "kept 1 scene karczma",
+    "kept 2 save karczma",
+    "undone - lost 6",
+    "kept - jump",
+    "kept 9 reload most 2",
+  ]
 }
 
 // ## Choices

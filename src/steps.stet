@@ -15,7 +15,8 @@ pub type Step =
   | jump     // The story has no way from the last step to the next in so few reports.
   | unknown  // It can't be told where this branch began.
 
-// The steps are in the order that they were played, and a gap shares the fate of the node after it.
+// The steps are in the order that they were played. What fills a gap shares the fate of the node
+// after it.
 pub fn of(story: Story, links: Links, tree: Tree) -> List<(Fate, Step)> {
   proved require story.has_links(links)
 
@@ -29,9 +30,17 @@ pub fn of(story: Story, links: Links, tree: Tree) -> List<(Fate, Step)> {
 
   var steps = List<(Fate, Step)>(), visited = Set<Name>()
   for at, node in tree.nodes {
+    invariant is_fully_numbered(steps)
+    invariant number_count(steps) == (tree.nodes.get(at - 1)?.number else 0)
+    invariant steps.is_empty() or steps[steps.size - 1].1 is :known(_)
+
+    lost = tree.lost_before(at)
+    if lost > 0 { steps.push((tree.fate_of_lost(at), :lost(lost))) }
+
     fate = tree.fates[at]
-    for step in gap_before(story, links, tree, at, visited) {
+    for step in way_to(story, links, tree, at, visited) {
       invariant known_count(steps) == at and are_steps_of(story, tree, steps)
+      invariant is_fully_numbered(steps) and number_count(steps) == node.number - 1
 
       if step is :inferred(scene) { visited.add(scene) }
       steps.push((fate, step))
@@ -72,7 +81,12 @@ spec fn are_steps_of(story: Story, tree: Tree, steps: [(Fate, Step)]) -> Bool {
 
 // The step is that node, or is in the gap before it.
 spec fn is_step_to(story: Story, tree: Tree, at: Int, fate: Fate, step: Step) -> Bool {
-  0 <= at < tree.nodes.size and fate == tree.fates[at] and match step {
+  if not 0 <= at < tree.nodes.size { return false }
+  if step is :lost(_) and begins_branch(tree.nodes[..at], tree.nodes[at]) {
+    return if tree.fates[at] is :kept { fate is not :kept } else { fate == tree.fates[at] }
+  }
+
+  fate == tree.fates[at] and match step {
     :known(node) => node == tree.nodes[at]
     :inferred(scene) => may_infer(story, tree.nodes[..at], tree.nodes[at], scene)
     :lost(_) | :jump | :unknown => true
@@ -94,6 +108,10 @@ spec fn may_infer(story: Story, earlier: [Node], to: Node, scene: Name) -> Bool 
 
   from = earlier.last()
   to.number > (from?.number else 0) + 1 and is_unavoidable(story, from?.report, to.report, scene)
+}
+
+spec fn begins_branch(earlier: [Node], node: Node) -> Bool {
+  node.report.event is :reload(_) or follows_lost_reload(earlier, node)
 }
 
 spec fn follows_lost_reload(earlier: [Node], node: Node) -> Bool {
@@ -132,12 +150,12 @@ spec fn can_come_next(story: Story, from: Report?, scene: Name) -> Bool {
   story.scenes.get(report.scene) is some(left) and left.choices.get(taken) == scene
 }
 
-// `visited` has the scenes of all the steps so far.
-fn gap_before(story: Story, links: Links, tree: Tree, at: Size, visited: Set<Name>) -> List<Step> {
+// The steps that lead to a node from its origin. `visited` has the scenes of all the steps so far.
+fn way_to(story: Story, links: Links, tree: Tree, at: Size, visited: Set<Name>) -> List<Step> {
   proved require story.has_links(links)
   proved require every i in 0..min(at, tree.nodes.size) { visited.has(tree.nodes[i].report.scene) }
   claim every step in result {
-    step is not :known(_) and is_step_to(story, tree, at, tree.fates[at], step)
+    step is not (:known(_) | :lost(_)) and is_step_to(story, tree, at, tree.fates[at], step)
   }
 
   report = tree.nodes[at].report
@@ -151,13 +169,13 @@ fn gap_before(story: Story, links: Links, tree: Tree, at: Size, visited: Set<Nam
     }
   }
 
-  lost = tree.lost_before(at)
-  steps: List<Step> = if lost > 0 { [:lost(lost)] } else { [] }
   goal = place_before(story, report)
-  if start == goal { return steps }
+  if start == goal { return [] }
 
-  (some(from), some(to)) = (start, goal) else return steps + [:jump]
-  scenes = gaps.fill(links, [from], to, lost) else return steps + [:jump]
+  // A reload follows its save directly, whatever was lost on the branch that it left.
+  lost = if report.event is :reload(_) { 0 } else { tree.lost_before(at) }
+  (some(from), some(to)) = (start, goal) else return [:jump]
+  scenes = gaps.fill(links, [from], to, lost) else return [:jump]
   proof names_are_unavoidable(
     story,
     links,
@@ -167,7 +185,7 @@ fn gap_before(story: Story, links: Links, tree: Tree, at: Size, visited: Set<Nam
     to,
     scenes,
   )
-  steps + scenes.map(scene => Step.inferred(story.scenes.key_at(scene)))
+  scenes.map(scene => Step.inferred(story.scenes.key_at(scene)))
 }
 
 // Fills the gap after a lost reload, which may have gone back to any scene so far, or to a save

@@ -107,14 +107,18 @@ spec fn hides_reload(played: [Report], nodes: [Node], from: Int, to: Int) -> Boo
 
 pub fn Tree.origin(self, at: Size) -> Origin { origin_of(@nodes, at) }
 
-// How many reports are missing between a node and its origin.
+// How many numbers are missing just before a node.
 pub fn Tree.lost_before(self, at: Size) -> Int {
-  node = @nodes[at]
-  match @origin(at) {
-    :start => node.number - 1
-    :after(_) if node.report.event is :reload(_) => 0
-    :after(parent) => node.number - @nodes[parent].number - 1
-    :unknown => 0
+  @nodes[at].number - (@nodes.get(at - 1)?.number else 0) - 1
+}
+
+// The fate of the reports that are missing just before a node. If the node begins a branch, they
+// aren't known to lead to it, so they can't be kept with it.
+pub fn Tree.fate_of_lost(self, at: Size) -> Fate {
+  match @fates[at] {
+    :kept if @origin(at) is :unknown => :unsure
+    :kept if @nodes[at].report.event is :reload(_) => :undone
+    else => @fates[at]
   }
 }
 

@@ -22,7 +22,7 @@ test "a reload undoes what came after its save" {
   tree = tree_of("1 scene a; 2 save a; 3 choice a x; 4 scene b; 7 reload a 2 0; 8 choice a y")
   expect numbers_with(tree, :kept) == [1, 2, 7, 8]
   expect numbers_with(tree, :undone) == [3, 4]
-  expect tree.origin(4) == :after(1) and tree.lost_before(4) == 0
+  expect tree.origin(4) == :after(1) and tree.lost_before(4) == 2
 }
 
 test "loading a save from an abandoned branch brings that branch back" {
