@@ -1,7 +1,8 @@
 // These tests run the real main on a simulated network, disk and clock.
 import tasks
 import server/scenarios {
-  close, power_loss, send_sigterm, set_disk_fault, start, udp_connect_to, wait, write_bytes,
+  close, power_loss, send_sigterm, set_disk_fault, start, start_command, udp_connect_to, wait,
+  write_bytes,
 }
 import ./samples { castle_text }
 
@@ -93,6 +94,36 @@ test "a report is saved only if it has the builds' key" {
     send_datagram("stranger", "{key} zamek ania 1\n1 scene las")
     report("ania", "1 scene karczma")
     expect ask("TREE zamek ania 1") == "OK 1\nkept 1 scene karczma"
+  })
+}
+
+// ## Secrets
+
+const addresses = "--writers 127.0.0.1:8090 --builds 127.0.0.1:8091"
+
+// The scenario starts the server itself.
+fn with_secrets(token: Str, key: Str, scenario: fn()) {
+  settings: [Str] = ["WRITER_TOKENS=ola kowalska:{token}", "BUILD_KEY={key}"]
+  scenarios.run(main, autostart: false, settings: settings, scenario)
+}
+
+fn expect_key_is_refused(key: Str) {
+  server = start_command(addresses)
+  expect server.wait_for_exit(10s) == 2
+  expect server.stderr().contains("BUILD_KEY") and not server.stderr().contains(key)
+}
+
+test "the server doesn't start with a key that has a space" {
+  key = "a key for this demo"
+  with_secrets(writer_token, key, () => expect_key_is_refused(key))
+}
+
+test "a token may have spaces" {
+  with_secrets("a token for this demo", build_key, () => {
+    start(addresses.words().map(word => copy word))
+    expect write_bytes("ola", "AUTH a token for this demo\n", 10s).bytes() == "OK\n"
+    expect write_bytes("part", "AUTH a token\n", 10s).bytes() == "ERR bad_token\n"
+    expect write_bytes("none", "AUTH\n", 10s).bytes() == "ERR sign_in_first\n"
   })
 }
 
