@@ -1,8 +1,8 @@
 // These tests run the real main on a simulated network, disk and clock.
 import tasks
 import server/scenarios {
-  close, power_loss, send_sigterm, set_disk_fault, start, start_command, udp_connect_to, wait,
-  write_bytes,
+  HostProcess, close, power_loss, send_sigterm, set_disk_fault, start, start_command,
+  udp_connect_to, wait, write_bytes,
 }
 import ./samples { castle_text }
 
@@ -107,23 +107,60 @@ fn with_secrets(token: Str, key: Str, scenario: fn()) {
   scenarios.run(main, autostart: false, settings: settings, scenario)
 }
 
-fn expect_key_is_refused(key: Str) {
-  server = start_command(addresses)
+fn expect_refusal(server: HostProcess, setting: Str, secret: Str) {
   expect server.wait_for_exit(10s) == 2
-  expect server.stderr().contains("BUILD_KEY") and not server.stderr().contains(key)
+  expect server.stderr().contains(setting) and not server.stderr().contains(secret)
 }
 
 test "the server doesn't start with a key that has a space" {
   key = "a key for this demo"
-  with_secrets(writer_token, key, () => expect_key_is_refused(key))
+  with_secrets(writer_token, key, () => expect_refusal(start_command(addresses), "BUILD_KEY", key))
 }
 
 test "a token may have spaces" {
   with_secrets("a token for this demo", build_key, () => {
-    start(addresses.words().map(word => copy word))
+    _ = start_command(addresses).wait_for_exit(1s)
     expect write_bytes("ola", "AUTH a token for this demo\n", 10s).bytes() == "OK\n"
     expect write_bytes("part", "AUTH a token\n", 10s).bytes() == "ERR bad_token\n"
     expect write_bytes("none", "AUTH\n", 10s).bytes() == "ERR sign_in_first\n"
+  })
+}
+
+// A secret with any ASCII character, or other text that might confuse a reader, at each place.
+fn each_secret() -> Text {
+  pieces = List.filled_by(127, i => "{Char(u8(i + 1))}") + ["  ", " AUTH ", "\u{a0}", "z\u{307}"]
+  piece = pieces[each(0..pieces.size)]
+  each("{piece}a-secret-for-tests", "a-secret{piece}for-tests", "a-secret-for-tests{piece}")
+}
+
+fn expect_key_works_or_is_refused(key: Str) {
+  with_secrets(writer_token, key, () => {
+    server = start_command(addresses)
+    if server.wait_for_exit(1s) is not none { return expect_refusal(server, "BUILD_KEY", key) }
+
+    expect ask("LOAD z\nscene a\nEND") == "OK"
+    send_datagram("build", "{key} z t 1\n1 save a")
+    expect ask("STATUS") == "OK 1\nreports saved count=1 latest=z/t/1/1"
+  })
+}
+
+test "if the server starts, a build can report with its key" {
+  expect_key_works_or_is_refused(each_secret())
+}
+
+test "if the server starts with a very long key, a build can report with it" {
+  expect_key_works_or_is_refused("k".repeat(each(8_177, 8_178, 9_000)))
+}
+
+test "if the server starts, a writer can sign in with their token" {
+  token = each_secret()
+  with_secrets(token, build_key, () => {
+    server = start_command(addresses)
+    if server.wait_for_exit(1s) is not none {
+      return expect_refusal(server, "WRITER_TOKENS", token)
+    }
+
+    expect write_bytes("ola", "AUTH {token}\n", 10s).bytes() == "OK\n"
   })
 }
 
