@@ -23,6 +23,7 @@
 8. A step of a playthrough's opening is never `unsure` or `undone`. README.md defines the opening.
 9. A tree accounts for every number from 1 to its last exactly once: as a report, as a recovered save, or
    within a `lost` line.
+10. The server never starts with a key that no datagram could carry, and no message shows the key.
 
 ## Other rules
 - A choice that a lost reload may have undone is `unsure`. That's neither kept nor undone, so it lowers

@@ -5,12 +5,14 @@
 // README.md describes the protocols.
 import cli
 import net
+import settings
 import system
 import tasks
 import server/config
 import server/listener
 import server/saved_state
 import ./collector { Counters, Waiting }
+import ./reports
 import ./state { database }
 import ./talk
 
@@ -46,11 +48,22 @@ fn serve(options: Options, writers: config.Tokens, key_hash: [u8; 32]) {
   }
 }
 
+// Builds get no reply, so nobody would notice a key that can't work until the playtest was lost.
+fn read_key_hash() -> [u8; 32] {
+  key_hash = config.secret_hash("BUILD_KEY")
+  key = settings.secret("BUILD_KEY") else panic("it has just been hashed")
+  if not reports.is_usable_key(key.expose()) {
+    fail config.invalid("BUILD_KEY", "it has a space, or is too long for a datagram")
+  }
+
+  key_hash
+}
+
 fn main() {
   system.private_file_modes()  // so that this machine's other users can't read an unreleased story
   options = cli.read<Options>("playtest")
   writers = config.tokens_from_env("WRITER_TOKENS")
-  key_hash = config.secret_hash("BUILD_KEY")
+  key_hash = read_key_hash()
   data: Path = options.data?.path() else "data"
   with saved_state.Store = database.open_in(data) {
     database.upkeep().run(() => serve(options, writers, key_hash))

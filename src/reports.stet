@@ -65,6 +65,12 @@ pub fn parse(bytes: [u8], key_hash: [u8; 32]) -> Datagram fails Unreadable {
   parse_text(rest?.utf8() else fail :malformed) else fail :malformed
 }
 
+// Tries the key in the shortest datagram that a build could send.
+pub fn is_usable_key(key: Str) -> Bool {
+  _ = parse("{key} a a a\n1 save a", sha256.sha256(key)) catch _ { return false }
+  true
+}
+
 fn parse_text(text: Str) -> Datagram? {
   claim if result is some(datagram) { follow_reloads_above(datagram.reports) }
 

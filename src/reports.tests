@@ -23,6 +23,11 @@ test "a datagram needs the whole key" {
   expect read_datagram("{key} demo ola 1\n1 scene las") fails :bad_key
 }
 
+test "a key is usable unless it has a space or leaves no room for a report" {
+  expect is_usable_key(each("k", "żółty\u{a0}klucz", "k".repeat(8_177)))
+  expect not is_usable_key(each("a key", "k a a a\n1 scene", "k".repeat(8_178)))
+}
+
 test "one bad line spoils a datagram" {
   line = each(
     "5 scene las",  // The numbers have to rise.

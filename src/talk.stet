@@ -36,8 +36,8 @@ pub fn handle_connection(edit connection: listener.Connection, writers: config.T
   claim never uses Counters except [run_commands]
 
   connection.mark_idle()
-  ["AUTH", token] =
-    read_line(edit connection).words().list() else return connection.send("ERR sign_in_first\n")
+  line = read_line(edit connection)
+  token = parse_token(line) else return connection.send("ERR sign_in_first\n")
 
   match auth_throttle.verify_token_text(connection.socket, token, writers) {
     :valid(_) => {
@@ -48,6 +48,15 @@ pub fn handle_connection(edit connection: listener.Connection, writers: config.T
     :try_later => connection.send("ERR try_later\n")
   }
 }
+
+// The token is all that follows AUTH, without the spaces at either end.
+fn parse_token(line: Str) -> Str? {
+  ["AUTH", _, ..] = line.words().list() else return none
+  line.trim().trim_prefix("AUTH").trim()
+}
+
+expect parse_token(each("AUTH a  b", "  AUTH  a  b ", "AUTH\ta  b\t")) == "a  b"
+expect parse_token(each("", "AUTH", "AUTH  ", "AUTHa b", "auth a")) is none
 
 fn run_commands(edit connection: listener.Connection) {
   loop {
