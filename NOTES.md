@@ -1,21 +1,14 @@
 # Notes
 
 ## Open questions about the spec
-- **What is "popularity"?** Here it's the testers who kept a choice on a final route, out of the
-  testers who were offered it. Counting everyone who tried it would make a choice that all of them
-  regret look popular. That count is shown too, as `taken`.
-- **Does the number of lost reports narrow the "possible routes"?** Here it doesn't. A scene is
-  inferred only if no route in the story avoids it, even when the detour is too long for the gap.
-- **Should a report count if the story lacks just one of its offered choices?** Here it's refused whole,
-  so a build that's ahead of its story loses the choice that was taken there too. STATUS shows it.
-- **What if a playthrough's very last reports are lost?** No server could tell, so the final route is
-  the one as of the latest report that arrived. Builds are asked to repeat their last reports.
+None.
 
 ## Rules that must always hold
 1. A missing scene is inferred only when no route avoids it.
 2. An inferred scene is always labeled as inferred, and never passes for one that was reported.
 3. A choice undone by reloading never counts toward the final route, even if the reload's own datagram
-   was lost, so long as a later datagram that repeats it arrives.
+   was lost. This assumes a build that reports truly and repeats its reloads. The final route is as of the
+   latest report that arrived.
 4. A choice's popularity counts only testers who were offered it, and each of them once.
 5. The same reports give the same answers, in whatever order and however often they arrive.
 6. A story or a report that a writer has seen saved is never changed or lost.
@@ -26,8 +19,10 @@
 10. The server never starts with a key that no datagram could carry, and no message shows the key.
 
 ## Other rules
-- A choice that a lost reload may have undone is `unsure`. That's neither kept nor undone, so it lowers
-  the popularity.
+- Popularity is kept over offered. A choice that a lost reload may have undone is `unsure`. That's neither
+  kept nor undone, so it lowers the popularity.
+- A gap's size doesn't narrow the routes from which scenes are inferred. A detour keeps a scene from being
+  inferred, even if it's too long for the gap.
 - Only scenes are inferred, never choices or offers. A tester who's inferred to have crossed a scene
   doesn't count as offered its choices.
 - Nothing is inferred after a branch's last report, not even the scene that its last choice leads to.
@@ -36,8 +31,9 @@
 - Counts are of testers, over all their playthroughs. One who takes a choice, reloads and takes it again
   counts as both `undone` and `kept`.
 - Loading a save from an abandoned branch puts that branch back on the final route.
-- A report that names a scene or a choice that the story lacks is refused, and leaves a gap. So is one
-  whose number is taken, or that follows a refused reload. A malformed datagram is dropped whole.
+- A report that names a scene or a choice that the story lacks is refused whole, even if that choice was
+  only offered, and leaves a gap. So is one whose number is taken, or that follows a refused reload. A
+  malformed datagram is dropped whole.
 - A reload counts even if the story lacks its scene. The way into and out of that scene is a `jump`.
 - A reload that names a report that isn't a save is shown after `unknown`.
 - Reports that arrive before their story is loaded, or while the disk is full, are lost.
