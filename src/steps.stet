@@ -30,7 +30,6 @@ pub fn of(story: Story, links: Links, tree: Tree) -> List<(Fate, Step)> {
 
   var steps = List<(Fate, Step)>(), visited = Set<Name>()
   for at, node in tree.nodes {
-    invariant is_fully_numbered(steps)
     invariant number_count(steps) == (tree.nodes.get(at - 1)?.number else 0)
     invariant steps.is_empty() or steps[steps.size - 1].1 is :known(_)
 

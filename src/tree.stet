@@ -218,7 +218,6 @@ fn opening_size(nodes: [Node]) -> Size {
   var size = 0
   while size < min(last, nodes.size) and nodes[size].number == size + 1 {
     invariant every at in 0..size { nodes[at].number == at + 1 }
-    invariant every number in 1..=size { has_number(nodes, number) }
 
     size += 1
   }
@@ -281,6 +280,7 @@ fn fates_of(nodes: [Node]) -> List<Fate> {
   var at = nodes.size - 1
   fates[at] = :kept
   while origin_of(nodes, at) is :after(parent) {
+    // A reload's save is never before the opening's end, so the walk back undoes none of it.
     invariant every earlier in 0..opening { fates[earlier] is :kept }
     invariant every earlier in opening..at { fates[earlier] is :unsure }
     invariant every later in at + 1..nodes.size {

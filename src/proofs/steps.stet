@@ -57,11 +57,8 @@ proof fn names_are_unavoidable(
     }
   } by {
     spec walk = route.map(name => position_of(story, name))
-    prove every i in 0..route.size { story.scenes.has(route[i]) }
-
     prove every i in 0..route.size { is_named(story, walk[i], route[i]) }
     prove gaps.is_walk(links, walk)
-    prove gaps.can_enter(links, start, walk[0])
   }
 }
 
