@@ -17,6 +17,11 @@ None.
 9. A tree accounts for every number from 1 to its last exactly once: as a report, as a recovered save, or
    within a `lost` line.
 10. The server never starts with a key that no datagram could carry, and no message shows the key.
+11. Lost reports may make a verdict `unclear`, or leave a choice without one, but never turn it into another
+    verdict. This is as of the latest report that arrived, for a build that reports truly, repeats its
+    reloads and follows the story's links. README.md defines the verdicts.
+12. A choice is `changed` only if it's undone, and the tester kept another in that scene while offered this one.
+13. A tester counts at most once in each count of `REGRETS`.
 
 ## Other rules
 - Popularity is kept over offered. A choice that a lost reload may have undone is `unsure`. That's neither
@@ -30,7 +35,9 @@ None.
 - A scene or an offer on an undone branch still counts as reached or offered.
 - Counts are of testers, over all their playthroughs. One who takes a choice, reloads and takes it again
   counts as both `undone` and `kept`.
-- Loading a save from an abandoned branch puts that branch back on the final route.
+- Loading a save from an abandoned branch puts that branch back on the final route. Its choices then lose
+  their verdicts, and a counterpart may have a lower number than the choice that it replaced.
+- `REGRETS` and `TAKEBACKS` take about as long as `SCENES` at worst, however many reloads a playthrough has.
 - A report that names a scene or a choice that the story lacks is refused whole, even if that choice was
   only offered, and leaves a gap. So is one whose number is taken, or that follows a refused reload. A
   malformed datagram is dropped whole.
