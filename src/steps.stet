@@ -52,6 +52,20 @@ pub fn of(story: Story, links: Links, tree: Tree) -> List<(Fate, Step)> {
   steps
 }
 
+// Whether the tester may have made a choice that wasn't reported, between a node's origin and it.
+pub fn may_hide_choice(story: Story, links: Links, tree: Tree, at: Size) -> Bool {
+  proved require story.has_links(links)
+
+  if tree.origin(at) is :unknown { return true }
+
+  // What was lost before a reload is on the branch that it left.
+  if tree.nodes[at].report.event is :reload(_) { return false }
+
+  // Entering a scene takes a report, so a gap that's full of scenes has no room for a choice.
+  lost = tree.lost_before(at)
+  lost > 0 and way_to(story, links, tree, at, Set()).count(step => step is :inferred(_)) != lost
+}
+
 spec fn known_count(steps: [(Fate, Step)]) -> Int { steps.count(each => each.1 is :known(_)) }
 
 // Each node has the next number that the steps above it haven't accounted for. A gap has one `lost`
@@ -149,10 +163,14 @@ spec fn can_come_next(story: Story, from: Report?, scene: Name) -> Bool {
   story.scenes.get(report.scene) is some(left) and left.choices.get(taken) == scene
 }
 
-// The steps that lead to a node from its origin. `visited` has the scenes of all the steps so far.
+// The steps that lead to a node from its origin. If that's unknown, `visited` has to have the
+// scenes of all the steps so far.
 fn way_to(story: Story, links: Links, tree: Tree, at: Size, visited: Set<Name>) -> List<Step> {
   proved require story.has_links(links)
-  proved require every i in 0..min(at, tree.nodes.size) { visited.has(tree.nodes[i].report.scene) }
+  proved require if at < tree.nodes.size and tree.origin(at) is :unknown {
+    every i in 0..at { visited.has(tree.nodes[i].report.scene) }
+  }
+
   claim every step in result {
     step is not (:known(_) | :lost(_)) and is_step_to(story, tree, at, tree.fates[at], step)
   }
