@@ -6,6 +6,12 @@ import ./tree { Fate, Tree }
 // A scene, and the name of one of its choices.
 pub type ChoiceId = (Name, Name)
 
+// The choice that a report makes, if it makes one.
+pub fn taken_in(report: Report) -> ChoiceId? {
+  :choice(taken, _) = report.event else return none
+  (report.scene, taken)
+}
+
 // What one tester did with a choice that they were offered. Several of these may be true, as when
 // they took it, reloaded and took it again.
 data Outcome { is_kept: Bool = false, is_undone: Bool = false, is_unsure: Bool = false }

@@ -9,6 +9,7 @@ import ./state { ByTester, State }
 import ./steps { Step }
 import ./story { Story }
 import ./tree { Fate, Node, Tree }
+import ./verdicts { Verdict }
 
 pub type Query =
   | stories
@@ -17,10 +18,17 @@ pub type Query =
   | route(PlaythroughId)
   | choices(story: Name)
   | undone(story: Name)
+  | takebacks(story: Name, choice: ChoiceId)
   | scenes(story: Name)
   | unreached(story: Name)
 
-pub type Refusal = bad_arguments | bad_name | unknown_command | unknown_story | unknown_playthrough
+pub type Refusal =
+  | bad_arguments
+  | bad_name
+  | unknown_command
+  | unknown_story
+  | unknown_playthrough
+  | unknown_choice
 
 pub fn parse(command: Str, words: [Str]) -> Query fails Refusal {
   match command {
@@ -30,6 +38,7 @@ pub fn parse(command: Str, words: [Str]) -> Query fails Refusal {
     "ROUTE" => :route(parse_playthrough(words))
     "CHOICES" => :choices(parse_story(words))
     "UNDONE" => :undone(parse_story(words))
+    "TAKEBACKS" => parse_takebacks(words)
     "SCENES" => :scenes(parse_story(words))
     "UNREACHED" => :unreached(parse_story(words))
     else => fail :unknown_command
@@ -50,6 +59,11 @@ fn parse_playthrough(words: [Str]) -> PlaythroughId fails Refusal {
   }
 }
 
+fn parse_takebacks(words: [Str]) -> Query fails Refusal {
+  [name, scene, choice] = words else fail :bad_arguments
+  :takebacks(parse_name(name), (parse_name(scene), parse_name(choice)))
+}
+
 fn parse_name(word: Str) -> Name fails Refusal { names.parse(word) else fail :bad_name }
 
 pub fn answer(state: State, query: Query) -> List<Text> fails Refusal {
@@ -65,6 +79,7 @@ pub fn answer(state: State, query: Query) -> List<Text> fails Refusal {
       .filter(row => row.counts.undone > 0)
       .sorted_by(row => -row.counts.undone)
       .map(describe_choice)
+    :takebacks(name, choice) => list_takebacks(state, name, choice)
     :scenes(name) => scene_rows(state, name).map(describe_scene)
     :unreached(name) =>
       scene_rows(state, name).filter(row => row.reach is none).map(row => "{row.scene}")
@@ -251,6 +266,38 @@ fn describe_choice(row: ChoiceRow) -> Text {
   popularity = if counts.popularity() is some(percent) { "{percent}%" } else { "-" }
   "{row.scene} {row.choice} offered={counts.offered} taken={counts.taken} kept={counts.kept} "
     + "undone={counts.undone} unsure={counts.unsure} popularity={popularity}"
+}
+
+// ## Choices that were taken back
+
+fn list_takebacks(state: State, name: Name, choice: ChoiceId) -> List<Text> fails Refusal {
+  story = find_story(state, name)
+  scene = story.scenes.get(choice.0) else fail :unknown_choice
+  if not scene.choices.has(choice.1) { fail :unknown_choice }
+
+  links = story.links()
+  var lines = List<Text>()
+  for id in state.playthroughs_of(name) {
+    grown = tree_of(state, id)
+    for at, found in verdicts.of(story, links, grown) {
+      node = grown.nodes[at]
+      if found is some(verdict) and choices.taken_in(node.report) == choice {
+        lines.push("{id.tester} {id.name} {node.number} {describe_verdict(grown, verdict)}")
+      }
+    }
+  }
+
+  lines
+}
+
+fn describe_verdict(grown: Tree, verdict: Verdict) -> Text {
+  match verdict {
+    :changed(other) => "changed {grown.nodes[other.at].number} {other.choice}"
+    :repeated(other) => "repeated {grown.nodes[other.at].number} {other.choice}"
+    :swept => "swept"
+    :open => "open"
+    :unclear => "unclear"
+  }
 }
 
 // ## Scenes

@@ -1,0 +1,111 @@
+// Judges each undone choice, by comparing the way to it with what the tester did on the final
+// route. README.md defines the terms.
+import ./choices { ChoiceId }
+import ./gaps { Links }
+import ./names { Name }
+import ./steps
+import ./story { Story }
+import ./tree { Tree }
+
+// A choice on the final route, with its node's position.
+pub data Counterpart { at: Size, choice: Name }
+
+pub type Verdict =
+  | changed(Counterpart)   // The tester could have taken it again, and took another.
+  | repeated(Counterpart)  // They took it again.
+  | swept                  // They didn't come to it again in the same way.
+  | open                   // They haven't chosen again yet.
+  | unclear                // Lost reports leave it in doubt.
+
+// How the way to a node compares with the final route. Each node's follows from its parent's, so
+// no way is walked twice, however many branches share it.
+type Way =
+  | in_step(kept: Size)  // It has the same choices as the final route has up to that node.
+  | settled(Verdict)     // Every later choice on it gets this verdict.
+
+// What the final route has after a node.
+type Next = choice(at: Size) | end | unclear
+
+// Returns each node's verdict, at the node's position. Only an undone choice has one.
+pub fn of(story: Story, links: Links, tree: Tree) -> List<Verdict?> {
+  proved require story.has_links(links)
+
+  next = next_choices(story, links, tree)
+  var ways = List<Way>(), verdicts = List<Verdict?>()
+  for at, node in tree.nodes {
+    way = way_to(story, links, tree, ways, at)
+    if tree.fates[at] is :undone and choices.taken_in(node.report) is some(choice) {
+      verdict = match way {
+        :in_step(kept) => judge(tree, choice, next[kept])
+        :settled(settled) => settled
+      }
+
+      ways.push(way_after(verdict))
+      verdicts.push(verdict)
+    } else {
+      ways.push(way)
+      verdicts.push(none)
+    }
+  }
+
+  verdicts
+}
+
+// For each node, what the final route has after it.
+fn next_choices(story: Story, links: Links, tree: Tree) -> List<Next> {
+  proved require story.has_links(links)
+
+  var found = List.filled(tree.nodes.size, Next.end)
+  for at in reverse 1..tree.nodes.size {
+    found[at - 1] = if tree.fates[at] is not :kept {
+      found[at]
+    } else if steps.may_hide_choice(story, links, tree, at) {
+      :unclear
+    } else if tree.nodes[at].report.event is :choice(_, _) {
+      :choice(at)
+    } else {
+      found[at]
+    }
+  }
+
+  found
+}
+
+// `ways` has those of the earlier nodes. An undone node's own choice isn't counted yet.
+fn way_to(story: Story, links: Links, tree: Tree, ways: [Way], at: Size) -> Way {
+  proved require story.has_links(links)
+
+  match (tree.fates[at], tree.origin(at)) {
+    (:kept, _) => :in_step(at)
+    (:undone, :after(parent)) => match ways[parent] {
+      :in_step(_) if steps.may_hide_choice(story, links, tree, at) => :settled(:unclear)
+      else => ways[parent]
+    }
+    (:undone, :start | :unknown) | (:unsure, _) => :settled(:unclear)
+  }
+}
+
+// The verdict on a choice whose way has been in step with the final route so far.
+fn judge(tree: Tree, choice: ChoiceId, next: Next) -> Verdict {
+  at = match next {
+    :choice(position) => position
+    :end => return :open
+    :unclear => return :unclear
+  }
+
+  report = tree.nodes[at].report
+  :choice(taken, others) = report.event else panic("a counterpart is a choice")
+  if report.scene != choice.0 { return :swept }
+
+  counterpart = Counterpart { at, choice: taken }
+  if taken == choice.1 { return :repeated(counterpart) }
+  if others.has(choice.1) { :changed(counterpart) } else { :swept }
+}
+
+fn way_after(verdict: Verdict) -> Way {
+  match verdict {
+    :repeated(counterpart) => :in_step(counterpart.at)
+    :changed(_) | :swept => :settled(:swept)
+    :open | :unclear => :settled(verdict)
+  }
+}

@@ -1,0 +1,107 @@
+import ./manor { first_try, knock_again }
+import ./queries
+import ./samples { datagram_of, story_of }
+import ./state { State }
+
+// Each playthrough is given as "TESTER PLAYTHROUGH" and its datagrams.
+fn played(playthroughs: [(Text, List<Text>)]) -> State {
+  var state = State.new()
+  _ = state.add_story("dwór", story_of(manor.story_text))
+  for (id, datagrams) in playthroughs {
+    for lines in datagrams {
+      expect state.add_reports(datagram_of(lines, "dwór {id}"))
+        .all(outcome => outcome is :saved | :repeated)
+    }
+  }
+
+  state
+}
+
+fn takebacks(state: State, choice: Str) -> List<Text> {
+  queries.answer(state, queries.parse("TAKEBACKS", "dwór {choice}".words().list()))
+}
+
+// The lines for the three choices of the first try.
+fn verdicts_after(tester: Str, datagrams: List<Text>) -> Text {
+  state = played([("{tester} 1", datagrams)])
+  ["brama pukaj", "sala kłam", "wieża skacz"]
+    .flat_map(choice => takebacks(state, choice))
+    .join("; ")
+}
+
+test "a choice is open until the tester chooses again, and a change sweeps the rest away" {
+  expect verdicts_after("ewa", [first_try, knock_again])
+    == "ewa 1 3 repeated 10 pukaj; ewa 1 6 open; ewa 1 8 open"
+  expect verdicts_after("ewa", manor.ewa)
+    == "ewa 1 3 repeated 10 pukaj; ewa 1 6 changed 13 wyznaj; ewa 1 8 swept"
+}
+
+test "a choice is swept if it isn't on offer again, or the tester next chooses somewhere else" {
+  expect verdicts_after("filip", manor.filip)
+    == "filip 1 3 repeated 10 pukaj; filip 1 6 swept; filip 1 8 swept"
+  expect verdicts_after("gosia", manor.gosia)
+    == "gosia 1 3 repeated 10 pukaj; gosia 1 6 swept; gosia 1 8 swept"
+}
+
+test "a gap on the final route leaves verdicts unclear, until it's filled" {
+  expect verdicts_after("hela", manor.hela)
+    == "hela 1 3 repeated 10 pukaj; hela 1 6 changed 13 milcz; hela 1 8 swept"
+  expect verdicts_after("iwo", manor.iwo) == "iwo 1 3 unclear; iwo 1 6 unclear; iwo 1 8 unclear"
+  expect verdicts_after("iwo", manor.iwo + [knock_again])
+    == "iwo 1 3 repeated 10 pukaj; iwo 1 6 changed 13 milcz; iwo 1 8 swept"
+}
+
+test "a tester who goes back to a branch that they had left changes the later choice" {
+  state = played([("janek 1", manor.janek)])
+  expect takebacks(state, "brama wejdź") == ["janek 1 7 changed 3 pukaj"]
+  expect takebacks(state, "brama pukaj").is_empty()
+}
+
+test "each undone report has a line, in order of playthroughs and then of numbers" {
+  expect takebacks(played([("kasia 2", manor.kasia_2), ("kasia 1", manor.kasia_1)]), "sala kłam")
+    == ["kasia 1 6 changed 11 wyznaj", "kasia 1 9 changed 11 wyznaj", "kasia 2 6 changed 8 milcz"]
+}
+
+test "a lost reload leaves only its own branch unclear" {
+  expect verdicts_after("lena", manor.lena) == "lena 1 3 changed 13 wejdź; lena 1 11 unclear"
+}
+
+test "a gap on the way matters only until a verdict has settled the rest" {
+  lossy = "2 save brama; 3 choice brama pukaj; 8 choice wieża skacz; 9 reload brama 2 0"
+  (ending, expected) = each(
+    ("", "ola 1 3 open; ola 1 8 open"),
+    ("; 10 choice brama wejdź pukaj", "ola 1 3 changed 10 wejdź; ola 1 8 swept"),
+    ("; 10 choice brama pukaj", "ola 1 3 repeated 10 pukaj; ola 1 8 unclear"),
+  )
+  expect verdicts_after("ola", [lossy + ending]) == expected
+}
+
+test "with no counterpart, a gap anywhere before the route's end leaves a choice unclear" {
+  expect verdicts_after("ola", [first_try, "{knock_again}; 11 scene sień; 14 scene sala"])
+    == "ola 1 3 repeated 10 pukaj; ola 1 6 unclear; ola 1 8 unclear"
+}
+
+test "a jump with no gap plays no part" {
+  expect verdicts_after("ola", [first_try, "{knock_again}; 11 choice sala milcz kłam"])
+    == "ola 1 3 repeated 10 pukaj; ola 1 6 changed 11 milcz; ola 1 8 swept"
+}
+
+test "a lost reload on the final route leaves unclear what forks before it" {
+  // Report 3 is unsure, so it has no verdict. The way to 14 passes it if 13 loads save 5.
+  beginning = "1 scene brama; 2 save brama; 3 choice brama pukaj; 4 scene sień; 5 save sień"
+  lost_reload = "9 reload sala 8 7; 10 choice sala milcz kłam; 11 scene ogród; 12 save ogród"
+  branch = each("13 reload brama 2 0", "13 reload sień 5 0")
+  expect verdicts_after("ola", [
+    beginning,
+    lost_reload,
+    "{branch}; 14 choice sala kłam; 15 reload ogród 12 9",
+  ]) == "ola 1 14 unclear"
+}
+
+test "TAKEBACKS refuses what the story lacks" {
+  state = played([])
+  expect takebacks(state, each("las pukaj", "sala pukaj", "sień sala")) fails :unknown_choice
+  expect takebacks(state, each("", "sala", "sala kłam ewa")) fails :bad_arguments
+  expect takebacks(state, each("? kłam", "sala ?")) fails :bad_name
+  expect takebacks(State.new(), "las pukaj") fails :unknown_story
+}
