@@ -146,7 +146,14 @@ pub fn Counts.popularity(self) -> Int? {
   }
 
   if @offered == 0 { return none }
-  Int((200 * i128(@kept) + @offered) / (2 * @offered))
+  percentage(@kept, @offered)
+}
+
+// This is rounded to the nearest whole number, and a half is rounded up.
+pub fn percentage(part: Size, whole: Size) -> Int {
+  require whole > 0
+
+  Int((200 * i128(part) + whole) / (2 * whole))
 }
 
 pub type Tally { counts: Map<ChoiceId, Counts> = Map() }

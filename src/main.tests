@@ -4,6 +4,7 @@ import server/scenarios {
   HostProcess, close, power_loss, send_sigterm, set_disk_fault, start, start_command,
   udp_connect_to, wait, write_bytes,
 }
+import ./manor
 import ./samples { castle_text }
 
 with scenarios
@@ -49,9 +50,12 @@ fn send_datagram(sender: Str, text: Str) {
   expect write_bytes(sender, text, 100ms).bytes().is_empty()
 }
 
-// Sends reports from a tester's first playthrough. They're separated by semicolons.
-fn report(tester: Str, lines: Str) {
-  send_datagram(tester, "{build_key} zamek {tester} 1\n{lines.replace(";", "\n")}")
+// Sends reports from a tester's playthrough. They're separated by semicolons.
+fn report(tester: Str, lines: Str, story_name: Str = "zamek", playthrough: Str = "1") {
+  send_datagram(
+    tester,
+    "{build_key} {story_name} {tester} {playthrough}\n{lines.replace(";", "\n")}",
+  )
 }
 
 // ## Signing in
@@ -81,7 +85,14 @@ test "a stranger gets the same reply whether or not a story and its reports exis
       report("ania", "1 scene karczma")
     }
 
-    for i, request in ["STATUS", "STORIES", "SCENES zamek", "TREE zamek ania 1"] {
+    for i, request in [
+      "STATUS",
+      "STORIES",
+      "SCENES zamek",
+      "TREE zamek ania 1",
+      "REGRETS zamek",
+      "TAKEBACKS zamek karczma las",
+    ] {
       reply = write_bytes("stranger-{i}", "{greeting}{request}\n", 10s)
       expect reply.bytes() == expected and reply.is_closed()
     }
@@ -342,5 +353,77 @@ test "testers who report at once, while a writer reads, are all counted" {
     )
     expect ask("UNDONE zamek")
       == "OK 1\nkarczma las offered=3 taken=3 kept=0 undone=3 unsure=0 popularity=0%"
+  })
+}
+
+// ## Choices that were taken back
+
+test "REGRETS and TAKEBACKS reply and refuse on one connection" {
+  with_server(() => {
+    story_lines = "scene karczma;choice walcz most;choice uciekaj las;scene most;next loch;"
+      + "scene loch;scene las;scene skarbiec"
+    expect ask("LOAD zamek\n{story_lines.replace(";", "\n")}\nEND") == "OK"
+
+    enter = "1 scene karczma walcz uciekaj"
+    fight = "choice karczma walcz uciekaj"
+    flee = "7 reload karczma 2 0; 8 choice karczma uciekaj walcz"
+    report("łucja", "{enter}; 2 save karczma; 3 {fight}; 6 save loch; {flee}; 9 scene las")
+    report("ania", "{enter}; 2 {fight}; 3 scene most; 4 save most; 5 scene loch")
+    report("ania", "9 reload most 7 6; 10 scene loch; 12 reload most 4 0")
+    report("basia", "{enter}; 3 {fight}; 4 scene most; 8 reload most 7 6")
+    report("celina", "{enter}; 2 save karczma; 3 {fight}; {flee}; 12 reload karczma 11 10")
+    report("dorota", "{enter}; 2 {fight}; 4 reload karczma 1 0")
+
+    expect ask("""
+      REGRETS zamek
+      TAKEBACKS zamek karczma walcz
+      TAKEBACKS zamek karczma uciekaj
+      TAKEBACKS zamek las walcz
+      TAKEBACKS zamek wieża walcz
+      TAKEBACKS zamek karczma
+      REGRETS nie
+      """)
+      == """
+        OK 1
+        karczma walcz taken=5 changed=1 repeated=0 swept=0 open=0 unclear=0 regret=20% instead=uciekaj:1
+        OK 1
+        łucja 1 3 changed 8 uciekaj
+        OK 0
+        ERR unknown_choice
+        ERR unknown_choice
+        ERR bad_arguments
+        ERR unknown_story
+        """
+  })
+}
+
+test "REGRETS ranks the choices that were changed, and is the same after a restart" {
+  with_server(() => {
+    expect ask("LOAD dwór\n{manor.story_text}\nEND") == "OK"
+    playthroughs: List<(Text, Text, List<Text>)> = [
+      ("ewa", "1", manor.ewa),
+      ("filip", "1", manor.filip),
+      ("gosia", "1", manor.gosia),
+      ("hela", "1", manor.hela),
+      ("iwo", "1", manor.iwo + [manor.knock_again]),
+      ("janek", "1", manor.janek),
+      ("kasia", "1", manor.kasia_1),
+      ("kasia", "2", manor.kasia_2),
+      ("lena", "1", manor.lena),
+    ]
+    for (tester, name, datagrams) in playthroughs {
+      for lines in datagrams { report(tester, lines, "dwór", name) }
+    }
+
+    expected = """
+      OK 3
+      sala kłam taken=7 changed=4 repeated=0 swept=2 open=0 unclear=1 regret=57% instead=milcz:3,wyznaj:2
+      brama pukaj taken=7 changed=1 repeated=5 swept=0 open=0 unclear=0 regret=14% instead=wejdź:1
+      brama wejdź taken=3 changed=1 repeated=0 swept=0 open=0 unclear=0 regret=33% instead=pukaj:1
+      """
+    expect ask("REGRETS dwór") == expected
+    power_loss()
+    start([])
+    expect ask("REGRETS dwór") == expected
   })
 }

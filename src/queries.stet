@@ -4,6 +4,7 @@ import ./coverage { Coverage, Reach, Visits }
 import ./gaps { Links }
 import ./history
 import ./names { Name }
+import ./regrets { Mark, Marks }
 import ./reports { Number, PlaythroughId, Report }
 import ./state { ByTester, State }
 import ./steps { Step }
@@ -18,6 +19,7 @@ pub type Query =
   | route(PlaythroughId)
   | choices(story: Name)
   | undone(story: Name)
+  | regrets(story: Name)
   | takebacks(story: Name, choice: ChoiceId)
   | scenes(story: Name)
   | unreached(story: Name)
@@ -38,6 +40,7 @@ pub fn parse(command: Str, words: [Str]) -> Query fails Refusal {
     "ROUTE" => :route(parse_playthrough(words))
     "CHOICES" => :choices(parse_story(words))
     "UNDONE" => :undone(parse_story(words))
+    "REGRETS" => :regrets(parse_story(words))
     "TAKEBACKS" => parse_takebacks(words)
     "SCENES" => :scenes(parse_story(words))
     "UNREACHED" => :unreached(parse_story(words))
@@ -79,6 +82,7 @@ pub fn answer(state: State, query: Query) -> List<Text> fails Refusal {
       .filter(row => row.counts.undone > 0)
       .sorted_by(row => -row.counts.undone)
       .map(describe_choice)
+    :regrets(name) => list_regrets(state, name)
     :takebacks(name, choice) => list_takebacks(state, name, choice)
     :scenes(name) => scene_rows(state, name).map(describe_scene)
     :unreached(name) =>
@@ -269,6 +273,61 @@ fn describe_choice(row: ChoiceRow) -> Text {
 }
 
 // ## Choices that were taken back
+
+fn list_regrets(state: State, name: Name) -> List<Text> fails Refusal {
+  story = find_story(state, name)
+  tally = regrets_of(state, story, story.links(), state.playthroughs_by_tester(name).values())
+  var changed = List<ChoiceId>()
+  for scene, links in story.scenes {
+    for choice, _ in links.choices {
+      if tally.count((scene, choice), :changed) > 0 { changed.push((scene, choice)) }
+    }
+  }
+
+  changed
+    .sorted_by(choice => -tally.count(choice, :changed))
+    .map(choice => describe_regret(story, tally, choice))
+}
+
+fn regrets_of(
+  state: State,
+  story: Story,
+  links: Links,
+  testers: [List<PlaythroughId>],
+) -> regrets.Tally {
+  proved require story.has_links(links)
+
+  var tally = regrets.Tally()
+  for ids in testers { tally.add(marks_of(state, story, links, ids)) }
+
+  tally
+}
+
+fn marks_of(state: State, story: Story, links: Links, ids: [PlaythroughId]) -> Marks {
+  proved require story.has_links(links)
+
+  var marks: Marks = Set()
+  for id in ids {
+    grown = tree_of(state, id)
+    regrets.add_playthrough(edit marks, grown, verdicts.of(story, links, grown))
+  }
+
+  marks
+}
+
+fn describe_regret(story: Story, tally: regrets.Tally, choice: ChoiceId) -> Text {
+  taken = tally.count(choice, :taken)
+  changed = tally.count(choice, :changed)
+  instead = story.scenes[choice.0].choices
+    .map((other, _) => (copy other, tally.count(choice, :instead(other))))
+    .filter(((_, count)) => count > 0)
+    .sorted_by(((_, count)) => -count)
+    .map(((other, count)) => "{other}:{count}")
+  "{choice.0} {choice.1} taken={taken} changed={changed} repeated={tally.count(choice, :repeated)} "
+    + "swept={tally.count(choice, :swept)} open={tally.count(choice, :open)} "
+    + "unclear={tally.count(choice, :unclear)} regret={choices.percentage(changed, taken)}% "
+    + "instead={instead.join(",")}"
+}
 
 fn list_takebacks(state: State, name: Name, choice: ChoiceId) -> List<Text> fails Refusal {
   story = find_story(state, name)
