@@ -54,23 +54,30 @@ pub fn story_text(exits: Exits) -> Text {
   text
 }
 
-pub fn random_story(edit rng: Rng) -> Exits {
-  List.filled_by(scene_count, _ => List.filled_by(1 + rng.below(3), _ => {
+// A choice can only be seen to change if another is on offer, and few reports are lost around it.
+// That seldom happens in a rough playtest.
+pub table Style | fewest_exits: Int | thirds_offered: Int | mean_uptime: Int {
+  rough         | 1                 | 1                   | 4
+  rich          | 2                 | 2                   | 16
+}
+
+pub fn random_story(edit rng: Rng, style: Style = :rough) -> Exits {
+  List.filled_by(scene_count, _ => List.filled_by(style.fewest_exits + rng.below(3), _ => {
     Exit { is_choice: rng.below(3) > 0, target: rng.below(scene_count) }
   }))
 }
 
-pub fn play(edit rng: Rng) -> Playtest {
-  exits = random_story(edit rng)
+pub fn play(edit rng: Rng, style: Style = :rough) -> Playtest {
+  exits = random_story(edit rng, style)
   var playthroughs = List<Playthrough>(), deliveries = List<Delivery>()
   for tester in testers {
     for name in playthrough_names.first_items(rng.below(4)) {
-      var build = Build {}
+      var build = Build { style }
       build.enter(exits, 0, edit rng)
       is_hesitant = rng.below(2) == 0
       for _ in 0..rng.below(40) { build.take_turn(exits, is_hesitant, edit rng) }
 
-      datagrams = surviving_datagrams(build.sent, edit rng)
+      datagrams = surviving_datagrams(build.sent, style, edit rng)
       for numbers in datagrams {
         lines = numbers.map(number => build.sent[number - 1].line).join(";")
         deliveries.push(Delivery { tester, playthrough: name, lines })
@@ -88,11 +95,11 @@ pub fn play(edit rng: Rng) -> Playtest {
 
 // Returns the numbers of the reports in each datagram that arrives. A build sends one for each
 // report, which repeats a few before it, and the reload that they follow. They're lost in bursts.
-fn surviving_datagrams(sent: [Sent], edit rng: Rng) -> List<List<Int>> {
+fn surviving_datagrams(sent: [Sent], style: Style, edit rng: Rng) -> List<List<Int>> {
   repeats = rng.below(3)
   var datagrams = List<List<Int>>(), is_down = false
   for end in 1..=sent.size {
-    if rng.below(4) == 0 { is_down = not is_down }
+    if rng.below(if is_down { 4 } else { style.mean_uptime }) == 0 { is_down = not is_down }
     if is_down { continue }
 
     recent = sent[..end].last_items(1 + repeats)
@@ -104,7 +111,13 @@ fn surviving_datagrams(sent: [Sent], edit rng: Rng) -> List<List<Int>> {
   datagrams
 }
 
-type Build { scene: Int = 0, branch: Int = 0, route: List<Int> = [], sent: List<Sent> = [] }
+type Build {
+  style: Style,
+  scene: Int = 0,
+  branch: Int = 0,
+  route: List<Int> = [],
+  sent: List<Sent> = [],
+}
 
 // A hesitant tester keeps saving, and reloading their latest save. So their final route often runs
 // through a branch that's short enough to be lost whole.
@@ -123,7 +136,7 @@ fn Build.take_turn(edit self, exits: Exits, is_hesitant: Bool, edit rng: Rng) {
     way = rng.below(exits[@scene].size)
     exit = exits[@scene][way]
     if exit.is_choice {
-      others = some_choices(exits[@scene], edit rng).filter(choice => choice != way)
+      others = some_choices(exits[@scene], @style, edit rng).filter(choice => choice != way)
       @send(:choose(way), "choice s{@scene}", [way] + others)
     }
 
@@ -133,7 +146,7 @@ fn Build.take_turn(edit self, exits: Exits, is_hesitant: Bool, edit rng: Rng) {
 
 fn Build.enter(edit self, exits: Exits, scene: Int, edit rng: Rng) {
   @scene = scene
-  @send(:enter, "scene s{scene}", some_choices(exits[scene], edit rng))
+  @send(:enter, "scene s{scene}", some_choices(exits[scene], @style, edit rng))
 }
 
 fn Build.send(edit self, act: Act, words: Str, offered: List<Int> = []) {
@@ -144,10 +157,10 @@ fn Build.send(edit self, act: Act, words: Str, offered: List<Int> = []) {
 }
 
 // The game hides some choices, and may show other ones by the time that the tester chooses.
-fn some_choices(ways: [Exit], edit rng: Rng) -> List<Int> {
+fn some_choices(ways: [Exit], style: Style, edit rng: Rng) -> List<Int> {
   var shown = List<Int>()
   for i, exit in ways {
-    if exit.is_choice and rng.below(3) == 0 { shown.push(i) }
+    if exit.is_choice and rng.below(3) < style.thirds_offered { shown.push(i) }
   }
 
   shown

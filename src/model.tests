@@ -152,6 +152,123 @@ pub fn route(exits: Exits, playthrough: Playthrough) -> List<Text> {
     .map(line => copy line.trim_prefix("kept "))
 }
 
+// ## Verdicts
+
+// These read a tree's lines as a writer would, and walk each choice's whole way.
+
+fn word(line: Str, at: Int) -> Str { line.words().get(at) else "" }
+
+fn is_choice(line: Str) -> Bool { word(line, 2) == "choice" }
+
+// The line that this one follows: a reload's save, or else the line above.
+fn line_before(lines: [Text], at: Int) -> Int {
+  if word(lines[at], 2) != "reload" or word(lines[at - 1], 2) == "unknown" { return at - 1 }
+  lines.find_where(line => word(line, 1) == word(lines[at], 4)) else panic("a save is in the tree")
+}
+
+fn may_hide_choice(lines: [Text], at: Int) -> Bool {
+  if word(lines[at], 2) != "lost" { return word(lines[at], 2) == "unknown" }
+  filling = lines[at + 1..].find_where(line => word(line, 2) != "inferred")
+  word(lines[at], 3).to_int() != filling
+}
+
+// The verdict on the undone choice in that line, as TAKEBACKS words it. `sent` has the offers.
+pub fn verdict(lines: [Text], sent: [Sent], at: Int) -> Text {
+  var way = List<Int>(), fork = at
+  while word(lines[fork], 0) != "kept" {
+    if word(lines[fork], 0) == "unsure" or word(lines[fork], 2) == "unknown" { return "unclear" }
+    way.insert(0, fork)
+    fork = line_before(lines, fork)
+  }
+
+  earlier = way.filter(each => each < at and is_choice(lines[each]))
+  if earlier.last() is some(previous) {
+    match word(verdict(lines, sent, previous), 0) {
+      "changed" | "swept" => return "swept"
+      "open" => return "open"
+      "unclear" => return "unclear"
+      else => {}
+    }
+  }
+
+  onward = List
+    .filled_by(lines.size, i => i)
+    .filter(each => each > fork and word(lines[each], 0) == "kept")
+  counterpart = onward.filter(each => is_choice(lines[each])).get(earlier.size)
+  passed = way + onward.filter(each => each < (counterpart else lines.size))
+  if passed.any(each => may_hide_choice(lines, each)) { return "unclear" }
+
+  other = lines[counterpart else return "open"]
+  if word(other, 3) != word(lines[at], 3) { return "swept" }
+  if word(other, 4) == word(lines[at], 4) { return "repeated {word(other, 1)} {word(other, 4)}" }
+  was_on_offer = sent.any(report => {
+    "{report.number}" == word(other, 1)
+      and report.offered.any(choice => "c{choice}" == word(lines[at], 4))
+  })
+
+  if was_on_offer { "changed {word(other, 1)} {word(other, 4)}" } else { "swept" }
+}
+
+// The lines of TAKEBACKS for every choice, each of which is named as "SCENE CHOICE".
+pub fn takebacks(playtest: Playtest) -> Map<Text, List<Text>> {
+  var found = Map<Text, List<Text>>()
+  for scene, ways in playtest.exits {
+    for choice, exit in ways {
+      if exit.is_choice { found["s{scene} c{choice}"] = [] }
+    }
+  }
+
+  for each in playtest.playthroughs {
+    lines = tree(playtest.exits, each)
+    for at, line in lines {
+      if word(line, 0) == "undone" and is_choice(line) {
+        found["{word(line, 3)} {word(line, 4)}"].push(
+          "{each.tester} {each.name} {word(line, 1)} {verdict(lines, each.sent, at)}"
+        )
+      }
+    }
+  }
+
+  found
+}
+
+fn tester_count(lines: [Text], matches: fn(Str) -> Bool) -> Int {
+  Set.of(lines.filter(line => matches(line)).map(line => copy word(line, 0))).size
+}
+
+// The lines of REGRETS, still in story order.
+pub fn regrets(playtest: Playtest) -> List<Text> {
+  all_lines = takebacks(playtest)
+  var found = List<Text>()
+  for scene, ways in playtest.exits {
+    for choice in 0..ways.size {
+      lines = all_lines.get("s{scene} c{choice}") else continue
+      changes = lines.filter(line => word(line, 3) == "changed")
+      if changes.is_empty() { continue }
+
+      taken = taker_count(playtest, scene, choice, ["kept", "undone", "unsure"])
+      var text = "s{scene} c{choice} taken={taken}"
+      for name in ["changed", "repeated", "swept", "open", "unclear"] {
+        text.add(" {name}={tester_count(lines, line => word(line, 3) == name)}")
+      }
+
+      regret = (100.0 * F64(tester_count(changes, _ => true)) / F64(taken)).round()
+      var instead = List<Text>()
+      for count in reverse 1..=taken {
+        for other in 0..ways.size {
+          if tester_count(changes, line => word(line, 5) == "c{other}") == count {
+            instead.push("c{other}:{count}")
+          }
+        }
+      }
+
+      found.push("{text} regret={regret}% instead={instead.join(",")}")
+    }
+  }
+
+  found
+}
+
 // ## A whole playtest
 
 pub fn playthroughs(playtest: Playtest) -> List<Text> {

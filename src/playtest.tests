@@ -1,6 +1,6 @@
 // Compares the server's answers with what simulated testers really did.
 import random { Rng }
-import ./builds { Delivery, Exits, Playtest, Playthrough, true_route }
+import ./builds { Delivery, Exits, Playtest, Playthrough, Style, true_route }
 import ./model
 import ./queries
 import ./samples { datagram_of, story_of }
@@ -15,9 +15,9 @@ fn collect(edit state: State, story_name: Str, exits: Exits, deliveries: [Delive
 }
 
 // The same testers play a second story too, which mustn't show in any answer about the first.
-fn played(seed: u64) -> (Playtest, State) {
+fn played(seed: u64, style: Style = :rough) -> (Playtest, State) {
   var rng = random.new(seed), state = State.new()
-  playtest = builds.play(edit rng)
+  playtest = builds.play(edit rng, style)
   other = builds.play(edit rng)
   collect(edit state, "zamek", playtest.exits, playtest.deliveries)
   collect(edit state, "zamek2", other.exits, other.deliveries.first_items(20))
@@ -156,7 +156,7 @@ test "reordering and repeating datagrams changes no answer" (seed: u64) {
   rng.shuffle(edit shuffled)
   collect(edit out_of_order, "zamek", playtest.exits, shuffled)
 
-  for command in ["PLAYTHROUGHS", "CHOICES", "UNDONE", "SCENES", "UNREACHED"] {
+  for command in ["PLAYTHROUGHS", "CHOICES", "UNDONE", "REGRETS", "SCENES", "UNREACHED"] {
     expect ask(in_order, command) == ask(out_of_order, command)
   }
 
@@ -200,6 +200,47 @@ test "each count is exactly the model's" (seed: u64) {
     == scenes.filter(line => line.ends_with(" reported=0 inferred=0"))
 }
 
+// The choice is named as "SCENE CHOICE".
+fn takebacks(state: State, choice: Str) -> List<Text> {
+  queries.answer(state, queries.parse("TAKEBACKS", "zamek {choice}".words().list()))
+}
+
+test "each verdict and each count of them is exactly the model's" (seed: u64, style: Style) {
+  (playtest, state) = played(seed, style)
+  for choice, lines in model.takebacks(playtest) { expect takebacks(state, choice) == lines }
+
+  expect ask(state, "REGRETS")
+    == model.regrets(playtest).sorted_by(line => -count_in(line, "changed"))
+}
+
+// Every report arrives, up to the latest that did in the playtest.
+fn without_losses(playtest: Playtest) -> State {
+  var state = State.new()
+  collect(edit state, "zamek", playtest.exits, playtest.playthroughs.flat_map(each => {
+    each.sent[..each.arrived[each.arrived.size - 1].number].map(report => {
+      is_repeat_due = 0 < report.branch < report.number
+      above = if is_repeat_due { "{each.sent[report.branch - 1].line};" } else { "" }
+      Delivery { tester: each.tester, playthrough: each.name, lines: above + report.line }
+    })
+  }))
+
+  state
+}
+
+test "lost reports never turn a verdict into another, except for unclear" (
+  seed: u64,
+  style: Style,
+) {
+  (playtest, state) = played(seed, style)
+  whole = without_losses(playtest)
+  for row in ask(state, "CHOICES") {
+    choice = row.words().list()[..2].join(" ")
+    truth = takebacks(whole, choice)
+    expect not truth.any(line => line.ends_with(" unclear"))
+    expect takebacks(state, choice).all(line => line.ends_with(" unclear") or truth.has(line))
+  }
+}
+
 // This build sends each report alone, and has a scene that the story lacks. Nothing is lost.
 fn tree_from_careless_build(exits: Exits, playthrough: Playthrough, edit rng: Rng) -> List<Text> {
   var state = State.new()
@@ -233,7 +274,7 @@ test "if every reload arrives, a careless build's reports are marked truly, in a
 }
 
 // This build reports anything, and its reloads name any earlier numbers. A third of it is lost.
-fn tree_from_lying_build(edit rng: Rng) -> List<Text> {
+fn state_from_lying_build(edit rng: Rng) -> State {
   var state = State.new()
   _ = state.add_story("zamek", story_of("scene a\nchoice x b\nscene b\nnext a"))
 
@@ -253,12 +294,16 @@ fn tree_from_lying_build(edit rng: Rng) -> List<Text> {
     _ = state.add_reports(datagram_of(datagram.join(";")))
   }
 
+  state
+}
+
+fn tree_of_ania(state: State) -> List<Text> {
   queries.answer(state, queries.parse("TREE", ["zamek", "ania", "1"]))
 }
 
 test "whatever a build sends, TREE accounts for each number once" (seed: u64) {
   var rng = random.new(seed), next = 1
-  for line in tree_from_lying_build(edit rng) {
+  for line in tree_of_ania(state_from_lying_build(edit rng)) {
     match line.words().list() {
       [_, "-", "lost", count] => next += count.to_int() else panic("it's a number")
       [_, "-", ..] => {}
@@ -272,6 +317,18 @@ test "whatever a build sends, TREE accounts for each number once" (seed: u64) {
   expect next == 13
 }
 
+test "whatever a build sends, each verdict can be read from its TREE" (seed: u64) {
+  var rng = random.new(seed), expected = List<Text>()
+  state = state_from_lying_build(edit rng)
+  tree = tree_of_ania(state)
+  for at, line in tree {
+    ["undone", number, "choice", ..] = line.words().list() else continue
+    expected.push("ania 1 {number} {model.verdict(tree, [], at)}")
+  }
+
+  expect takebacks(state, "a x") == expected
+}
+
 // The tests above would pass without trying the hard cases, if the playtests didn't have them.
 test "at least a quarter of the playtests have each kind of step" {
   shown = List.filled_by(40, seed => {
@@ -281,5 +338,16 @@ test "at least a quarter of the playtests have each kind of step" {
 
   for word in ["undone", "inferred", "recovered", "unsure", "unknown"] {
     expect shown.count(trees => trees.contains(word)) >= 10
+  }
+}
+
+test "at least a quarter of the rich playtests have each verdict" {
+  shown = List.filled_by(40, seed => {
+    (playtest, _) = played(u64(seed), :rich)
+    model.takebacks(playtest).values().map(lines => lines.join("\n")).join("\n")
+  })
+
+  for word in ["changed", "repeated", "swept", "open", "unclear"] {
+    expect shown.count(lines => lines.contains(word)) >= 10
   }
 }
