@@ -49,21 +49,22 @@ def name(scene):
     return f"scena_{scene % SCENES}_".ljust(98, "x") + "ż"
 
 
-def saved_count():
-    return int(ask("STORIES")[0].split("reports=")[1])
+def saved_count(story="epos"):
+    [line] = [line for line in ask("STORIES") if line.startswith(f"{story} ")]
+    return int(line.split("reports=")[1])
 
 
-def send(tester, lines):
+def send(tester, lines, story="epos"):
     """Sends reports in full datagrams, pausing so that the system's buffer drops none."""
-    expected = saved_count()
+    expected = saved_count(story)
     with socket.socket(socket.AF_INET, socket.SOCK_DGRAM) as build:
         for burst in range(0, len(lines), 640):
             for at in range(burst, min(burst + 640, len(lines)), 64):
-                text = f"{KEY} epos {tester} 1\n" + "\n".join(lines[at:at + 64])
+                text = f"{KEY} {story} {tester} 1\n" + "\n".join(lines[at:at + 64])
                 build.sendto(text.encode(), ("127.0.0.1", PORT))
             expected += len(lines[burst:burst + 640])
             deadline = time.monotonic() + 60
-            while saved_count() < expected:
+            while saved_count(story) < expected:
                 assert time.monotonic() < deadline, ask("STATUS")
                 time.sleep(0.002)
 
@@ -77,6 +78,44 @@ def check_story_limits():
         with socket.create_connection(("127.0.0.1", PORT), timeout=60) as connection:
             connection.sendall(f"AUTH {TOKEN}\nLOAD granica\n{story}#\n".encode())
             assert connection.makefile().read() == "OK\nERR too_long\n"
+
+
+def check_many_reloads():
+    """A tester reloads before every choice, and then starts over and changes only the last one.
+
+    So each undone choice's way has all the earlier ones, and each of them has to be compared.
+    """
+    story = "".join(
+        f"scene {name(i)}\nchoice a {name(i + 1)}\nchoice b {name(i + 1)}\n" for i in range(SCENES)
+    )
+    ask(f"LOAD pętla\n{story}END")
+
+    turns = (REPORTS - 2) // 8
+    lines = [f"1 scene {name(0)}", f"2 save {name(0)}"]
+    for last_choice in "a b", "b a":
+        save = "2 0"
+        for i in range(turns):
+            n = len(lines) + 1
+            lines += [
+                f"{n} reload {name(i)} {save}",
+                f"{n + 1} choice {name(i)} {last_choice if i == turns - 1 else 'a b'}",
+                f"{n + 2} scene {name(i + 1)}",
+                f"{n + 3} save {name(i + 1)}",
+            ]
+            save = f"{n + 3} {n}"
+    send("ewa", lines[:2], "pętla")
+    send("ewa", lines[2:], "pętla")  # Each datagram begins with a reload.
+
+    last = name(turns - 1)
+    repeats = (turns - 1) // SCENES
+    assert len(timed("SCENES pętla")) == SCENES
+    assert timed("REGRETS pętla") == [
+        f"{last} a taken=1 changed=1 repeated={min(repeats, 1)} swept=0 open=0 unclear=0 "
+        "regret=100% instead=b:1"
+    ]
+    takebacks = timed(f"TAKEBACKS pętla {last} a")
+    assert [line.split()[3] for line in takebacks] == ["repeated"] * repeats + ["changed"]
+    assert takebacks[-1] == f"ewa 1 {4 * turns} changed {8 * turns} b"
 
 
 def main():
@@ -107,6 +146,8 @@ def main():
         assert len(timed("PLAYTHROUGHS epos")) == 2
         assert len(timed("CHOICES epos")) == SCENES
         assert timed("UNDONE epos") == []
+        assert timed("REGRETS epos") == []
+        assert timed(f"TAKEBACKS epos {name(0)} wróć") == []
         assert timed("UNREACHED epos") == []
 
         # Reports are still collected while a long answer is worked out.
@@ -132,6 +173,7 @@ def main():
         print(f"restarted in {time.monotonic() - began:.2f} s")
         assert saved_count() == REPORTS and ask("SCENES epos") == before
 
+        check_many_reloads()
         check_story_limits()
 
         server.terminate()
