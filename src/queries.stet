@@ -4,11 +4,11 @@ import ./coverage { Coverage, Reach, Visits }
 import ./gaps { Links }
 import ./history
 import ./names { Name }
-import ./regrets { Mark, Marks }
+import ./regrets { Marks }
 import ./reports { Number, PlaythroughId, Report }
 import ./state { ByTester, State }
 import ./steps { Step }
-import ./story { Story }
+import ./story { Scene, Story }
 import ./tree { Fate, Node, Tree }
 import ./verdicts { Verdict }
 
@@ -277,16 +277,17 @@ fn describe_choice(row: ChoiceRow) -> Text {
 fn list_regrets(state: State, name: Name) -> List<Text> fails Refusal {
   story = find_story(state, name)
   tally = regrets_of(state, story, story.links(), state.playthroughs_by_tester(name).values())
-  var changed = List<ChoiceId>()
+  var rows = List<(Size, Text)>()
   for scene, links in story.scenes {
     for choice, _ in links.choices {
-      if tally.count((scene, choice), :changed) > 0 { changed.push((scene, choice)) }
+      if tally.get((scene, choice)) is some(counts) and counts.of(:changed) > 0 {
+        rows.push((counts.of(:changed), "{scene} {choice} {describe_regret(links, counts)}"))
+      }
     }
   }
 
-  changed
-    .sorted_by(choice => -tally.count(choice, :changed))
-    .map(choice => describe_regret(story, tally, choice))
+  rows.sort_by(((changed, _)) => -changed)
+  rows.map(((_, line)) => copy line)
 }
 
 fn regrets_of(
@@ -297,8 +298,10 @@ fn regrets_of(
 ) -> regrets.Tally {
   proved require story.has_links(links)
 
-  var tally = regrets.Tally()
-  for ids in testers { tally.add(marks_of(state, story, links, ids)) }
+  var tally: regrets.Tally = Map()
+  for ids in testers {
+    regrets.add_tester(edit tally, marks_of(state, story, links, ids))
+  }
 
   tally
 }
@@ -306,7 +309,7 @@ fn regrets_of(
 fn marks_of(state: State, story: Story, links: Links, ids: [PlaythroughId]) -> Marks {
   proved require story.has_links(links)
 
-  var marks: Marks = Set()
+  var marks: Marks = Map()
   for id in ids {
     grown = tree_of(state, id)
     regrets.add_playthrough(edit marks, grown, verdicts.of(story, links, grown))
@@ -315,18 +318,15 @@ fn marks_of(state: State, story: Story, links: Links, ids: [PlaythroughId]) -> M
   marks
 }
 
-fn describe_regret(story: Story, tally: regrets.Tally, choice: ChoiceId) -> Text {
-  taken = tally.count(choice, :taken)
-  changed = tally.count(choice, :changed)
-  instead = story.scenes[choice.0].choices
-    .map((other, _) => (copy other, tally.count(choice, :instead(other))))
-    .filter(((_, count)) => count > 0)
+fn describe_regret(scene: Scene, counts: regrets.Counts) -> Text {
+  instead = scene.choices
+    .filter_map((other, _) => (copy other, try counts.testers.get(:instead(other))))
     .sorted_by(((_, count)) => -count)
     .map(((other, count)) => "{other}:{count}")
-  "{choice.0} {choice.1} taken={taken} changed={changed} repeated={tally.count(choice, :repeated)} "
-    + "swept={tally.count(choice, :swept)} open={tally.count(choice, :open)} "
-    + "unclear={tally.count(choice, :unclear)} regret={choices.percentage(changed, taken)}% "
-    + "instead={instead.join(",")}"
+  regret = choices.percentage(counts.of(:changed), counts.of(:taken))
+  "taken={counts.of(:taken)} changed={counts.of(:changed)} repeated={counts.of(:repeated)} "
+    + "swept={counts.of(:swept)} open={counts.of(:open)} unclear={counts.of(:unclear)} "
+    + "regret={regret}% instead={instead.join(",")}"
 }
 
 fn list_takebacks(state: State, name: Name, choice: ChoiceId) -> List<Text> fails Refusal {

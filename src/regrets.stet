@@ -8,13 +8,14 @@ import ./verdicts { Verdict }
 pub type Mark = taken | changed | repeated | swept | open | unclear | instead(choice: Name)
 
 // One tester's marks, over all of their playthroughs.
-pub type Marks = Set<(ChoiceId, Mark)>
+pub type Marks = Map<ChoiceId, List<Mark>>
 
 // `found` has each node's verdict.
 pub fn add_playthrough(edit marks: Marks, tree: Tree, found: [Verdict?]) {
   for at, node in tree.nodes {
     choice = choices.taken_in(node.report) else continue
-    for mark in marks_of(found[at]) { marks.add((choice, mark)) }
+    edit known = marks.get_or_insert(choice, [])
+    for mark in marks_of(found[at]) { known.push_unique(mark) }
   }
 }
 
@@ -29,14 +30,16 @@ fn marks_of(verdict: Verdict?) -> List<Mark> {
   }
 }
 
-pub type Tally { testers: Map<(ChoiceId, Mark), Int> = Map() }
+// For one choice, how many testers have each mark.
+pub type Counts { pub readonly testers: Map<Mark, Size> = Map() }
 
-pub fn Tally.new() -> Tally { Tally {} }
+pub fn Counts.of(self, mark: Mark) -> Size { @testers.get(mark) else 0 }
 
-pub fn Tally.count(self, choice: ChoiceId, mark: Mark) -> Int {
-  @testers.get((choice, mark)) else 0
-}
+pub type Tally = Map<ChoiceId, Counts>
 
-pub fn Tally.add(edit self, tester: Marks) {
-  for key in tester { @testers.increment(key) }
+pub fn add_tester(edit tally: Tally, tester: Marks) {
+  for choice, marks in tester {
+    edit counts = tally.get_or_insert(choice, Counts {})
+    for mark in marks { counts.testers.get_or_insert(mark, 0) += 1 }
+  }
 }
