@@ -4,7 +4,7 @@ import ./coverage { Coverage, Reach, Visits }
 import ./gaps { Links }
 import ./history
 import ./names { Name }
-import ./regrets { Marks }
+import ./regrets { Mark, Marks }
 import ./reports { Number, PlaythroughId, Report }
 import ./state { ByTester, State }
 import ./steps { Step }
@@ -290,6 +290,32 @@ fn list_regrets(state: State, name: Name) -> List<Text> fails Refusal {
   rows.map(((_, line)) => copy line)
 }
 
+spec fn earned(
+  state: State,
+  story: Story,
+  links: Links,
+  ids: [PlaythroughId],
+  choice: ChoiceId,
+  mark: Mark,
+) -> Bool {
+  story.has_links(links) and any id in ids {
+    tree_of(state, id) returns _
+      and verdicts.of(story, links, tree_of(state, id)) returns _
+      and regrets.shows_mark(
+        tree_of(state, id),
+        verdicts.of(story, links, tree_of(state, id)),
+        choice,
+        mark,
+      )
+  }
+}
+
+spec fn ever_took(state: State, ids: [PlaythroughId], choice: ChoiceId) -> Bool {
+  took(state, ids, choice, :kept)
+    or took(state, ids, choice, :undone)
+    or took(state, ids, choice, :unsure)
+}
+
 fn regrets_of(
   state: State,
   story: Story,
@@ -298,8 +324,33 @@ fn regrets_of(
 ) -> regrets.Tally {
   proved require story.has_links(links)
 
+  // Each tester is given as their playthroughs, and counts once if any of those qualifies.
+  claim every choice: ChoiceId {
+    every mark: Mark {
+      regrets.count_in(result, choice, mark)
+        == testers.count(ids => earned(state, story, links, ids, choice, mark))
+    }
+  }
+
+  // `taken` is as in CHOICES.
+  claim every choice: ChoiceId {
+    regrets.count_in(result, choice, :taken) == testers.count(ids => ever_took(state, ids, choice))
+  }
+
   var tally: regrets.Tally = Map()
-  for ids in testers {
+  for at, ids in testers {
+    invariant every choice: ChoiceId {
+      every mark: Mark {
+        regrets.count_in(tally, choice, mark)
+          == testers[..at].count(each => earned(state, story, links, each, choice, mark))
+      }
+    }
+
+    invariant every choice: ChoiceId {
+      regrets.count_in(tally, choice, :taken)
+        == testers[..at].count(each => ever_took(state, each, choice))
+    }
+
     regrets.add_tester(edit tally, marks_of(state, story, links, ids))
   }
 
@@ -308,6 +359,15 @@ fn regrets_of(
 
 fn marks_of(state: State, story: Story, links: Links, ids: [PlaythroughId]) -> Marks {
   proved require story.has_links(links)
+  claim every choice: ChoiceId {
+    every mark: Mark {
+      regrets.has_mark(result, choice, mark) == earned(state, story, links, ids, choice, mark)
+    }
+  }
+
+  claim every choice: ChoiceId {
+    regrets.has_mark(result, choice, :taken) == ever_took(state, ids, choice)
+  }
 
   var marks: Marks = Map()
   for id in ids {

@@ -32,6 +32,7 @@ pub fn of(story: Story, links: Links, tree: Tree) -> List<(Fate, Step)> {
   for at, node in tree.nodes {
     invariant number_count(steps) == (tree.nodes.get(at - 1)?.number else 0)
     invariant steps.is_empty() or steps[steps.size - 1].1 is :known(_)
+    invariant every i in 0..at { visited.has(tree.nodes[i].report.scene) }
 
     lost = tree.lost_before(at)
     if lost > 0 { steps.push((tree.fate_of_lost(at), :lost(lost))) }
@@ -40,6 +41,7 @@ pub fn of(story: Story, links: Links, tree: Tree) -> List<(Fate, Step)> {
     for step in way_to(story, links, tree, at, visited) {
       invariant known_count(steps) == at and are_steps_of(story, tree, steps)
       invariant is_fully_numbered(steps) and number_count(steps) == node.number - 1
+      invariant every i in 0..at { visited.has(tree.nodes[i].report.scene) }
 
       if step is :inferred(scene) { visited.add(scene) }
       steps.push((fate, step))

@@ -29,10 +29,16 @@ type Next = choice(at: Size) | end | unclear
 // Returns each node's verdict, at the node's position. Only an undone choice has one.
 pub fn of(story: Story, links: Links, tree: Tree) -> List<Verdict?> {
   proved require story.has_links(links)
+  claim result.size == tree.nodes.size
+  claim every at, verdict in result { is_fitting(tree, at, verdict) }
 
   next = next_choices(story, links, tree)
   var ways = List<Way>(), verdicts = List<Verdict?>()
   for at, node in tree.nodes {
+    invariant ways.size == at and verdicts.size == at
+    invariant every each in ways { each is not :settled(:changed(_) | :repeated(_)) }
+    invariant every done, verdict in verdicts { is_fitting(tree, done, verdict) }
+
     way = way_to(story, links, tree, ways, at)
     if tree.fates[at] is :undone and choices.taken_in(node.report) is some(choice) {
       verdict = match way {
@@ -51,9 +57,33 @@ pub fn of(story: Story, links: Links, tree: Tree) -> List<Verdict?> {
   verdicts
 }
 
+// Just the undone choices have verdicts. One is changed only if the tester kept another in that
+// scene while offered this one, and repeated only if they kept the same.
+spec fn is_fitting(tree: Tree, at: Int, verdict: Verdict?) -> Bool {
+  node = tree.nodes.get(at) else return false
+  :choice(taken, _) = node.report.event else return verdict is none
+  (verdict is not none) == (tree.fates[at] is :undone) and match verdict {
+    some(:changed(other)) => was_kept(tree, node.report.scene, other)
+      and other.choice != taken
+      and choices.shows_offer(tree.nodes[other.at].report, (node.report.scene, taken))
+    some(:repeated(other)) => was_kept(tree, node.report.scene, other) and other.choice == taken
+    else => true
+  }
+}
+
+spec fn was_kept(tree: Tree, scene: Name, counterpart: Counterpart) -> Bool {
+  tree.nodes.get(counterpart.at) is some(node)
+    and tree.fates[counterpart.at] is :kept
+    and choices.shows_taking(node.report, (scene, counterpart.choice))
+}
+
 // For each node, what the final route has after it.
 fn next_choices(story: Story, links: Links, tree: Tree) -> List<Next> {
   proved require story.has_links(links)
+  claim result.size == tree.nodes.size
+  claim every next in result {
+    if next is :choice(at) { tree.fates.get(at) == :kept }
+  }
 
   var found = List.filled(tree.nodes.size, Next.end)
   for at in reverse 1..tree.nodes.size {
