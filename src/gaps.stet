@@ -54,6 +54,8 @@ pub fn fill(links: Links, starts: [Place], to: Place, lost: Int) -> List<SceneId
   // The tester may have stayed where they were, and no scene is missing if no report is.
   claim if result is some(inferred) and (starts.has(to) or lost <= 0) { inferred.is_empty() }
 
+  claim if result is some(inferred) { inferred.all_distinct(scene => scene) }
+
   if starts.has(to) { return List<SceneId>() }
   entries = entries_from(links, starts)
   match to {
@@ -98,10 +100,13 @@ fn shortest_route(
 ) -> List<SceneId>? {
   claim if result is some(route) { route.last() == goal }
   claim if result is some(route) and max_reports <= 1 { route.size <= max_reports }
+  claim if result is some(route) { route.all_distinct(scene => scene) }
 
   // The Map keeps its order, so it's the search's queue too.
   var visits = Map<Place, Visit>(), at = 0
   for from in starts {
+    invariant are_in_turn(visits)
+
     visit_next(edit visits, links, from, Visit { previous: none, reports: 1 })
   }
 
@@ -110,6 +115,8 @@ fn shortest_route(
     invariant every _, each in visits {
       each.reports >= if each.previous is none { 1 } else { 2 }
     }
+
+    invariant are_in_turn(visits)
 
     if at == visits.size or visits.value_at(at).reports >= max_reports { return none }
     place = visits.key_at(at)
@@ -122,6 +129,13 @@ fn shortest_route(
 
   var route = List<SceneId>(), previous = visits[end].previous
   while previous is some(place) {
+    invariant route.all_distinct(scene => scene) and not route.has(goal)
+    invariant if previous is some(next) {
+      visits.has(next) and visits[next].reports < visits[end].reports and every scene in route {
+        visits.get(:inside(scene)) is some(later) and visits[next].reports < later.reports
+      }
+    }
+
     if place is :inside(scene) { route.push(scene) }
     previous = visits[place].previous
   }
@@ -131,8 +145,20 @@ fn shortest_route(
 
 type Visit { previous: Place?, reports: Int }
 
+// Each place takes more reports to reach than the one before it, so a route has no loops.
+spec fn are_in_turn(visits: Map<Place, Visit>) -> Bool {
+  every _, visit in visits {
+    if visit.previous is some(place) {
+      visits.get(place) is some(earlier) and earlier.reports < visit.reports
+    }
+  }
+}
+
 // Adds the places that are one report away. Entering a scene takes a report, and so does a choice.
 fn visit_next(edit visits: Map<Place, Visit>, links: Links, from: Place, visit: Visit) {
+  claim every place, known in old visits { visits.get(place) == known }
+  claim every place, known in visits { (old visits).has(place) or known == visit }
+
   match from {
     :before(scene) => _ = visits.get_or_insert(:inside(scene), visit)
     :inside(scene) => for link in links[scene] {
@@ -153,6 +179,10 @@ fn visit_next(edit visits: Map<Place, Visit>, links: Links, from: Place, visit: 
 fn unavoidable(links: Links, entries: [SceneId], route: [SceneId]) -> List<SceneId> {
   claim every scene in result { is_gate(links, entries, route[route.size - 1], scene) }
   claim if route.size < 2 { result.is_empty() }
+  claim if route.all_distinct(scene => scene) {
+    result.all_distinct(scene => scene)
+      and not (route.size > 0 and result.has(route[route.size - 1]))
+  }
 
   var found = List<SceneId>()
   if route.size < 2 { return found }
@@ -172,6 +202,9 @@ fn unavoidable(links: Links, entries: [SceneId], route: [SceneId]) -> List<Scene
     invariant every scene in met[..done] {
       scene < links.size and ranks[scene] <= furthest and (ranks[scene] > 0 or is_explored[scene])
     }
+
+    invariant every scene in found { route[..at].has(scene) }
+    invariant if route.all_distinct(scene => scene) { found.all_distinct(scene => scene) }
 
     while done < met.size and furthest < route.size {
       // All that follows an explored scene, or one of the route's that has had its turn, is met.

@@ -70,6 +70,16 @@ pub spec fn is_reload(played: [Report], number: Int) -> Bool {
   1 <= number <= played.size and played[number - 1].event is :reload(_)
 }
 
+// The tester went from one report to the other without reloading.
+pub spec fn goes_straight(played: [Report], from: Int, to: Int) -> Bool {
+  every number in from + 1..=to { not is_reload(played, number) }
+}
+
+// Each report between the two is one of entering a scene.
+pub spec fn only_enters(played: [Report], from: Int, to: Int) -> Bool {
+  every at in from..to - 1 { played.get(at)?.event is some(:scene(_)) }
+}
+
 // If a slip above ruled out every history with a reload, the claims about histories would say
 // nothing.
 pub proof fn an_undone_choice_is_a_history(played: [Report], scene: Name, choice: Name) {
@@ -104,6 +114,25 @@ pub proof fn compare_reloads(played: [Report], from: Int, to: Int) {
     reload_is_earlier(played, from)
     compare_reloads(played, from, to - 1)
   }
+}
+
+pub proof fn same_reload_goes_straight(played: [Report], from: Int, to: Int) {
+  require is_history(played), 1 <= from <= to <= played.size
+  require played[from - 1].latest_reload == played[to - 1].latest_reload
+  decreases to
+  claim goes_straight(played, from, to)
+
+  if from < to {
+    reload_is_earlier(played, from)
+    same_reload_goes_straight(played, from, to - 1)
+  }
+}
+
+pub proof fn straight_keeps_reload(played: [Report], from: Int, to: Int) {
+  require is_history(played), 1 <= from <= to <= played.size, goes_straight(played, from, to)
+  claim played[from - 1].latest_reload == played[to - 1].latest_reload
+
+  compare_reloads(played, from, to)
 }
 
 proof fn reload_is_earlier(played: [Report], number: Int) {

@@ -1,5 +1,6 @@
 // Lays out a playthrough as writers see it: its tree, with each gap marked and filled.
 import ./gaps { Links, Place, SceneId }
+import ./history
 import ./names { Name }
 import ./reports { Report }
 import ./story { Story }
@@ -58,6 +59,20 @@ pub fn of(story: Story, links: Links, tree: Tree) -> List<(Fate, Step)> {
 pub fn may_hide_choice(story: Story, links: Links, tree: Tree, at: Size) -> Bool {
   proved require story.has_links(links)
 
+  // If not, all that was lost on the way is scenes that the tester entered.
+  claim every played: [Report] {
+    every last: Int {
+      if not result and tree.is_true_to(played, last) and follows_links(story, played) {
+        match tree.origin(at) {
+          :start => true
+          :after(parent) => tree.nodes[at].report.event is :reload(_)
+            or history.only_enters(played, tree.nodes[parent].number, tree.nodes[at].number)
+          :unknown => false
+        }
+      }
+    }
+  }
+
   if tree.origin(at) is :unknown { return true }
 
   // What was lost before a reload is on the branch that it left.
@@ -65,7 +80,38 @@ pub fn may_hide_choice(story: Story, links: Links, tree: Tree, at: Size) -> Bool
 
   // Entering a scene takes a report, so a gap that's full of scenes has no room for a choice.
   lost = tree.lost_before(at)
-  lost > 0 and way_to(story, links, tree, at, Set()).count(step => step is :inferred(_)) != lost
+  if lost == 0 { return false }
+
+  way = way_to(story, links, tree, at, Set())
+  inferred = way.count(step => step is :inferred(_))
+  prove every played: [Report] {
+    every last: Int {
+      if inferred == lost
+          and at > 0
+          and tree.is_true_to(played, last)
+          and follows_links(story, played) {
+        history.only_enters(played, tree.nodes[at - 1].number, tree.nodes[at].number)
+      }
+    }
+  } by {
+    full_gap_only_enters(story, played, tree, last, at, way)
+  }
+
+  inferred != lost
+}
+
+// The tester starts in the first scene and moves only by the story's links, apart from reloading.
+// They save and choose only in the scene that they're in.
+pub spec fn follows_links(story: Story, played: [Report]) -> Bool {
+  every at, report in played {
+    match report.event {
+      :scene(_) => can_come_next(story, played.get(at - 1), report.scene)
+      :choice(_, _) | :save => played.get(at - 1) is some(previous)
+        and previous.scene == report.scene
+        and previous.event is not :choice(_, _)
+      :reload(_) => true
+    }
+  }
 }
 
 spec fn known_count(steps: [(Fate, Step)]) -> Int { steps.count(each => each.1 is :known(_)) }
@@ -175,6 +221,12 @@ fn way_to(story: Story, links: Links, tree: Tree, at: Size, visited: Set<Name>) 
 
   claim every step in result {
     step is not (:known(_) | :lost(_)) and is_step_to(story, tree, at, tree.fates[at], step)
+  }
+
+  claim if tree.origin(at) is not :unknown {
+    result.all_distinct(step => step)
+      and (result.has(:jump) or every step in result { step is :inferred(_) })
+      and (not result.has(:jump) or result.size == 1)
   }
 
   report = tree.nodes[at].report

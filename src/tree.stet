@@ -42,6 +42,12 @@ pub fn grow(reports: [(Number, Report)]) -> Tree {
     }
   }
 
+  claim every played: [Report] {
+    if is_history(played) and are_some_of(played, reports) and reports.last() is some((last, _)) {
+      result.is_true_to(played, last)
+    }
+  }
+
   // Nothing that happened between a save and a reload of it is on a route with that reload.
   claim every at, node in result.nodes {
     if result.fates[at] is :kept and node.report.event is :reload(save) {
@@ -75,6 +81,21 @@ pub fn grow(reports: [(Number, Report)]) -> Tree {
   }
 
   Tree { nodes, fates }
+}
+
+// The tree shows part of that history, as of report `last`. This sums up the claims above, for
+// other modules' claims to build on.
+pub spec fn Tree.is_true_to(self, played: [Report], last: Int) -> Bool {
+  is_history(played)
+    and is_tree_of(played, @nodes)
+    and @nodes.last()?.number == last
+    and @fates.last() == :kept
+    and every at in 0..@nodes.size {
+      if @fates[at] is :kept {
+        is_on_route(played, @nodes[at].number, last)
+          and leads_back(@nodes, @fates, at, origin_of(@nodes, at))
+      }
+    }
 }
 
 // A report is kept only if it's on the true route to report `last`, undone only if it isn't, and

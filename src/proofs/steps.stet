@@ -104,3 +104,61 @@ proof fn unavoidable_from_anywhere(
 
   names_are_unavoidable(story, links, none, to, :before(0), goal, inferred)
 }
+
+// ## Why a gap that's full of inferred scenes hides no choice
+
+// The scenes that were entered after one report, up to and including another.
+spec fn entered(played: [Report], from: Int, to: Int) -> [Name] {
+  decreases max(to - from, 0)
+  claim result.size <= max(to - from, 0)
+  claim if result.size == to - from { history.only_enters(played, from, to + 1) }
+
+  if to <= from { return [] }
+  if played.get(to - 1) is some(report) and report.event is :scene(_) {
+    return entered(played, from, to - 1) + [report.scene]
+  }
+
+  entered(played, from, to - 1)
+}
+
+proof fn entered_is_route(story: Story, played: [Report], from: Int, to: Int) {
+  require follows_links(story, played), 1 <= from < to <= played.size
+  require history.goes_straight(played, from, to)
+  decreases to
+  claim is_route(story, played[from - 1], played[to - 1], entered(played, from, to))
+
+  if from < to - 1 { entered_is_route(story, played, from, to - 1) }
+}
+
+// Each inferred scene was really entered in the gap, and they're all different.
+proof fn full_gap_only_enters(
+  story: Story,
+  played: [Report],
+  grown: Tree,
+  last: Int,
+  at: Size,
+  way: [Step],
+) {
+  require grown.is_true_to(played, last), follows_links(story, played), 0 < at < grown.nodes.size
+  require grown.origin(at) is :after(_), grown.nodes[at].report.event is not :reload(_)
+  require way.size == grown.lost_before(at), way.all_distinct(step => step)
+  require every step in way {
+    step is :inferred(scene) and may_infer(story, grown.nodes[..at], grown.nodes[at], scene)
+  }
+
+  claim history.only_enters(played, grown.nodes[at - 1].number, grown.nodes[at].number)
+
+  spec from = grown.nodes[at - 1].number
+  spec to = grown.nodes[at].number
+  tree.parent_is_true(played, grown, last, at)
+  history.straight_keeps_reload(played, from, to)
+  prove not follows_lost_reload(grown.nodes[..at], grown.nodes[at])
+  entered_is_route(story, played, from, to)
+  spec steps = entered(played, from, to - 1).map(scene => Step.inferred(scene))
+  prove every step in way {
+    step is :inferred(scene) and entered(played, from, to - 1).has(scene)
+  }
+
+  prove every step in way { steps.has(step) }
+  pigeonhole(way, step => step, steps)
+}

@@ -73,3 +73,24 @@ proof fn fates_are_true(played: [Report], nodes: [Node], fates: [Fate], at: Size
   origin_is_true(played, nodes, at)
   if origin_of(nodes, at) is :after(parent) { fates_are_true(played, nodes, fates, parent) }
 }
+
+// The tester really came to a node from its parent, by a reload or else with none on the way.
+pub proof fn parent_is_true(played: [Report], tree: Tree, last: Int, at: Size) {
+  require tree.is_true_to(played, last), at < tree.nodes.size
+  claim if tree.origin(at) is :after(parent) {
+    if tree.nodes[at].report.event is :reload(save) {
+      save.number == tree.nodes[parent].number
+    } else {
+      parent == at - 1
+        and history.goes_straight(played, tree.nodes[parent].number, tree.nodes[at].number)
+    }
+  }
+
+  if at == 0 { return }
+  spec from = tree.nodes[at - 1].number
+  spec to = tree.nodes[at].number
+  history.compare_reloads(played, from, to)
+  if played[from - 1].latest_reload == played[to - 1].latest_reload {
+    history.same_reload_goes_straight(played, from, to)
+  }
+}
