@@ -80,6 +80,32 @@ pub spec fn only_enters(played: [Report], from: Int, to: Int) -> Bool {
   every at in from..to - 1 { played.get(at)?.event is some(:scene(_)) }
 }
 
+// The numbers of the choices on the tester's route when they made report `last`, in the order
+// played.
+pub spec fn choices_to(played: [Report], last: Int) -> [Int] {
+  decreases max(last, 0)
+
+  report = played.get(last - 1) else return []
+  match report.event {
+    :reload(save) if save.number < last => choices_to(played, save.number)
+    :choice(_, _) => choices_to(played, last - 1) + [last]
+    else => choices_to(played, last - 1)
+  }
+}
+
+// The two lists have the same choices in the same scenes, as far as the shorter goes.
+pub spec fn run_alike(played: [Report], first: [Int], second: [Int]) -> Bool {
+  every i in 0..min(first.size, second.size) {
+    choice_in(played, first[i]) == choice_in(played, second[i])
+  }
+}
+
+// The scene and the choice of that report.
+pub spec fn choice_in(played: [Report], number: Int) -> (Name, Name)? {
+  report = played.get(number - 1) else return none
+  if report.event is :choice(taken, _) { (report.scene, taken) } else { none }
+}
+
 // If a slip above ruled out every history with a reload, the claims about histories would say
 // nothing.
 pub proof fn an_undone_choice_is_a_history(played: [Report], scene: Name, choice: Name) {
@@ -133,6 +159,32 @@ pub proof fn straight_keeps_reload(played: [Report], from: Int, to: Int) {
   claim played[from - 1].latest_reload == played[to - 1].latest_reload
 
   compare_reloads(played, from, to)
+}
+
+pub spec fn begins_with(whole: [Int], part: [Int]) -> Bool {
+  part.size <= whole.size and every i in 0..part.size { whole[i] == part[i] }
+}
+
+pub proof fn straight_adds_choices(played: [Report], from: Int, to: Int) {
+  require 1 <= from <= to <= played.size, goes_straight(played, from, to)
+  decreases to
+  claim begins_with(choices_to(played, to), choices_to(played, from))
+  claim if only_enters(played, from, to + 1) { choices_to(played, to) == choices_to(played, from) }
+
+  if from < to { straight_adds_choices(played, from, to - 1) }
+}
+
+pub proof fn route_keeps_choices(played: [Report], number: Int, last: Int) {
+  require 1 <= number, last <= played.size, is_on_route(played, number, last)
+  decreases max(last, 0)
+  claim begins_with(choices_to(played, last), choices_to(played, number))
+
+  if last <= number { return }
+  if played[last - 1].event is :reload(save) and save.number < last {
+    route_keeps_choices(played, number, save.number)
+  } else {
+    route_keeps_choices(played, number, last - 1)
+  }
 }
 
 proof fn reload_is_earlier(played: [Report], number: Int) {

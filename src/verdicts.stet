@@ -2,10 +2,14 @@
 // route. README.md defines the terms.
 import ./choices { ChoiceId }
 import ./gaps { Links }
+import ./history { choice_in, choices_to, run_alike }
 import ./names { Name }
+import ./reports { Report }
 import ./steps
 import ./story { Story }
 import ./tree { Tree }
+
+part proofs/verdicts
 
 // A choice on the final route, with its node's position.
 pub data Counterpart { at: Size, choice: Name }
@@ -32,18 +36,52 @@ pub fn of(story: Story, links: Links, tree: Tree) -> List<Verdict?> {
   claim result.size == tree.nodes.size
   claim every at, verdict in result { is_fitting(tree, at, verdict) }
 
+  // Whichever reports were lost, a verdict is unclear or is the one that the whole history gives.
+  claim every played: [Report] {
+    every last: Int {
+      if tree.is_true_to(played, last) and steps.follows_links(story, played) {
+        every at, found in result {
+          if found is some(verdict) { is_true_verdict(played, tree, last, at, verdict) }
+        }
+      }
+    }
+  }
+
   next = next_choices(story, links, tree)
   var ways = List<Way>(), verdicts = List<Verdict?>()
   for at, node in tree.nodes {
     invariant ways.size == at and verdicts.size == at
     invariant every each in ways { each is not :settled(:changed(_) | :repeated(_)) }
     invariant every done, verdict in verdicts { is_fitting(tree, done, verdict) }
+    invariant every played: [Report] {
+      every last: Int {
+        if is_faithful(story, tree, played, last) {
+          (every done, each in ways {
+            is_true_way(played, tree, last, choices_at(played, tree, done), each)
+          })
+            and every done, found in verdicts {
+              if found is some(verdict) { is_true_verdict(played, tree, last, done, verdict) }
+            }
+        }
+      }
+    }
 
     way = way_to(story, links, tree, ways, at)
     if tree.fates[at] is :undone and choices.taken_in(node.report) is some(choice) {
       verdict = match way {
         :in_step(kept) => judge(tree, choice, next[kept])
         :settled(settled) => settled
+      }
+
+      prove every played: [Report] {
+        every last: Int {
+          if is_faithful(story, tree, played, last) {
+            is_true_verdict(played, tree, last, at, verdict)
+              and is_true_way(played, tree, last, choices_at(played, tree, at), way_after(verdict))
+          }
+        }
+      } by {
+        own_choice_is_last(played, tree, last, at)
       }
 
       ways.push(way_after(verdict))
@@ -77,6 +115,35 @@ spec fn was_kept(tree: Tree, scene: Name, counterpart: Counterpart) -> Bool {
     and choices.shows_taking(node.report, (scene, counterpart.choice))
 }
 
+// This is worked out from all that the tester did, with nothing lost. The way and the final route
+// share every choice up to the fork, so they can as well be paired from the start.
+spec fn is_true_verdict(
+  played: [Report],
+  tree: Tree,
+  last: Int,
+  at: Int,
+  verdict: Verdict,
+) -> Bool {
+  if verdict is :unclear { return true }
+  node = tree.nodes.get(at) else return false
+  choice = choice_in(played, node.number) else return false
+
+  spec earlier = choices_to(played, node.number - 1)
+  spec route = choices_to(played, last)
+  if not run_alike(played, earlier, route) { return verdict is :swept }
+
+  counterpart = route.get(earlier.size) else return verdict is :open
+  if choice_in(played, counterpart) == choice {
+    return verdict is :repeated(other) and tree.nodes.get(other.at)?.number == counterpart
+  }
+
+  if played.get(counterpart - 1) is some(report) and choices.shows_offer(report, choice) {
+    return verdict is :changed(other) and tree.nodes.get(other.at)?.number == counterpart
+  }
+
+  verdict is :swept
+}
+
 // For each node, what the final route has after it.
 fn next_choices(story: Story, links: Links, tree: Tree) -> List<Next> {
   proved require story.has_links(links)
@@ -85,8 +152,28 @@ fn next_choices(story: Story, links: Links, tree: Tree) -> List<Next> {
     if next is :choice(at) { tree.fates.get(at) == :kept }
   }
 
+  claim every played: [Report] {
+    every last: Int {
+      if is_faithful(story, tree, played, last) {
+        every at, next in result {
+          if tree.fates[at] is :kept {
+            is_true_next(played, tree, last, choices_at(played, tree, at).size, next)
+          }
+        }
+      }
+    }
+  }
+
   var found = List.filled(tree.nodes.size, Next.end)
   for at in reverse 1..tree.nodes.size {
+    invariant every played: [Report] {
+      every last: Int {
+        if is_faithful(story, tree, played, last) {
+          every done in at - 1..found.size { is_next_from(played, tree, last, done, found[done]) }
+        }
+      }
+    }
+
     found[at - 1] = if tree.fates[at] is not :kept {
       found[at]
     } else if steps.may_hide_choice(story, links, tree, at) {
@@ -96,6 +183,20 @@ fn next_choices(story: Story, links: Links, tree: Tree) -> List<Next> {
     } else {
       found[at]
     }
+
+    prove every played: [Report] {
+      every last: Int {
+        if is_faithful(story, tree, played, last) {
+          is_next_from(played, tree, last, at - 1, found[at - 1])
+        }
+      }
+    } by {
+      if tree.fates[at] is :kept and tree.origin(at) is :after(parent) {
+        way_extends_parent(played, tree, last, at, parent)
+        own_choice_is_last(played, tree, last, at)
+        kept_is_in_step(played, tree, last, at)
+      }
+    }
   }
 
   found
@@ -104,6 +205,29 @@ fn next_choices(story: Story, links: Links, tree: Tree) -> List<Next> {
 // `ways` has those of the earlier nodes. An undone node's own choice isn't counted yet.
 fn way_to(story: Story, links: Links, tree: Tree, ways: [Way], at: Size) -> Way {
   proved require story.has_links(links)
+  claim result is not :settled(:changed(_) | :repeated(_)) or ways.has(result)
+  claim every played: [Report] {
+    every last: Int {
+      if is_faithful(story, tree, played, last) and every done, way in ways {
+        is_true_way(played, tree, last, choices_at(played, tree, done), way)
+      } {
+        is_true_way(
+          played,
+          tree,
+          last,
+          if tree.fates[at] is :undone {
+            choices_before(played, tree, at)
+          } else {
+            choices_at(played, tree, at)
+          },
+          result,
+        )
+      }
+    }
+  } by {
+    if tree.fates[at] is :kept { kept_is_in_step(played, tree, last, at) }
+    if tree.origin(at) is :after(parent) { way_extends_parent(played, tree, last, at, parent) }
+  }
 
   match (tree.fates[at], tree.origin(at)) {
     (:kept, _) => :in_step(at)

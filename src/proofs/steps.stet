@@ -162,3 +162,27 @@ proof fn full_gap_only_enters(
   prove every step in way { steps.has(step) }
   pigeonhole(way, step => step, steps)
 }
+
+// If a slip in `follows_links` ruled out every history in which a choice is changed, the claims
+// that assume it would say nothing.
+pub proof fn a_changed_choice_follows_links(
+  story: Story,
+  played: [Report],
+  target: Name,
+  first: Name,
+  second: Name,
+) {
+  spec scene = story.scenes.key_at(0)
+
+  require story.scenes.value_at(0).choices.get(second) == target
+  require played == [
+    Report { scene, event: :scene([]) },
+    Report { scene, event: :save },
+    Report { scene, event: :choice(first, []) },
+    Report { scene, event: :reload(reports.Save { number: 2 }), latest_reload: 4 },
+    Report { scene, event: :choice(second, [first]), latest_reload: 4 },
+    Report { scene: target, event: :scene([]), latest_reload: 4 },
+  ]
+
+  claim history.is_history(played) and follows_links(story, played)
+}
