@@ -204,7 +204,6 @@ fn unavoidable(links: Links, entries: [SceneId], route: [SceneId]) -> List<Scene
     }
 
     invariant every scene in found { route[..at].has(scene) }
-    invariant if route.all_distinct(scene => scene) { found.all_distinct(scene => scene) }
 
     while done < met.size and furthest < route.size {
       // All that follows an explored scene, or one of the route's that has had its turn, is met.

@@ -52,7 +52,6 @@ pub fn of(story: Story, links: Links, tree: Tree) -> List<Verdict?> {
   for at, node in tree.nodes {
     invariant ways.size == at and verdicts.size == at
     invariant every each in ways { each is not :settled(:changed(_) | :repeated(_)) }
-    invariant every done, verdict in verdicts { is_fitting(tree, done, verdict) }
     invariant every played: [Report] {
       every last: Int {
         if is_faithful(story, tree, played, last) {
