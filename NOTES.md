@@ -1,7 +1,9 @@
 # Notes
 
 ## Open questions about the spec
-None.
+- How should `PATH` show an inferred scene? Its ticket asks for ROUTE's scenes "by name", and none of its
+  cases has an inferred one. A bare name would break rule 2, and leaving the scene out would break rule 14.
+  So it's labeled, as in `brama > ? > sień (inferred) > sala`. Is that the wording that writers want?
 
 ## Rules that must always hold
 1. A missing scene is inferred only when no route avoids it.
@@ -22,6 +24,8 @@ None.
     reloads and follows the story's links. README.md defines the verdicts.
 12. A choice is `changed` only if it's undone, and the tester kept another in that scene while offered this one.
 13. A tester counts at most once in each count of `REGRETS`.
+14. `PATH` has the same scenes as `ROUTE`, in the same order.
+15. Nothing from a branch that a reload undid is in a path. This assumes what rule 3 does.
 
 ## Other rules
 - Popularity is kept over offered. A choice that a lost reload may have undone is `unsure`. That's neither
@@ -38,6 +42,8 @@ None.
 - Loading a save from an abandoned branch puts that branch back on the final route. Its choices then lose
   their verdicts, and a counterpart may have a lower number than the choice that it replaced.
 - `REGRETS` and `TAKEBACKS` take about as long as `SCENES` at worst, however many reloads a playthrough has.
+- A path has `?` for a gap even if inferred scenes fill it, since `ROUTE` still has its `lost` line.
+- `PATH` takes about as long as `ROUTE`.
 - A report that names a scene or a choice that the story lacks is refused whole, even if that choice was
   only offered, and leaves a gap. So is one whose number is taken, or that follows a refused reload. A
   malformed datagram is dropped whole.
