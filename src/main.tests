@@ -90,6 +90,7 @@ test "a stranger gets the same reply whether or not a story and its reports exis
       "STORIES",
       "SCENES zamek",
       "TREE zamek ania 1",
+      "PATH zamek ania 1",
       "REGRETS zamek",
       "TAKEBACKS zamek karczma las",
     ] {
@@ -358,11 +359,13 @@ test "testers who report at once, while a writer reads, are all counted" {
 
 // ## Choices that were taken back
 
+// README.md's story. Its lines are separated by semicolons.
+const example_story: Text = "scene karczma;choice walcz most;choice uciekaj las;scene most;"
+  + "next loch;scene loch;scene las;scene skarbiec"
+
 test "REGRETS and TAKEBACKS reply and refuse on one connection" {
   with_server(() => {
-    story_lines = "scene karczma;choice walcz most;choice uciekaj las;scene most;next loch;"
-      + "scene loch;scene las;scene skarbiec"
-    expect ask("LOAD zamek\n{story_lines.replace(";", "\n")}\nEND") == "OK"
+    expect ask("LOAD zamek\n{example_story.replace(";", "\n")}\nEND") == "OK"
 
     enter = "1 scene karczma walcz uciekaj"
     fight = "choice karczma walcz uciekaj"
@@ -425,5 +428,80 @@ test "REGRETS ranks the choices that were changed, and is the same after a resta
     power_loss()
     start([])
     expect ask("REGRETS dwór") == expected
+  })
+}
+
+// ## Paths
+
+fn with_manor(scenario: fn()) {
+  with_server(() => {
+    expect ask("LOAD dwór\n{manor.story_text}\nEND") == "OK"
+    scenario()
+  })
+}
+
+test "PATH gives the scenes of the final route on one line" {
+  with_manor(() => {
+    paths: List<(Text, List<Text>, Text)> = [
+      ("gosia", manor.gosia, "brama > sień > piwnica > sala"),
+      ("ewa", manor.ewa, "brama > sień > sala"),
+      ("janek", manor.janek, "brama > sień"),
+      ("lena", manor.lena, "brama"),
+      ("kasia", manor.kasia_1, "brama > sień > sala"),
+      ("hela", manor.hela, "brama > ? > sień (inferred) > sala"),
+    ]
+    for (tester, datagrams, expected) in paths {
+      for lines in datagrams { report(tester, lines, "dwór") }
+
+      expect ask("PATH dwór {tester} 1") == "OK 1\n{expected}"
+    }
+  })
+}
+
+test "late reports close a break in a path" {
+  with_manor(() => {
+    begins = "1 scene brama pukaj wejdź; 2 choice brama pukaj wejdź; 3 scene sień"
+    report("marta", "{begins}; 6 scene sala kłam wyznaj milcz", "dwór")
+    expect ask("PATH dwór marta 1") == "OK 1\nbrama > sień > ? > sala"
+
+    report("marta", "4 scene piwnica szukaj; 5 choice piwnica szukaj", "dwór")
+    expect ask("PATH dwór marta 1") == "OK 1\nbrama > sień > piwnica > sala"
+  })
+}
+
+test "a debug jump is a break in a path, and makes one with the gap before it" {
+  with_manor(() => {
+    enter = "scene wieża skacz czekaj"
+    report("nina", "1 {enter}; 2 choice wieża skacz czekaj; 3 scene ogród; 5 {enter}", "dwór")
+    expect ask("PATH dwór nina 1") == "OK 1\n? > wieża > ogród > ? > wieża"
+  })
+}
+
+test "a path may end with a break, and is the same after a restart" {
+  with_server(() => {
+    expect ask("LOAD zamek\n{example_story.replace(";", "\n")}\nEND") == "OK"
+    report(
+      "celina",
+      "1 scene karczma walcz uciekaj; 2 save karczma; 3 choice karczma walcz uciekaj",
+    )
+    report("celina", "7 reload karczma 2 0; 8 choice karczma uciekaj walcz")
+    report("celina", "12 reload karczma 11 10")
+    expect ask("ROUTE zamek celina 1") == "OK 2\n1 scene karczma\n- unknown"
+    expect ask("PATH zamek celina 1") == "OK 1\nkarczma > ?"
+
+    power_loss()
+    start([])
+    expect ask("PATH zamek celina 1") == "OK 1\nkarczma > ?"
+  })
+}
+
+test "PATH refuses what ROUTE does, with the same replies" {
+  with_manor(() => {
+    for lines in manor.ewa { report("ewa", lines, "dwór") }
+
+    command = each("PATH", "ROUTE")
+    expect ask("{command} dwór ewa 2\n{command} nie ewa 1\n{command} dwór ewa")
+      == "ERR unknown_playthrough\nERR unknown_story\nERR bad_arguments"
+    expect write_bytes("stranger", "{command} dwór ewa 1\n", 10s).bytes() == "ERR sign_in_first\n"
   })
 }

@@ -4,6 +4,7 @@ import ./coverage { Coverage, Reach, Visits }
 import ./gaps { Links }
 import ./history
 import ./names { Name }
+import ./paths
 import ./regrets { Mark, Marks }
 import ./reports { Number, PlaythroughId, Report }
 import ./state { ByTester, State }
@@ -17,6 +18,7 @@ pub type Query =
   | playthroughs(story: Name)
   | tree(PlaythroughId)
   | route(PlaythroughId)
+  | path(PlaythroughId)
   | choices(story: Name)
   | undone(story: Name)
   | regrets(story: Name)
@@ -38,6 +40,7 @@ pub fn parse(command: Str, words: [Str]) -> Query fails Refusal {
     "PLAYTHROUGHS" => :playthroughs(parse_story(words))
     "TREE" => :tree(parse_playthrough(words))
     "ROUTE" => :route(parse_playthrough(words))
+    "PATH" => :path(parse_playthrough(words))
     "CHOICES" => :choices(parse_story(words))
     "UNDONE" => :undone(parse_story(words))
     "REGRETS" => :regrets(parse_story(words))
@@ -77,6 +80,7 @@ pub fn answer(state: State, query: Query) -> List<Text> fails Refusal {
     :route(id) => steps_of(state, id).filter_map(((fate, step)) => {
       if fate is :kept and not is_save_or_reload(step) { describe(step) } else { none }
     })
+    :path(id) => [paths.line(paths.of(steps_of(state, id)))]
     :choices(name) => choice_rows(state, name).map(describe_choice)
     :undone(name) => choice_rows(state, name)
       .filter(row => row.counts.undone > 0)
