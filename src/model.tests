@@ -152,6 +152,24 @@ pub fn route(exits: Exits, playthrough: Playthrough) -> List<Text> {
     .map(line => copy line.trim_prefix("kept "))
 }
 
+// Trims ROUTE's lines as a writer would.
+pub fn path(route_lines: [Text]) -> Text {
+  var parts = List<Text>()
+  for line in route_lines {
+    match line.words().list() {
+      [_, "scene", scene] => parts.push(scene)
+      ["-", "inferred", scene] => parts.push("{scene} (inferred)")
+      ["-", ..] => parts.push("?")
+      else => {}
+    }
+  }
+
+  var text = parts.join(" > ")
+  while text.contains("? > ?") { text = text.replace("? > ?", "?") }
+
+  text
+}
+
 // ## Verdicts
 
 // These read a tree's lines as a writer would, and walk each choice's whole way.

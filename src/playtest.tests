@@ -185,6 +185,31 @@ test "each tree and route is exactly the model's" (seed: u64) {
   }
 }
 
+test "each path is exactly the model's" (seed: u64, style: Style) {
+  (playtest, state) = played(seed, style)
+  for playthrough in playtest.playthroughs {
+    expect ask_about(state, "PATH", playthrough)
+      == [model.path(model.route(playtest.exits, playthrough))]
+  }
+}
+
+test "a path is the true route with some scenes left out, and bare names were reported" (
+  seed: u64,
+) {
+  (playtest, state) = played(seed)
+  for playthrough in playtest.playthroughs {
+    var rest = true_route(playthrough)
+      .map(number => playthrough.sent[number - 1])
+      .filter(each => each.act is :enter)
+      .map(each => "s{each.scene}{if playthrough.arrived.has(each) { "" } else { " (inferred)" }}")
+    for stop in ask_about(state, "PATH", playthrough)[0].split_text(" > ") {
+      if stop == "?" { continue }
+      at = rest.find_where(each => each == stop) else panic("`{stop}` isn't on the true route")
+      rest.remove_range(0, at + 1)
+    }
+  }
+}
+
 test "each count is exactly the model's" (seed: u64) {
   (playtest, state) = played(seed)
   expect ask(state, "PLAYTHROUGHS") == model.playthroughs(playtest)
@@ -297,13 +322,13 @@ fn state_from_lying_build(edit rng: Rng) -> State {
   state
 }
 
-fn tree_of_ania(state: State) -> List<Text> {
-  queries.answer(state, queries.parse("TREE", ["zamek", "ania", "1"]))
+fn ask_about_ania(state: State, command: Str) -> List<Text> {
+  queries.answer(state, queries.parse(command, ["zamek", "ania", "1"]))
 }
 
 test "whatever a build sends, TREE accounts for each number once" (seed: u64) {
   var rng = random.new(seed), next = 1
-  for line in tree_of_ania(state_from_lying_build(edit rng)) {
+  for line in ask_about_ania(state_from_lying_build(edit rng), "TREE") {
     match line.words().list() {
       [_, "-", "lost", count] => next += count.to_int() else panic("it's a number")
       [_, "-", ..] => {}
@@ -317,10 +342,17 @@ test "whatever a build sends, TREE accounts for each number once" (seed: u64) {
   expect next == 13
 }
 
+test "whatever a build sends, PATH can be read from ROUTE, and isn't empty" (seed: u64) {
+  var rng = random.new(seed)
+  state = state_from_lying_build(edit rng)
+  expected = model.path(ask_about_ania(state, "ROUTE"))
+  expect ask_about_ania(state, "PATH") == [expected] and not expected.is_empty()
+}
+
 test "whatever a build sends, each verdict can be read from its TREE" (seed: u64) {
   var rng = random.new(seed), expected = List<Text>()
   state = state_from_lying_build(edit rng)
-  tree = tree_of_ania(state)
+  tree = ask_about_ania(state, "TREE")
   for at, line in tree {
     ["undone", number, "choice", ..] = line.words().list() else continue
     expected.push("ania 1 {number} {model.verdict(tree, [], at)}")
