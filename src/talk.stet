@@ -95,6 +95,13 @@ fn answer(command: Str, words: [Str]) -> List<Text> {
 
 fn send_listing(edit connection: listener.Connection, lines: [Text]) {
   connection.send("OK {lines.size}\n")
+
+  // A path may be 100 MB long. Copying it to add the line's end would hold up the reports.
+  if lines is [line] {
+    connection.send(line)
+    return connection.send("\n")
+  }
+
   for chunk in lines.chunks(500) { connection.send("{chunk.join("\n")}\n") }
 }
 

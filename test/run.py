@@ -109,6 +109,7 @@ def check_many_reloads():
     last = name(turns - 1)
     repeats = (turns - 1) // SCENES
     assert len(timed("SCENES pętla")) == SCENES
+    assert timed("PATH pętla ewa 1") == [" > ".join(name(i) for i in range(turns + 1))]
     assert timed("REGRETS pętla") == [
         f"{last} a taken=1 changed=1 repeated={min(repeats, 1)} swept=0 open=0 unclear=0 "
         "regret=100% instead=b:1"
@@ -143,6 +144,16 @@ def main():
         laps = (2 * gaps - 2) // SCENES  # The links back are a way around the ring's last scene.
         assert len(route) == 3 * gaps - 2 - laps
         assert route[1:3] == ["- lost 1", f"- inferred {name(1)}"]
+
+        # A path is one line, which is about 100 MB for the longest playthrough.
+        assert len(timed("ROUTE epos ania 1")) == steady
+        assert timed("PATH epos ania 1") == [" > ".join(name(i) for i in range(steady))]
+        stops = [name(0)]
+        for i in range(1, 2 * gaps - 1, 2):
+            inferred = [f"{name(i)} (inferred)"] if (i + 1) % SCENES else []
+            stops += ["?", *inferred, name(i + 1)]
+        assert timed("PATH epos bartek 1") == [" > ".join(stops)]
+
         assert len(timed("PLAYTHROUGHS epos")) == 2
         assert len(timed("CHOICES epos")) == SCENES
         assert timed("UNDONE epos") == []
