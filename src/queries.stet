@@ -4,7 +4,7 @@ import ./coverage { Coverage, Reach, Visits }
 import ./gaps { Links }
 import ./history
 import ./names { Name }
-import ./paths
+import ./paths { Stop }
 import ./regrets { Mark, Marks }
 import ./reports { Number, PlaythroughId, Report }
 import ./state { ByTester, State }
@@ -80,7 +80,7 @@ pub fn answer(state: State, query: Query) -> List<Text> fails Refusal {
     :route(id) => steps_of(state, id).filter_map(((fate, step)) => {
       if fate is :kept and not is_save_or_reload(step) { describe(step) } else { none }
     })
-    :path(id) => [paths.line(paths.of(steps_of(state, id)))]
+    :path(id) => [paths.line(path_of(state, id))]
     :choices(name) => choice_rows(state, name).map(describe_choice)
     :undone(name) => choice_rows(state, name)
       .filter(row => row.counts.undone > 0)
@@ -145,6 +145,28 @@ fn steps_of(state: State, id: PlaythroughId) -> List<(Fate, Step)> fails Refusal
   grown = tree_of(state, id)
   if grown.nodes.is_empty() { fail :unknown_playthrough }
   steps.of(story, story.links(), grown)
+}
+
+fn path_of(state: State, id: PlaythroughId) -> List<Stop> fails Refusal {
+  // A scene is shown as reported only if the tester really entered it on the final route, and not
+  // just on a branch that a reload undid.
+  claim if succeeds {
+    every played: [Report] {
+      if state.agrees_with(id, played) and state.reports_of(id).last() is some((last, _)) {
+        every stop in result {
+          if stop is :reported(scene) {
+            any at in 0..played.size {
+              played[at].scene == scene
+                and played[at].event is :scene(_)
+                and history.is_on_route(played, at + 1, last)
+            }
+          }
+        }
+      }
+    }
+  }
+
+  paths.of(steps_of(state, id))
 }
 
 fn is_save_or_reload(step: Step) -> Bool {
