@@ -49,3 +49,63 @@ In a scratch copy, `stet prove` passed with all four of these slips. The program
 - Saving only the first datagram of each batch, which loses reloads that arrived.
 - Removing `(inferred)` from a path as its line is put together.
 - Leaving out every `unknown` step.
+
+## 2027-01-07, at e227ee8
+**One small bug,** which changes no count and no path. The examples use README.md's `zamek`. A semicolon
+separates lines.
+
+### Bug: there's no `jump` between two scenes that the story lacks
+A build has the scenes `tunel` and `grota`, which the story lacks, and a tester saves in both. The build sends
+this for `zamek ewa 1`:
+
+```text
+1 scene karczma walcz uciekaj
+2 scene tunel
+3 save tunel
+4 scene grota
+5 save grota
+6 reload tunel 3 0
+7 reload grota 5 0
+```
+
+Reports 2 to 5 are refused, and the two saves are recovered from the reloads.
+
+- **The right answer:** `TREE` has `kept - jump` just above `kept 5 save grota recovered`, and `ROUTE` ends with
+  `- jump`. NOTES.md says of a reload's scene that the story lacks, "The way into and out of that scene is a
+  `jump`", and this is the way out of `tunel` and into `grota`.
+- **What the program did:** `TREE` is `kept 1 scene karczma; kept - lost 1; kept - jump;
+  kept 3 save tunel recovered; kept - lost 1; kept 5 save grota recovered; undone 6 reload tunel 3;
+  kept 7 reload grota 5`. `ROUTE` is `1 scene karczma; - lost 1; - jump; - lost 1`. So the move reads as an
+  ordinary gap on the story's links. With `most` in place of `grota`, the `jump` is there.
+
+### What was tried
+This review looked where the last one didn't. All of it was against the built server, over real sockets.
+- **Builds that send nonsense.** In 12,000 playthroughs of random reports, with clashing numbers, false reloads and
+  missing scenes, every command answered. Each tree accounted for every number, and `ROUTE`, `PATH`, `CHOICES`
+  and `TAKEBACKS` agreed with the trees.
+- **Strangers' datagrams.** Empty ones and ones of 65,507 bytes were counted and dropped. Two floods with a wrong
+  key, 760,000 datagrams in all, lost no report and held up no writer.
+- **Saved data.** Nothing that had been saved was lost by six kills and shutdowns during a rewrite of the log,
+  by writes that failed for a while, or by full memory. `STATUS` showed the datagrams that couldn't be saved.
+  Data from the first version, 0d4eed8, opens and gives the same answers as new data.
+- **Long work.** An answer that took 88 s arrived, and so did the reply to a `LOAD` that waited behind it. A
+  shutdown during such an answer took 3.5 s. No report was lost at 20,000 datagrams a second, or at 1,000 a second
+  while an 11 MB story loaded.
+- **Starting, and names.** Ports in use, IPv6, a new folder with Polish letters and a space, and 100-byte names
+  for the story, the tester and the playthrough at once.
+
+### For the owner to decide
+1. **One badly spelled scene name can hide the rest of a playthrough.** Say that a tester saves in a scene that
+   the build calls `tunel/a`, makes a choice, and reloads with `8 reload tunel/a 5 0`. That line is malformed, and
+   the build rightly repeats it, so the datagrams that follow are dropped too. The undone choice stays `kept`, and
+   `PLAYTHROUGHS` says `reloads=0`. A reload in `tunel`, which the story also lacks, would have counted. `STATUS`
+   shows `datagrams malformed`, with no tester or story. A blank line also makes a datagram malformed.
+2. **A full story can need well over README.md's "under 1 GB".** One playthrough of 1,000,000 reports, each with
+   five choices on offer and the longest names, took 0.8 GB to hold and 2.7 GB to answer.
+3. **An answer that runs out of memory resets the connection, with no `ERR`.** With `STET_MEMORY=1G` and a
+   playthrough of 1,000,000 reports, that happened to `TREE` each time that `CHOICES` and `SCENES` ran beside it.
+   Full memory also loses reports. NOTES.md mentions neither.
+4. **A last line with no line end is ignored.** If a script sends a story whose `END` has none, and then closes
+   its sending side, it gets no reply and the story isn't loaded.
+5. **"The same story" is uneven about order.** Loading one again with its choices or its later scenes reordered
+   gets `OK`, and changes nothing. With two `next` lines swapped, it gets `ERR name_taken`.
