@@ -505,3 +505,50 @@ test "PATH refuses what ROUTE does, with the same replies" {
     expect write_bytes("stranger", "{command} dwór ewa 1\n", 10s).bytes() == "ERR sign_in_first\n"
   })
 }
+
+// ## Builds that leave the story
+
+const stronghold: Text = "scene karczma;choice walcz most;choice uciekaj las;scene most;next loch;"
+  + "scene loch;next skarbiec;scene las;scene skarbiec"
+
+const at_inn: Text = "1 scene karczma walcz uciekaj"
+
+fn with_stronghold(scenario: fn()) {
+  with_server(() => {
+    expect ask("LOAD gród\n{stronghold.replace(";", "\n")}\nEND") == "OK"
+    scenario()
+  })
+}
+
+// The lines that follow `OK n`, separated by semicolons.
+fn listing(request: Str) -> Text {
+  reply = ask(request)
+  lines = reply.lines()
+  expect lines[0] == "OK {lines.size - 1}"
+  lines[1..].join("; ")
+}
+
+test "a reload undoes a choice even if its scene has no valid name" {
+  with_stronghold(() => {
+    for lines in [
+      at_inn[..],
+      "2 scene tunel/a; 3 save tunel/a",
+      "4 scene karczma walcz uciekaj; 5 choice karczma walcz uciekaj",
+      "6 reload tunel/a 3 0; 7 scene karczma walcz uciekaj; 8 choice karczma uciekaj walcz",
+    ] {
+      report("olga", lines, "gród")
+    }
+
+    expect listing("CHOICES gród")
+      == "karczma walcz offered=1 taken=1 kept=0 undone=1 unsure=0 popularity=0%; "
+        + "karczma uciekaj offered=1 taken=1 kept=1 undone=0 unsure=0 popularity=100%"
+    expect listing("TREE gród olga 1")
+      == "kept 1 scene karczma; kept - lost 1; kept - jump; kept 3 save (unnamed) recovered; "
+        + "undone - jump; undone 4 scene karczma; undone 5 choice karczma walcz; "
+        + "kept 6 reload (unnamed) 3; kept - jump; kept 7 scene karczma; "
+        + "kept 8 choice karczma uciekaj"
+    expect listing("STATUS")
+      == "reports saved count=6 latest=gród/olga/1/8; "
+        + "reports unknown_scene count=2 latest=gród/olga/1/3"
+  })
+}
