@@ -1,8 +1,10 @@
 // Compares the server's answers with what simulated testers really did.
 import random { Rng }
+import sha256
 import ./builds { Delivery, Exits, Playtest, Playthrough, Style, true_route }
 import ./model
 import ./queries
+import ./reports
 import ./samples { datagram_of, story_of }
 import ./state { State }
 
@@ -295,6 +297,40 @@ test "if every reload arrives, a careless build's reports are marked truly, in a
     }
 
     expect tree == tree_from_careless_build(playtest.exits, playthrough, edit rng)
+  }
+}
+
+// The builds write that word for the scene `s7` and for each choice `c2`.
+fn state_with_spelling(playtest: Playtest, word: [u8]) -> State {
+  var state = State.new()
+  _ = state.add_story("zamek", story_of(builds.story_text(playtest.exits)))
+  for delivery in playtest.deliveries {
+    text = "key zamek {delivery.tester} {delivery.playthrough}\n{delivery.lines.replace(";", "\n")}"
+    bytes = text.bytes.replace("c2", "s7").replace("s7", word)
+    _ = state.add_reports(reports.parse(bytes, sha256.sha256("key")))
+  }
+
+  state
+}
+
+test "a word that's no name costs a build no more than a name that the story lacks" (
+  seed: u64,
+  drawn: [u8],
+) {
+  var rng = random.new(seed)
+  playtest = builds.play(edit rng)
+  flaw = each(concat(["/"]), concat(["\u{1b}"]), concat([[0xb3]]), concat(["x".repeat(101)]))
+  word = concat([drawn.first_items(100).filter(byte => not byte.is_space()), flaw])
+  (named, misspelled) = (state_with_spelling(playtest, "obóz"), state_with_spelling(playtest, word))
+
+  for command in ["CHOICES", "REGRETS", "SCENES"] {
+    expect ask(misspelled, command) == ask(named, command)
+  }
+
+  for line in ask(named, "PLAYTHROUGHS") {
+    query = queries.parse("TREE", ["zamek"] + line.words().list()[..2])
+    expect queries.answer(misspelled, query)
+      == queries.answer(named, query).map(step => step.replace("obóz", "(unnamed)"))
   }
 }
 
