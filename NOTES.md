@@ -1,16 +1,15 @@
 # Notes
 
 ## Open questions about the spec
-- How should `PATH` show an inferred scene? Its ticket asks for ROUTE's scenes "by name", and none of its
-  cases has an inferred one. A bare name would break rule 2, and leaving the scene out would break rule 14.
-  So it's labeled, as in `brama > ? > sień (inferred) > sala`. Is that the wording that writers want?
+- Is a scene or a choice whose bytes aren't UTF-8, such as `wieża` in Windows-1250, a word that's no valid
+  name, or is its datagram malformed? It counts as `(unnamed)`, since dropping its reload would break rule 3.
 
 ## Rules that must always hold
 1. A missing scene is inferred only when no route avoids it.
 2. An inferred scene is always labeled as inferred, and never passes for one that was reported.
 3. A choice undone by reloading never counts toward the final route, even if the reload's own datagram
-   was lost. This assumes a build that reports truly and repeats its reloads. The final route is as of the
-   latest report that arrived.
+   was lost, or its scene has no valid name. This assumes a build that reports truly, in well-formed
+   datagrams, and repeats its reloads. The final route is as of the latest report that arrived.
 4. A choice's popularity counts only testers who were offered it, and each of them once.
 5. The same reports give the same answers, in whatever order and however often they arrive.
 6. A story or a report that a writer has seen saved is never changed or lost.
@@ -45,8 +44,7 @@
 - A path has `?` for a gap even if inferred scenes fill it, since `ROUTE` still has its `lost` line.
 - `PATH` takes about as long as `ROUTE`.
 - A report that names a scene or a choice that the story lacks is refused whole, even if that choice was
-  only offered, and leaves a gap. So is one whose number is taken, or that follows a refused reload. A
-  malformed datagram is dropped whole.
+  only offered, and leaves a gap. So is one whose number is taken, or that follows a refused reload.
 - A reload counts even if the story lacks its scene. The way into and out of that scene is a `jump`.
 - A reload that names a report that isn't a save is shown after `unknown`.
 - Reports that arrive before their story is loaded, or while the disk is full, are lost.

@@ -17,6 +17,10 @@ pub fn parse(word: Str) -> Name? {
   name
 }
 
+// Stands for any word in a report that's no name. No story has it, since it's no name itself.
+pub const unnamed: Name = "(unnamed)"
+
+expect parse(unnamed) is none
 expect parse("Żółta_wieża-2.b") == "Żółta_wieża-2.b"
 expect parse("wiez\u{307}a") == "wieża"
 expect parse("ż".repeat(50)) is not none and parse("ż".repeat(50) + "a") is none

@@ -62,7 +62,9 @@ pub fn parse(bytes: [u8], key_hash: [u8; 32]) -> Datagram fails Unreadable {
   (key, rest) = bytes.cut(' ')
   if not sha256.constant_time_eq(sha256.sha256(key), key_hash) { fail :bad_key }
   if bytes.size > max_datagram_bytes { fail :malformed }
-  parse_text(rest?.utf8() else fail :malformed) else fail :malformed
+
+  // Bytes that aren't UTF-8 become a character that no name may have.
+  parse_text(rest?.utf8_lossy() else fail :malformed) else fail :malformed
 }
 
 // Tries the key in the shortest datagram that a build could send.
@@ -93,7 +95,7 @@ fn parse_text(text: Str) -> Datagram? {
       latest_reload = number
     }
 
-    reports.push((number, Report { scene: try names.parse(scene), event, latest_reload }))
+    reports.push((number, Report { scene: name_in_report(scene), event, latest_reload }))
   }
 
   Datagram { playthrough: PlaythroughId { story: story_name, tester, name }, reports }
@@ -101,10 +103,10 @@ fn parse_text(text: Str) -> Datagram? {
 
 fn parse_event(kind: Str, words: [Str]) -> Event? {
   match (kind, words) {
-    ("scene", _) => :scene(try parse_offers(words))
+    ("scene", _) => :scene(parse_offers(words))
     ("choice", [word, ..]) => {
-      taken = try names.parse(word)
-      :choice(taken, (try parse_offers(words)).filter(name => name != taken))
+      taken = name_in_report(word)
+      :choice(taken, parse_offers(words).filter(name => name != taken))
     }
     ("save", []) => :save
     ("reload", [save, reload]) => :reload(try parse_save(save, reload))
@@ -120,11 +122,15 @@ fn parse_save(save: Str, reload: Str) -> Save? {
 }
 
 // These are sorted, so that two copies of a report are equal however their choices were listed.
-fn parse_offers(words: [Str]) -> List<Name>? {
-  var offers = (try parse_names(words)).sorted()
+fn parse_offers(words: [Str]) -> List<Name> {
+  var offers = words.map(word => name_in_report(word)).sorted()
   offers.dedup()
   offers
 }
+
+// A badly spelled scene or choice is just one that the story lacks. Dropping its datagram could
+// lose a reload.
+fn name_in_report(word: Str) -> Name { names.parse(word) else names.unnamed }
 
 fn parse_names(words: [Str]) -> List<Name>? {
   var parsed = List<Name>()

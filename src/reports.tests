@@ -34,10 +34,10 @@ test "one bad line spoils a datagram" {
     "1000001 scene las",
     "+6 scene las",
     "6 scene",
-    "6 scene l@s",
-    "6 scene las a,b",
+    "",
     "6 choice las",
     "6 save las 1",
+    "6 reload stary las 4 0",
     "6 reload las",
     "6 reload las 0 0",
     "6 reload las 6 0",
@@ -45,14 +45,26 @@ test "one bad line spoils a datagram" {
     "6 reload las 4 4",
     "6 quit las",
   )
-  expect read_reports("5 scene las\n{line}") fails :malformed
+  expect read_reports("5 scene las\n{line}\n") fails :malformed
 }
 
-test "a datagram needs a header and a report, in UTF-8" {
+test "a scene or a choice that has no valid name is unnamed" {
+  expect read_reports("1 scene l@s; 2 scene las a,b c; 3 choice las a/ b".replace(";", "\n"))
+      .map(((_, report)) => report)
+    == [
+      Report { scene: "(unnamed)", event: :scene([]) },
+      Report { scene: "las", event: :scene(["(unnamed)", "c"]) },
+      Report { scene: "las", event: :choice("(unnamed)", ["b"]) },
+    ]
+  expect read_datagram(concat(["key demo ola 1\n1 save a", [0xb3]])).reports
+    == [(1, Report { scene: "(unnamed)", event: :save })]
+}
+
+test "a datagram needs a header of valid names, and a report" {
   expect read_datagram(
-    each("key", "key ", "key demo ola 1", "key demo ola\n1 save a")
+    each("key", "key ", "key demo ola 1", "key demo ola\n1 save a", "key demo o/a 1\n1 save a")
   ) fails :malformed
-  expect read_datagram(concat(["key demo ola 1\n1 save a", [0xb3]])) fails :malformed
+  expect read_datagram(concat(["key demo ola 1", [0xb3], "\n1 save a"])) fails :malformed
 }
 
 test "a datagram may be as large as the limits, and no larger" {
