@@ -552,3 +552,54 @@ test "a reload undoes a choice even if its scene has no valid name" {
         + "reports unknown_scene count=2 latest=gród/olga/1/3"
   })
 }
+
+const to_bridge: Text = "{at_inn}; 2 choice karczma walcz uciekaj; 3 scene most"
+
+test "no scene is inferred where the build reported another, even after a restart" {
+  with_stronghold(() => {
+    report("piotr", "{to_bridge}; 4 scene tunel; 5 scene skarbiec", "gród")
+    expect listing("STATUS")
+      == "reports saved count=4 latest=gród/piotr/1/5; "
+        + "reports unknown_scene count=1 latest=gród/piotr/1/4"
+    if each(false, true) {
+      power_loss()
+      start([])
+    }
+
+    expect listing("ROUTE gród piotr 1")
+      == "1 scene karczma; 2 choice karczma walcz; 3 scene most; - lost 1; - jump; 5 scene skarbiec"
+    expect listing("PATH gród piotr 1") == "karczma > most > ? > skarbiec"
+    expect listing("PLAYTHROUGHS gród") == "piotr 1 reports=4 lost=1 reloads=0 last=skarbiec"
+    expect listing("UNREACHED gród") == "loch; las"
+  })
+}
+
+test "taking a choice that the story lacks leaves it, and being offered one doesn't" {
+  with_stronghold(() => {
+    report("renata", "{to_bridge}; 5 scene skarbiec", "gród")
+    expect listing("PATH gród renata 1") == "karczma > most > ? > loch (inferred) > skarbiec"
+    report("renata", "4 choice most skrót", "gród")
+    expect listing("PATH gród renata 1") == "karczma > most > ? > skarbiec"
+
+    report("staś", "{to_bridge}; 4 scene loch nowy/2; 5 scene skarbiec", "gród")
+    expect listing("STATUS").ends_with("reports unknown_choice count=2 latest=gród/staś/1/4")
+    expect listing("PATH gród staś 1") == "karczma > most > ? > loch (inferred) > skarbiec"
+  })
+}
+
+test "leaving the story adds no jump before a reload or unknown, and starts no playthrough" {
+  with_stronghold(() => {
+    fight = "2 save karczma; 3 choice karczma walcz uciekaj"
+    report("tola", "{at_inn}; {fight}; 4 scene tunel; 5 reload karczma 2 0", "gród")
+    expect listing("TREE gród tola 1")
+      == "kept 1 scene karczma; kept 2 save karczma; undone 3 choice karczma walcz; "
+        + "undone - lost 1; kept 5 reload karczma 2"
+
+    report("ula", "2 scene tunel", "gród")
+    expect ask("TREE gród ula 1") == "ERR unknown_playthrough"
+    report("ula", "{at_inn}; 9 reload most 8 7", "gród")
+    expect listing("TREE gród ula 1")
+      == "kept 1 scene karczma; unsure - lost 6; kept - unknown; kept 8 save most recovered; "
+        + "kept 9 reload most 8"
+  })
+}
