@@ -1,6 +1,9 @@
 # Notes
 
 ## Open questions about the spec
+- Should a scene be inferred after `unknown`, if the tester left the story in an earlier gap than its own? None
+  is. The lost reload may have gone back to a save in that gap, so the way may cross it, and rule 16 applies.
+  Otherwise a tester who saved in a shortcut, and whose reload of it was lost, would be shown the long way round.
 - Is a scene or a choice whose bytes aren't UTF-8, such as `wieża` in Windows-1250, a word that's no valid
   name, or is its datagram malformed? It counts as `(unnamed)`, since dropping its reload would break rule 3.
 
@@ -25,6 +28,8 @@
 13. A tester counts at most once in each count of `REGRETS`.
 14. `PATH` has the same scenes as `ROUTE`, in the same order.
 15. Nothing from a branch that a reload undid is in a path. This assumes what rule 3 does.
+16. No scene is inferred across a gap in which the server remembers that the tester left the story.
+    README.md defines leaving it.
 
 ## Other rules
 - Popularity is kept over offered. A choice that a lost reload may have undone is `unsure`. That's neither
@@ -45,6 +50,9 @@
 - `PATH` takes about as long as `ROUTE`.
 - A report that names a scene or a choice that the story lacks is refused whole, even if that choice was
   only offered, and leaves a gap. So is one whose number is taken, or that follows a refused reload.
+- A report can leave the story whatever it was refused for, even as `skipped` or `story_full`. It changes no
+  answer if a saved report or a recovered save has its number.
+- `unknown` is still followed by `jump` where the story has no way there, whether or not the tester left it.
 - A reload counts even if the story lacks its scene. The way into and out of that scene is a `jump`.
 - A reload that names a report that isn't a save is shown after `unknown`.
 - Reports that arrive before their story is loaded, or while the disk is full, are lost.

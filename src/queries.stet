@@ -137,7 +137,7 @@ fn tree_of(state: State, id: PlaythroughId) -> Tree {
     }
   }
 
-  tree.grow(state.reports_of(id))
+  tree.grow(state.reports_of(id), state.departures_of(id))
 }
 
 fn steps_of(state: State, id: PlaythroughId) -> List<(Fate, Step)> fails Refusal {

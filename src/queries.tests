@@ -408,6 +408,40 @@ test "a reload undoes a choice even if the story lacks the scene that it returns
   ]) == ["x kept=1 undone=0", "y kept=0 undone=1"]
 }
 
+// The tree of a build that has scenes which the story lacks.
+fn tree_with_refusals(datagrams: [Str]) -> Text {
+  var state = state_after([])
+  for lines in datagrams { _ = state.add_reports(datagram_of(lines)) }
+
+  ask(state, "TREE zamek ania 1").join("; ")
+}
+
+test "leaving the story makes a jump of its own gap, even the first or one within a scene" {
+  expect tree_with_refusals([
+    "1 scene prolog; 2 scene karczma; 3 scene tunel; 4 choice karczma las; 6 scene most",
+  ])
+    == "kept - lost 1; kept - jump; kept 2 scene karczma; kept - lost 1; kept - jump; "
+      + "kept 4 choice karczma las; kept - lost 1; kept - inferred las; kept 6 scene most"
+}
+
+test "a report that fits stands, before or after one with its number that leaves the story" {
+  fitting = "1 scene karczma; 2 choice karczma las; 20 reload most 15 4"
+  leaving = "2 scene tunel; 15 save tunel"
+  expect tree_with_refusals(each([fitting, leaving], [leaving, fitting]))
+    == tree_with_refusals([fitting])
+}
+
+test "after a lost reload, nothing is inferred if the tester left the story in any earlier gap" {
+  // The reload may have gone back to a save in the tunnel, which may lead anywhere.
+  begins = "1 scene karczma; 2 scene tunel; 4 scene karczma"
+  shown = "kept 1 scene karczma; unsure - lost 2; unsure - jump; unsure 4 scene karczma; "
+    + "unsure - lost 10; kept - unknown"
+  expect tree_with_refusals([begins, "16 reload wieża 15 5"])
+    == "{shown}; kept 15 save wieża recovered; kept 16 reload wieża 15"
+  expect tree_with_refusals([begins, "16 reload skarbiec 15 5"])
+    == "{shown}; kept - jump; kept 15 save skarbiec recovered; kept 16 reload skarbiec 15"
+}
+
 // ## Scenes
 
 test "a scene is reached by a report or by inference, even on an undone branch" {

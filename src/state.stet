@@ -8,13 +8,18 @@ import ./story { Story }
 
 const max_stories = 1_000
 const max_reports_per_story = 1_000_000
+const max_departures_per_story = 1_000_000
 
 // The story, the tester, the playthrough's name and the report's number.
 type ReportKey = (Name, Name, Name, Number)
 
+// A refused report that left the story. All that matters of it is its key.
+data Departure {}
+
 pub type State {
   pub readonly stories: store.Table<Name, Frozen<Story>> = store.Table(max_rows: max_stories),
   reports: store.Table<ReportKey, Report> = store.Table(),
+  departures: store.Table<ReportKey, Departure> = store.Table(),
 }
 
 pub State is store.Tables
@@ -34,6 +39,11 @@ pub State is saved_state.Stored {
     kept_reports_are_fixed =
       tx.keeps_rule("a report is never changed or removed", reports_are_fixed)
     proved require kept_reports_are_fixed
+
+    departures_are_fixed = after.departures.all_old_rows(before.departures, _ => false)
+    kept_departures_are_fixed =
+      tx.keeps_rule("a departure is never forgotten", departures_are_fixed)
+    proved require kept_departures_are_fixed
   }
 }
 
@@ -189,6 +199,7 @@ pub fn State.add_reports(edit self, datagram: Datagram) -> List<Outcome> {
       has_reload_failed = not (outcome is :saved | :reload_not_repeated | :repeated)
     }
 
+    if leaves(story, report) { @add_departure(datagram.playthrough, number) }
     outcomes.push(outcome)
   }
 
@@ -317,6 +328,33 @@ pub fn State.reports_of(self, id: PlaythroughId) -> List<(Number, Report)> {
 
   found
 }
+
+// ## Leaving the story
+
+// The story lacks the report's scene, or the choice that it takes. What it offers doesn't matter.
+fn leaves(story: Story, report: Report) -> Bool {
+  scene = story.scenes.get(report.scene) else return true
+  report.event is :choice(taken, _) and not scene.choices.has(taken)
+}
+
+// A number that a saved report has is in no gap, so it needn't be remembered.
+fn State.add_departure(edit self, id: PlaythroughId, number: Number) {
+  key: ReportKey = (id.story, id.tester, id.name, number)
+  if @reports.has(key) or @departures.has(key) { return }
+  if @departures.count_under(id.story) < max_departures_per_story {
+    @departures.insert(key, Departure {})
+  }
+}
+
+// Returns the numbers of the refused reports with which a playthrough left the story.
+pub fn State.departures_of(self, id: PlaythroughId) -> List<Number> {
+  var found = List<Number>()
+  for row in @departures.all().under((id.story, id.tester, id.name)) { found.push(row.key().3) }
+
+  found
+}
+
+// ## Playthroughs
 
 pub type ByTester = Map<Name, List<PlaythroughId>>
 

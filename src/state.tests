@@ -57,6 +57,26 @@ test "a report has to name things that are in the story" {
   expect state.add_reports(datagram_of("1 scene las", "młyn ania 1")) == [:unknown_story]
 }
 
+test "a report that leaves the story is remembered once, and doesn't take its number" {
+  var state = state_with_castle()
+  for _ in 0..2 {
+    expect state.add_reports(datagram_of("1 save młyn; 2 scene most las; 3 choice most las walcz"))
+      == [:unknown_scene, :unknown_choice, :unknown_choice]
+  }
+
+  _ = state.add_reports(datagram_of("4 scene młyn", each("zamek ania 10", "zamek an 1")))
+  expect state.departures_of(ania) == [1, 3] and state.report_count("zamek") == 0
+  expect state.add_reports(datagram_of("1 scene las")) == [:saved]
+}
+
+test "a report that leaves the story is remembered even if it follows a refused reload" {
+  var state = state_with_castle()
+  _ = state.add_reports(datagram_of("5 reload młyn 2 0"))
+  expect state.add_reports(datagram_of("5 reload młyn 3 0; 6 scene młyn; 7 scene las"))
+    == [:conflict, :skipped, :skipped]
+  expect state.departures_of(ania) == [6]
+}
+
 test "of two different reports with one number, the first to arrive stands" {
   expect outcomes_after(["1 scene las", "1 scene most", "1 scene las"]) == [:repeated]
   expect outcomes_after(["1 scene las", "1 scene most"]) == [:conflict]
@@ -140,16 +160,17 @@ test "a server holds a thousand stories, and a retry still succeeds when it's fu
   expect state.add_story("another", story) == :full and state.add_story("s0", story) == :loaded
 }
 
-test "the store's rules refuse to change or remove a story or a report" {
+test "the store's rules refuse to change or remove a story, a report or a departure" {
   var before = state_with_castle()
-  _ = before.add_reports(datagram_of("1 scene las"))
+  _ = before.add_reports(datagram_of("1 scene las; 2 scene młyn"))
 
   var after = copy before, tx = saved_state.fake_tx("", Moment.epoch())
   key: ReportKey = ("zamek", "ania", "1", 1)
-  match each(0..4) {
+  match each(0..5) {
     0 => after.stories.remove("zamek")
     1 => after.stories.put("zamek", Frozen.of(samples.story_of("scene a")))
     2 => after.reports.remove(key)
+    3 => after.departures.remove(("zamek", "ania", "1", 2))
     else => after.reports.put(key, Report { scene: "most", event: :save })
   }
 

@@ -13,7 +13,7 @@ pub type Step =
   | known(Node)
   | lost(count: Int)
   | inferred(Name)
-  | jump     // The story has no way from the last step to the next in so few reports.
+  | jump     // The tester left the story, or it has no way to the next step in so few reports.
   | unknown  // It can't be told where this branch began.
 
 // The steps are in the order that they were played. What fills a gap shares the fate of the node
@@ -229,22 +229,26 @@ fn way_to(story: Story, links: Links, tree: Tree, at: Size, visited: Set<Name>) 
       and (not result.has(:jump) or result.size == 1)
   }
 
+  number = tree.nodes[at].number
   report = tree.nodes[at].report
   start = match tree.origin(at) {
     :start => some(Place.before(0))
     :after(parent) => place_after(story, tree.nodes[parent].report)
     :unknown if report.event is :reload(_) => return [:unknown]
     :unknown => {
-      missing = tree.nodes[at].number - 1 - at
-      return [Step.unknown] + fill_from_anywhere(story, links, visited, report, missing)
+      // The lost reload may have gone back into any earlier gap, so the way may cross any of them.
+      var way = fill_from_anywhere(story, links, visited, report, number - 1 - at)
+      if tree.left_story_between(0, number) { way.retain(step => step is not :inferred(_)) }
+      return [Step.unknown] + way
     }
   }
 
-  goal = place_before(story, report)
-  if start == goal { return [] }
-
   // A reload follows its save directly, whatever was lost on the branch that it left.
   lost = if report.event is :reload(_) { 0 } else { tree.lost_before(at) }
+  if tree.left_story_between(number - lost - 1, number) { return [:jump] }
+
+  goal = place_before(story, report)
+  if start == goal { return [] }
   (some(from), some(to)) = (start, goal) else return [:jump]
   scenes = gaps.fill(links, [from], to, lost) else return [:jump]
   proof names_are_unavoidable(

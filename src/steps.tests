@@ -52,7 +52,7 @@ test "a step is a jump just when no play fits in the reports that were lost" (se
   var possible = Set.of(moves_after(exits, first))
   for lost in 0..8 {
     for second in moves {
-      grown = tree.grow(datagram_of("50 {first.line()}; {51 + lost} {second.line()}").reports)
+      grown = tree.grow(datagram_of("50 {first.line()}; {51 + lost} {second.line()}").reports, [])
       shown = of(story, links, grown).map(((_, step)) => step)
       first_at = shown.find_where(step => step is :known(_)) else panic("it's a node")
       expect shown[first_at..].has(:jump) == not possible.has(second)
@@ -63,7 +63,7 @@ test "a step is a jump just when no play fits in the reports that were lost" (se
 }
 
 fn may_hide_choice_before_last(story: Story, links: Links, lines: Str) -> Bool {
-  grown = tree.grow(datagram_of(lines).reports)
+  grown = tree.grow(datagram_of(lines).reports, [])
   may_hide_choice(story, links, grown, grown.nodes.size - 1)
 }
 

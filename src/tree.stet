@@ -19,16 +19,19 @@ pub type Fate =
   | unsure  // A lost reload may have undone it.
 
 // The nodes are in order of their numbers, and each has a fate at the same position.
-pub type Tree { pub readonly nodes: List<Node>, pub readonly fates: List<Fate> }
-  where fates.size == nodes.size
-  claim is_rising(@nodes)
+pub type Tree {
+  pub readonly nodes: List<Node>,
+  pub readonly fates: List<Fate>,
+  pub readonly departures: List<Number>,  // the missing reports that are known to leave the story
+} where fates.size == nodes.size
+  claim is_rising(@nodes) and @departures.is_sorted()
 
   // No reload can go back into the opening, so none of it is ever unsure or undone.
   claim every at, node in @nodes {
     if is_in_opening(@nodes, node.number) { @fates[at] is :kept }
   }
 
-pub fn grow(reports: [(Number, Report)]) -> Tree {
+pub fn grow(reports: [(Number, Report)], departures: [Number]) -> Tree {
   proved require history.is_rising(reports)
   claim holds_just(result.nodes, reports)
 
@@ -80,7 +83,8 @@ pub fn grow(reports: [(Number, Report)]) -> Tree {
     fates_are_true(played, nodes, fates, nodes.size - 1)
   }
 
-  Tree { nodes, fates }
+  in_gaps = departures.filter(number => position_of(nodes, number) is none).sorted()
+  Tree { nodes, fates, departures: in_gaps }
 }
 
 // The tree shows part of that history, as of report `last`. This sums up the claims above, for
@@ -131,6 +135,12 @@ pub fn Tree.origin(self, at: Size) -> Origin { origin_of(@nodes, at) }
 // How many numbers are missing just before a node.
 pub fn Tree.lost_before(self, at: Size) -> Int {
   @nodes[at].number - (@nodes.get(at - 1)?.number else 0) - 1
+}
+
+// Whether the tester is known to have left the story in a gap between those numbers.
+pub fn Tree.left_story_between(self, from: Int, to: Int) -> Bool {
+  at = @departures.partition_point(number => number <= from)
+  at < @departures.size and @departures[at] < to
 }
 
 // The fate of the reports that are missing just before a node. If the node begins a branch, they

@@ -1,6 +1,6 @@
 import ./samples { datagram_of }
 
-fn tree_of(lines: Str) -> Tree { grow(datagram_of(lines).reports) }
+fn tree_of(lines: Str) -> Tree { grow(datagram_of(lines).reports, []) }
 
 fn numbers_with(tree: Tree, fate: Fate) -> List<Int> {
   var numbers = List<Int>()
@@ -15,7 +15,7 @@ test "with no reload, everything is kept, across gaps too" {
   tree = tree_of("3 scene a; 4 choice a x; 9 scene b")
   expect numbers_with(tree, :kept) == [3, 4, 9]
   expect [tree.lost_before(0), tree.lost_before(1), tree.lost_before(2)] == [2, 0, 4]
-  expect grow([]).nodes.is_empty()
+  expect grow([], []).nodes.is_empty()
 }
 
 test "a reload undoes what came after its save" {
