@@ -603,3 +603,17 @@ test "leaving the story adds no jump before a reload or unknown, and starts no p
         + "kept 9 reload most 8"
   })
 }
+
+test "the way from one scene that the story lacks to another is a jump" {
+  with_stronghold(() => {
+    report("wanda", "{at_inn}; 6 reload tunel 3 0; 7 reload grota 5 0", "gród")
+    expect listing("TREE gród wanda 1")
+      == "kept 1 scene karczma; kept - lost 1; kept - jump; kept 3 save tunel recovered; "
+        + "kept - lost 1; kept - jump; kept 5 save grota recovered; undone 6 reload tunel 3; "
+        + "kept 7 reload grota 5"
+    expect listing("ROUTE gród wanda 1") == "1 scene karczma; - lost 1; - jump; - lost 1; - jump"
+
+    report("zosia", "{at_inn}; 6 reload tunel 3 0; 7 reload tunel 5 0", "gród")
+    expect listing("ROUTE gród zosia 1") == "1 scene karczma; - lost 1; - jump; - lost 1"
+  })
+}
