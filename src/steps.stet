@@ -229,6 +229,13 @@ fn way_to(story: Story, links: Links, tree: Tree, at: Size, visited: Set<Name>) 
       and (not result.has(:jump) or result.size == 1)
   }
 
+  // The story has no way into or out of a scene that it lacks.
+  claim if tree.origin(at) is :after(parent) {
+    spec from = tree.nodes[parent].report.scene
+    spec to = tree.nodes[at].report.scene
+    if from != to and not (story.scenes.has(from) and story.scenes.has(to)) { result == [:jump] }
+  }
+
   number = tree.nodes[at].number
   report = tree.nodes[at].report
   start = match tree.origin(at) {
