@@ -53,7 +53,8 @@
 - A report can leave the story whatever it was refused for, even as `skipped` or `story_full`. It changes no
   answer if a saved report or a recovered save has its number.
 - `unknown` is still followed by `jump` where the story has no way there, whether or not the tester left it.
-- A reload counts even if the story lacks its scene. The way into and out of that scene is a `jump`.
+- A reload counts even if the story lacks its scene. The way into and out of that scene is a `jump`, even
+  from or to another that the story lacks.
 - A reload that names a report that isn't a save is shown after `unknown`.
 - Reports that arrive before their story is loaded, or while the disk is full, are lost.
 - Names are case-sensitive, but it doesn't matter whether an accent is typed as a separate character.

@@ -254,9 +254,14 @@ fn way_to(story: Story, links: Links, tree: Tree, at: Size, visited: Set<Name>) 
   lost = if report.event is :reload(_) { 0 } else { tree.lost_before(at) }
   if tree.left_story_between(number - lost - 1, number) { return [:jump] }
 
-  goal = place_before(story, report)
-  if start == goal { return [] }
-  (some(from), some(to)) = (start, goal) else return [:jump]
+  (some(from), some(to)) = (start, place_before(story, report)) else {
+    // The story lacks a scene, so the tester either stayed in it or jumped.
+    has_stayed =
+      tree.origin(at) is :after(parent) and tree.nodes[parent].report.scene == report.scene
+    return if has_stayed { [] } else { [:jump] }
+  }
+
+  if from == to { return [] }
   scenes = gaps.fill(links, [from], to, lost) else return [:jump]
   proof names_are_unavoidable(
     story,
