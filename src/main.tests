@@ -1,4 +1,5 @@
 // These tests run the real main on a simulated network, disk and clock.
+import net
 import tasks
 import server/scenarios {
   HostProcess, close, power_loss, send_sigterm, set_disk_fault, start, start_command,
@@ -233,6 +234,50 @@ test "ten idle minutes close a writer's connection" {
     expect write_bytes("ola", "STORIES\n", 10s).bytes() == "OK 0\n"
     wait(610s)
     expect write_bytes("ola", "", 1s).is_closed()
+  })
+}
+
+// ## Requests that are cut short
+
+// Sends that and closes the sending side. Returns all that arrives until the server closes.
+fn send_and_close(text: Str) -> Text {
+  socket = net.connect("127.0.0.1", 8090)
+  expect Net.write(socket, text) is :sent
+  Net.shutdown(socket)
+
+  var reply = List<u8>()
+  while Net.read(socket, edit reply, 4_096) is :ok(_) {}
+
+  reply.utf8_lossy()
+}
+
+const sign_in: Text = "AUTH {writer_token}\n"
+
+test "a last line counts without a line end" {
+  with_server(() => {
+    expect send_and_close("{sign_in}LOAD chata\nscene izba\nEND") == "OK\nOK\n"
+    expect ask("STORIES") == "OK 1\nchata scenes=1 reports=0"
+    expect send_and_close("{sign_in}SCENES chata") == "OK\nOK 1\nizba reported=0 inferred=0\n"
+  })
+}
+
+test "a LOAD that has no END when its writer stops sending is unfinished" {
+  with_server(() => {
+    expect send_and_close("{sign_in}LOAD młyn\nscene koło\n") == "OK\nERR unfinished\n"
+    expect ask("STORIES") == "OK 0"
+  })
+}
+
+test "a LOAD that has no END after 60 s is unfinished, though lines keep coming" {
+  with_server(() => {
+    expect write_bytes("ola", "{sign_in}LOAD młyn\n", 10s).bytes() == "OK\n"
+    for i in 0..11 {
+      expect write_bytes("ola", "scene s{i}\n", 5s).bytes().is_empty()
+    }
+
+    reply = write_bytes("ola", "scene koło\n", 6s)
+    expect reply.bytes() == "ERR unfinished\n" and reply.is_closed()
+    expect ask("STORIES", "reader") == "OK 0"
   })
 }
 
