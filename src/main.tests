@@ -239,17 +239,19 @@ test "ten idle minutes close a writer's connection" {
 
 // ## Requests that are cut short
 
-// Sends that and closes the sending side. Returns all that arrives until the server closes.
-fn send_and_close(text: Str) -> Text {
+// Sends that and no more. Returns all that arrives until the server closes the connection.
+fn send_only(bytes: [u8], closes: Bool) -> Text {
   socket = net.connect("127.0.0.1", 8090)
-  expect Net.write(socket, text) is :sent
-  Net.shutdown(socket)
+  expect Net.write(socket, bytes) is :sent
+  if closes { Net.shutdown(socket) }
 
   var reply = List<u8>()
   while Net.read(socket, edit reply, 4_096) is :ok(_) {}
 
   reply.utf8_lossy()
 }
+
+fn send_and_close(text: Str) -> Text { send_only(text, closes: true) }
 
 const sign_in: Text = "AUTH {writer_token}\n"
 
@@ -279,6 +281,44 @@ test "a LOAD that has no END after 60 s is unfinished, though lines keep coming"
     expect reply.bytes() == "ERR unfinished\n" and reply.is_closed()
     expect ask("STORIES", "reader") == "OK 0"
   })
+}
+
+test "wherever a LOAD stops, it gets one reply, and is loaded just if that's OK" {
+  with_server(() => {
+    request = "LOAD młyn\r\nscene koło\n\nEND\r\n".bytes
+    sent = request[..each("LOAD m".size..=request.size)]
+    closes = each(true, false)
+    (earlier, earlier_reply) = each(("", ""), ("LOAD a\nEND\n", "ERR no_scenes line=1\n"))
+
+    is_whole = sent == request or (closes and sent.contains("END"))
+    began = Clock.monotonic()
+    expect send_only(concat([sign_in, earlier, sent]), closes)
+      == "OK\n{earlier_reply}{if is_whole { "OK" } else { "ERR unfinished" }}\n"
+    if not is_whole and not closes { expect 60s <= Clock.monotonic() - began < 61s }
+    expect ask("STORIES") == if is_whole { "OK 1\nmłyn scenes=1 reports=0" } else { "OK 0" }
+  })
+}
+
+test "any last line gets the same reply with no line end as with one" {
+  with_server(() => {
+    text = each(
+      "AUTH {writer_token}",
+      "AUTH someone-elses-long-token",
+      "STORIES",
+      "{sign_in}STATUS",
+      "{sign_in}STORIES\r",
+      "{sign_in}LOAD",
+      "{sign_in}HELLO",
+      "{sign_in} ",
+      "{sign_in}{"x".repeat(each(1_024, 1_025, 1_026))}",
+      "{sign_in}{"x".repeat(each(1_024, 1_025))}\r",
+    )
+    expect send_and_close(text) == send_and_close("{text}\n")
+  })
+}
+
+test "a web page's request gets no reply" {
+  with_server(() => expect send_and_close("POST / HTTP/1.1\r\n\r\n{sign_in}STORIES") == "")
 }
 
 // ## Collecting reports
