@@ -30,6 +30,7 @@
 15. Nothing from a branch that a reload undid is in a path. This assumes what rule 3 does.
 16. No scene is inferred across a gap in which the server remembers that the tester left the story.
     README.md defines leaving it.
+17. Every `LOAD` that a signed-in writer begins gets a reply, while they're listening and the server is running.
 
 ## Other rules
 - Popularity is kept over offered. A choice that a lost reload may have undone is `unsure`. That's neither
@@ -60,4 +61,5 @@
 - Names are case-sensitive, but it doesn't matter whether an accent is typed as a separate character.
 - Loading the same story again under its name succeeds, and changes nothing.
 - A wrong token, an unknown command, a line over 1,024 bytes, a story over 200,000 lines or 16 MiB, or ten
-  idle minutes close a writer's connection.
+  idle minutes close a writer's connection. So does a line that takes over 60 s to arrive, with no reply
+  unless it's part of a `LOAD`.

@@ -61,12 +61,21 @@ expect parse_token(each("", "AUTH", "AUTH  ", "AUTHa b", "auth a")) is none
 fn run_commands(edit connection: listener.Connection) {
   loop {
     connection.mark_idle()  // A shutdown doesn't wait for a connection that is between requests.
-    line = read_line(edit connection)
+    line = read_line(edit connection) catch :idle {
+      // A LOAD has begun even if its first line never ends.
+      is_load = connection.buffered().utf8_lossy().words().first() == "LOAD"
+      if is_load { return connection.send("ERR unfinished\n") }
+      fail listener.EndReason.idle
+    }
+
     words = line.words().list()
     match words {
       [] => {}
       ["LOAD", name] => {
-        lines = read_story_lines(edit connection)
+        lines = read_story_lines(edit connection) catch :closed | :idle {
+          return connection.send("ERR unfinished\n")
+        }
+
         connection.send("{load(name, lines)}\n")
       }
       ["STATUS"] => send_listing(edit connection, Counters.lines())
@@ -107,7 +116,15 @@ fn send_listing(edit connection: listener.Connection, lines: [Text]) {
 
 // Bytes that aren't UTF-8 become a character that no name may have.
 fn read_line(edit connection: listener.Connection) -> Text {
-  connection.read_line(max_line_bytes).utf8_lossy()
+  line = connection.read_line(max_line_bytes) catch :closed { read_last_line(edit connection) }
+  line.utf8_lossy()
+}
+
+// Once the writer has closed their sending side, what's left counts without a line end.
+fn read_last_line(edit connection: listener.Connection) -> List<u8> {
+  line = connection.read_some(max_line_bytes + 2)
+  if (line.strip_suffix("\r") else line).size > max_line_bytes { fail listener.EndReason.too_long }
+  line
 }
 
 // Reads through the line "END", so that the connection is still usable if the story has a mistake.
