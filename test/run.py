@@ -3,70 +3,19 @@
 
 The number of reports is the first argument. slow/largest.sh passes the most that a story may have.
 """
-import os
 import socket
-import subprocess
 import sys
 import threading
 import time
 
+from server import KEY, PORT, TOKEN, ask, saved_count, send, start_server, timed
+
 REPORTS = int(sys.argv[1]) if len(sys.argv) > 1 else 50_000
 SCENES = 10_000
-PORT = int(os.environ["PORT"])
-TOKEN, KEY = "a-writer-token-for-tests", "a-build-key-for-tests"
-
-
-def start_server():
-    address = f"127.0.0.1:{PORT}"
-    server = subprocess.Popen(
-        [os.environ["PROGRAM"], "--writers", address, "--builds", address],
-        env={**os.environ, "WRITER_TOKENS": f"ola:{TOKEN}", "BUILD_KEY": KEY},
-        stdout=subprocess.PIPE,
-    )
-    assert server.stdout.readline().startswith(b"writers connect to")
-    return server
-
-
-def ask(request):
-    """Returns the lines of a reply that has to be OK."""
-    with socket.create_connection(("127.0.0.1", PORT), timeout=300) as connection:
-        connection.sendall(f"AUTH {TOKEN}\n{request}\n".encode())
-        replies = connection.makefile(encoding="utf-8")
-        assert replies.readline() == "OK\n"
-        head = replies.readline().split()
-        assert head[:1] == ["OK"], (request[:40], head)
-        return [replies.readline().rstrip("\n") for _ in range(int(head[1]) if head[1:] else 0)]
-
-
-def timed(request):
-    began = time.monotonic()
-    lines = ask(request)
-    print(f"{request.splitlines()[0]}: {len(lines)} lines in {time.monotonic() - began:.2f} s")
-    return lines
 
 
 def name(scene):
     return f"scena_{scene % SCENES}_".ljust(98, "x") + "ż"
-
-
-def saved_count(story="epos"):
-    [line] = [line for line in ask("STORIES") if line.startswith(f"{story} ")]
-    return int(line.split("reports=")[1])
-
-
-def send(tester, lines, story="epos"):
-    """Sends reports in full datagrams, pausing so that the system's buffer drops none."""
-    expected = saved_count(story)
-    with socket.socket(socket.AF_INET, socket.SOCK_DGRAM) as build:
-        for burst in range(0, len(lines), 640):
-            for at in range(burst, min(burst + 640, len(lines)), 64):
-                text = f"{KEY} {story} {tester} 1\n" + "\n".join(lines[at:at + 64])
-                build.sendto(text.encode(), ("127.0.0.1", PORT))
-            expected += len(lines[burst:burst + 640])
-            deadline = time.monotonic() + 60
-            while saved_count(story) < expected:
-                assert time.monotonic() < deadline, ask("STATUS")
-                time.sleep(0.002)
 
 
 def check_story_limits():

@@ -1,0 +1,58 @@
+"""Starts the built server, and talks to it as writers and builds do."""
+import os
+import socket
+import subprocess
+import time
+
+PORT = int(os.environ["PORT"])
+TOKEN, KEY = "a-writer-token-for-tests", "a-build-key-for-tests"
+
+
+def start_server(**settings):
+    address = f"127.0.0.1:{PORT}"
+    server = subprocess.Popen(
+        [os.environ["PROGRAM"], "--writers", address, "--builds", address],
+        env={**os.environ, "WRITER_TOKENS": f"ola:{TOKEN}", "BUILD_KEY": KEY, **settings},
+        stdout=subprocess.PIPE,
+    )
+    assert server.stdout.readline().startswith(b"writers connect to")
+    return server
+
+
+def ask(request):
+    """Returns the lines of a reply that has to be OK."""
+    with socket.create_connection(("127.0.0.1", PORT), timeout=300) as connection:
+        connection.sendall(f"AUTH {TOKEN}\n{request}\n".encode())
+        replies = connection.makefile(encoding="utf-8")
+        assert replies.readline() == "OK\n"
+        head = replies.readline().split()
+        assert head[:1] == ["OK"], (request[:40], head)
+        return [replies.readline().rstrip("\n") for _ in range(int(head[1]) if head[1:] else 0)]
+
+
+def timed(request):
+    began = time.monotonic()
+    lines = ask(request)
+    print(f"{request.splitlines()[0]}: {len(lines)} lines in {time.monotonic() - began:.2f} s")
+    return lines
+
+
+def saved_count(story="epos"):
+    [line] = [line for line in ask("STORIES") if line.startswith(f"{story} ")]
+    return int(line.split("reports=")[1])
+
+
+def send(tester, lines, story="epos", per_datagram=64):
+    """Sends reports in full datagrams, pausing so that the system's buffer drops none."""
+    expected = saved_count(story)
+    with socket.socket(socket.AF_INET, socket.SOCK_DGRAM) as build:
+        for first in range(0, len(lines), 10 * per_datagram):
+            burst = lines[first:first + 10 * per_datagram]
+            for at in range(0, len(burst), per_datagram):
+                text = f"{KEY} {story} {tester} 1\n" + "\n".join(burst[at:at + per_datagram])
+                build.sendto(text.encode(), ("127.0.0.1", PORT))
+            expected += len(burst)
+            deadline = time.monotonic() + 60
+            while saved_count(story) < expected:
+                assert time.monotonic() < deadline, ask("STATUS")
+                time.sleep(0.002)
