@@ -1,14 +1,16 @@
 #!/usr/bin/env python3
 """Runs the built server with too little memory for what its writers ask.
 
-The number of reports is the first argument, and the server's memory is the second.
+The arguments are the number of reports, and a number of megabytes that's too few for CHOICES.
 """
 import socket
 import sys
+from concurrent.futures import ThreadPoolExecutor
+from contextlib import contextmanager
 
 from server import PORT, TOKEN, ask, send, start_server
 
-REPORTS, MEMORY = (int(sys.argv[1]), sys.argv[2]) if len(sys.argv) > 1 else (50_000, "150M")
+REPORTS, MEGABYTES = map(int, sys.argv[1:]) if len(sys.argv) > 1 else (50_000, 150)
 SCENES = 10_000
 CHOICES = [f"wybor_{i}".ljust(100, "x") for i in range(5)]
 OUT_OF_MEMORY = b"ERR out_of_memory\n"
@@ -23,6 +25,12 @@ STORY = "".join(
     f"scene {name(i)}\n" + "".join(f"choice {choice} {name(i + 1)}\n" for choice in CHOICES)
     for i in range(SCENES)
 )
+QUESTIONS = [
+    *(f"{command} krąg ola 1" for command in ["TREE", "ROUTE", "PATH"]),
+    *(f"{command} krąg" for command in ["PLAYTHROUGHS", "CHOICES", "UNDONE", "REGRETS", "SCENES"]),
+    f"TAKEBACKS krąg {name(0)} {CHOICES[0]}",
+    "UNREACHED krąg",
+]
 
 
 def exchange(requests):
@@ -49,23 +57,50 @@ def fill():
     send("ola", lines, "krąg", per_datagram=12)
 
 
-def stop(server):
-    server.terminate()
-    assert server.wait(30) == 0
+@contextmanager
+def running(megabytes=None):
+    server = start_server(STET_MEMORY=f"{megabytes}M") if megabytes else start_server()
+    try:
+        yield
+        server.terminate()
+        assert server.wait(30) == 0
+    finally:
+        server.kill()
+
+
+def check_loads():
+    """Memory runs out while the story is read, or while it's parsed. Each LOAD has its own reply."""
+    for megabytes in 16, 24, 32, 48:
+        with running(megabytes):
+            replies = exchange(f"LOAD pusta\nEND\nLOAD krąg\n{STORY}END")
+            assert replies == (b"ERR no_scenes line=1\n" + OUT_OF_MEMORY, False), replies
+            assert ask("STORIES") == []
+
+
+def check_crowd(answers):
+    """Writers ask everything at once. Only a reset may cut an answer short, once it has begun."""
+    with ThreadPoolExecutor(len(QUESTIONS)) as writers:
+        for question, (reply, is_reset) in zip(QUESTIONS, writers.map(exchange, QUESTIONS)):
+            if is_reset:
+                assert reply and answers[question].startswith(reply), (question, reply[-40:])
+            else:
+                assert reply in (answers[question], OUT_OF_MEMORY), (question, reply[-40:])
 
 
 def main():
-    server = start_server()
-    try:
+    check_loads()
+    with running():
         fill()
-        stop(server)
+        answers = {question: exchange(question)[0] for question in QUESTIONS}
+        assert all(answer.startswith(b"OK ") for answer in answers.values())
 
-        server = start_server(STET_MEMORY=MEMORY)
+    with running(MEGABYTES):
         assert exchange("CHOICES krąg") == (OUT_OF_MEMORY, False)
         assert ask("STORIES") == [f"krąg scenes={SCENES} reports={REPORTS}"]
-        stop(server)
-    finally:
-        server.kill()
+
+    for times in 1, 2, 4:
+        with running(times * MEGABYTES):
+            check_crowd(answers)
 
 
 main()
