@@ -57,9 +57,10 @@
 - A reload counts even if the story lacks its scene. The way into and out of that scene is a `jump`, even
   from or to another that the story lacks.
 - A reload that names a report that isn't a save is shown after `unknown`.
-- Reports that arrive before their story is loaded, or while the disk is full, are lost.
+- Reports that arrive before their story is loaded, or while the disk or memory is full, are lost.
 - Names are case-sensitive, but it doesn't matter whether an accent is typed as a separate character.
 - Loading the same story again under its name succeeds, and changes nothing.
 - A wrong token, an unknown command, a line over 1,024 bytes, a story over 200,000 lines or 16 MiB, or ten
   idle minutes close a writer's connection. So does a line that takes over 60 s to arrive, with no reply
   unless it's part of a `LOAD`.
+- A `LOAD` gets `ERR try_later` if it's read and parsed, but there's no room to save it.

@@ -3,3 +3,5 @@
 # server's path in PROGRAM and a free port in PORT.
 set -e
 "$(dirname "$0")/../test/run.py" 1000000
+rm -r data
+"$(dirname "$0")/../test/memory.py" 1000000 1500

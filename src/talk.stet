@@ -15,6 +15,7 @@ import ./story
 const max_line_bytes = 1_024
 const max_story_lines = 200_000
 const max_story_bytes = 16 << 20
+const max_piece_bytes = 128 << 10
 
 pub const options: listener.Options = listener.Options {
   files_per_connection: 0,
@@ -60,6 +61,8 @@ expect parse_token(each("", "AUTH", "AUTH  ", "AUTHa b", "auth a")) is none
 
 fn run_commands(edit connection: listener.Connection) {
   loop {
+    // A reply that's held back would wait for a long answer, or be lost if memory ran out.
+    connection.flush()
     connection.mark_idle()  // A shutdown doesn't wait for a connection that is between requests.
     line = read_line(edit connection) catch :idle {
       // A LOAD has begun even if its first line never ends.
@@ -80,7 +83,6 @@ fn run_commands(edit connection: listener.Connection) {
       }
       ["STATUS"] => send_listing(edit connection, Counters.lines())
       [command, ..] => {
-        connection.flush()  // Earlier replies shouldn't wait for a long answer.
         lines = answer(command, words[1..]) catch queries.Refusal(refusal) {
           connection.send("ERR {refusal.name}\n")
 
@@ -102,16 +104,30 @@ fn answer(command: Str, words: [Str]) -> List<Text> {
   cores.compute(() => queries.answer(snapshot, query)) else fail listener.EndReason.aborted
 }
 
-fn send_listing(edit connection: listener.Connection, lines: [Text]) {
-  connection.send("OK {lines.size}\n")
+// If the connection's task ends partway through an answer, nothing may be sent after it, or the
+// writer would read it as part of the answer.
+unique type BegunAnswer { socket: net.ConnId } cleanup net.reset(socket)
 
-  // A path may be 100 MB long. Copying it to add the line's end would hold up the reports.
-  if lines is [line] {
-    connection.send(line)
-    return connection.send("\n")
+fn send_listing(edit connection: listener.Connection, lines: [Text]) {
+  // The memory for sending is taken first, while running out of it can still get its own reply.
+  var piece = "OK {lines.size}\n"
+  piece.reserve(min(lines.sum(line => line.size + 1), max_piece_bytes))
+
+  begun = BegunAnswer { socket: connection.socket }
+  for line in lines {
+    if piece.size + line.size >= max_piece_bytes {
+      connection.send(piece)
+      piece.clear()
+    }
+
+    // A path may be 100 MB long, and isn't copied.
+    if line.size >= max_piece_bytes { connection.send(line) } else { piece.add(line) }
+    piece.push('\n')
   }
 
-  for chunk in lines.chunks(500) { connection.send("{chunk.join("\n")}\n") }
+  connection.send(piece)
+  connection.flush()
+  begun.cancel_cleanup()
 }
 
 // Bytes that aren't UTF-8 become a character that no name may have.
@@ -165,6 +181,17 @@ pub fn send_goodbye(socket: net.Conn, reason: listener.EndReason) {
   match reason {
     :full => _ = Net.write(socket, "ERR try_later\n")
     :too_long => _ = Net.write(socket, "ERR too_long\n")
+    :stopped(:memory) => send_before_reset(socket, "ERR out_of_memory\n")
     :draining | :idle | :stopped(_) | :closed | :aborted => {}
   }
+}
+
+// The listener resets a connection whose task was stopped, and that can lose what the writer hasn't
+// read. So this waits for them to hang up, for as long as the listener lets it.
+fn send_before_reset(socket: net.Conn, reply: Str) {
+  _ = Net.write(socket, reply)
+  Net.shutdown(socket)
+
+  var unwanted = List<u8>()
+  while Net.read(socket, edit unwanted, 16 << 10) is :ok(_) { unwanted.clear() }
 }

@@ -5,6 +5,7 @@ The arguments are the number of reports, and a number of megabytes that's too fe
 """
 import socket
 import sys
+import time
 from concurrent.futures import ThreadPoolExecutor
 from contextlib import contextmanager
 
@@ -33,19 +34,17 @@ QUESTIONS = [
 ]
 
 
-def exchange(requests):
-    """Signs in, and sends the requests at once. Returns the rest, and whether it was cut off."""
-    received, is_reset = bytearray(), False
+def exchange(requests, pause=0):
+    """Signs in, and sends the requests at once. Returns their replies, and raises on a reset."""
+    received = bytearray()
     with socket.create_connection(("127.0.0.1", PORT), timeout=300) as connection:
-        try:
-            connection.sendall(f"AUTH {TOKEN}\n{requests}\n".encode())
-            connection.shutdown(socket.SHUT_WR)
-            while piece := connection.recv(1 << 16):
-                received += piece
-        except ConnectionError:
-            is_reset = True
+        connection.sendall(f"AUTH {TOKEN}\n{requests}\n".encode())
+        connection.shutdown(socket.SHUT_WR)
+        while piece := connection.recv(1 << 17):
+            received += piece
+            time.sleep(pause)
     assert received.startswith(b"OK\n"), received[:40]
-    return bytes(received[3:]), is_reset
+    return bytes(received[3:])
 
 
 def fill():
@@ -70,36 +69,36 @@ def running(megabytes=None):
 
 def check_loads():
     """Memory runs out while the story is read, or while it's parsed. Each LOAD has its own reply."""
-    for megabytes in 16, 24, 32, 48:
+    for megabytes in 24, 32, 48, 64:
         with running(megabytes):
             replies = exchange(f"LOAD pusta\nEND\nLOAD krąg\n{STORY}END")
-            assert replies == (b"ERR no_scenes line=1\n" + OUT_OF_MEMORY, False), replies
+            assert replies == b"ERR no_scenes line=1\n" + OUT_OF_MEMORY, replies
             assert ask("STORIES") == []
 
 
 def check_crowd(answers):
-    """Writers ask everything at once. Only a reset may cut an answer short, once it has begun."""
+    """Writers ask everything twice and read slowly, so memory also runs out while they're reading."""
+    def check(question):
+        reply = exchange(question, pause=0.01)
+        assert reply in (answers[question], OUT_OF_MEMORY), (question, reply[-40:])
+
     with ThreadPoolExecutor(len(QUESTIONS)) as writers:
-        for question, (reply, is_reset) in zip(QUESTIONS, writers.map(exchange, QUESTIONS)):
-            if is_reset:
-                assert reply and answers[question].startswith(reply), (question, reply[-40:])
-            else:
-                assert reply in (answers[question], OUT_OF_MEMORY), (question, reply[-40:])
+        list(writers.map(check, 2 * QUESTIONS))
 
 
 def main():
     check_loads()
     with running():
         fill()
-        answers = {question: exchange(question)[0] for question in QUESTIONS}
+        answers = {question: exchange(question) for question in QUESTIONS}
         assert all(answer.startswith(b"OK ") for answer in answers.values())
 
     with running(MEGABYTES):
-        assert exchange("CHOICES krąg") == (OUT_OF_MEMORY, False)
+        assert exchange("CHOICES krąg") == OUT_OF_MEMORY
         assert ask("STORIES") == [f"krąg scenes={SCENES} reports={REPORTS}"]
 
-    for times in 1, 2, 4:
-        with running(times * MEGABYTES):
+    for times in 1, 1.5, 2, 4:
+        with running(int(times * MEGABYTES)):
             check_crowd(answers)
 
 
