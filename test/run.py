@@ -68,6 +68,24 @@ def check_many_reloads():
     assert takebacks[-1] == f"ewa 1 {4 * turns} changed {8 * turns} b"
 
 
+def refused_count(_story):
+    lines = [line for line in ask("STATUS") if line.startswith("reports unknown_scene ")]
+    return sum(int(line.split()[2].removeprefix("count=")) for line in lines)
+
+
+def check_departures():
+    """A story remembers 1,000,000 reports that left it, even if it's full of other reports."""
+    began = time.monotonic()
+    send("edek", [f"{i + 1} scene tunel" for i in range(REPORTS - 1)], count=refused_count)
+    print(f"{REPORTS - 1} reports left the story in {time.monotonic() - began:.2f} s")
+
+    send("bartek", ["2 scene tunel", "4 scene tunel"], count=refused_count)
+    route = timed("ROUTE epos bartek 1")
+    assert route[1:3] == ["- lost 1", "- jump"]
+    assert route[4:6] == ["- lost 1", f"- inferred {name(3)}" if REPORTS == 1_000_000 else "- jump"]
+    assert len(timed("PLAYTHROUGHS epos")) == 3
+
+
 def main():
     # The scenes form a ring. Each also leads back to four earlier ones, so filling a gap explores
     # the whole story behind the tester, which is the slowest case.
@@ -133,6 +151,7 @@ def main():
         print(f"restarted in {time.monotonic() - began:.2f} s")
         assert saved_count() == REPORTS and ask("SCENES epos") == before
 
+        check_departures()
         check_many_reloads()
         check_story_limits()
 

@@ -42,9 +42,9 @@ def saved_count(story="epos"):
     return int(line.split("reports=")[1])
 
 
-def send(tester, lines, story="epos", per_datagram=64):
+def send(tester, lines, story="epos", per_datagram=64, count=saved_count):
     """Sends reports in full datagrams, pausing so that the system's buffer drops none."""
-    expected = saved_count(story)
+    expected = count(story)
     with socket.socket(socket.AF_INET, socket.SOCK_DGRAM) as build:
         for first in range(0, len(lines), 10 * per_datagram):
             burst = lines[first:first + 10 * per_datagram]
@@ -53,6 +53,6 @@ def send(tester, lines, story="epos", per_datagram=64):
                 build.sendto(text.encode(), ("127.0.0.1", PORT))
             expected += len(burst)
             deadline = time.monotonic() + 60
-            while saved_count(story) < expected:
+            while count(story) < expected:
                 assert time.monotonic() < deadline, ask("STATUS")
                 time.sleep(0.002)
