@@ -137,6 +137,12 @@ fn tree_of(state: State, id: PlaythroughId) -> Tree {
     }
   }
 
+  // The tree has each departure that's remembered, unless one of its nodes has that number.
+  claim every number: Number {
+    result.departures.has(number)
+      == (state.has_departure(id, number) and every node in result.nodes { node.number != number })
+  }
+
   tree.grow(state.reports_of(id), state.departures_of(id))
 }
 

@@ -125,11 +125,29 @@ spec fn State.can_take(self, datagram: Datagram) -> Bool {
     and every (_, report) in datagram.reports { fits(story, report) }
 }
 
+pub spec fn State.has_departure(self, id: PlaythroughId, number: Number) -> Bool {
+  @departures.row((id.story, id.tester, id.name, number)) is not none
+}
+
+spec fn State.knows_of(self, id: PlaythroughId, number: Number) -> Bool {
+  @has_departure(id, number) or @report_at(id, number) is not none
+}
+
+spec fn State.has_room_for_departures(self, datagram: Datagram) -> Bool {
+  @departures.count_in(:under(datagram.playthrough.story)) + datagram.reports.size
+    <= max_departures_per_story
+}
+
 pub fn State.add_batch(edit self, batch: [Datagram]) -> List<List<Outcome>> {
   var outcomes = List<List<Outcome>>()
   for datagram in batch {
     invariant every key: ReportKey {
       (old @reports).row(key) is none or identical(@reports.row(key), (old @reports).row(key))
+    }
+
+    invariant every key: ReportKey {
+      (old @departures).row(key) is none
+        or identical(@departures.row(key), (old @departures).row(key))
     }
 
     outcomes.push(@add_reports(datagram))
@@ -169,6 +187,25 @@ pub fn State.add_reports(edit self, datagram: Datagram) -> List<Outcome> {
     }
   }
 
+  // While there's room, a report that leaves the story is remembered, unless a saved one has its
+  // number. Nothing else is, and none is forgotten.
+  claim if (old @stories).row(datagram.playthrough.story) is some(story)
+      and (old self).has_room_for_departures(datagram) {
+    every (number, report) in datagram.reports {
+      if leaves_story(story, report) { @knows_of(datagram.playthrough, number) }
+    }
+  }
+
+  claim every key: ReportKey {
+    identical(@departures.row(key), (old @departures).row(key))
+      or ((old @departures).row(key) is none
+        and PlaythroughId { story: key.0, tester: key.1, name: key.2 } == datagram.playthrough
+        and @stories.row(key.0) is some(story)
+        and any (number, report) in datagram.reports {
+          number == key.3 and leaves_story(story, report)
+        })
+  }
+
   story = @stories.get(datagram.playthrough.story)
     else return datagram.reports.map(_ => Outcome.unknown_story)
 
@@ -188,6 +225,14 @@ pub fn State.add_reports(edit self, datagram: Datagram) -> List<Outcome> {
       }
     }
 
+    invariant @departures.count_in(:under(datagram.playthrough.story))
+      <= (old @departures).count_in(:under(datagram.playthrough.story)) + at
+    invariant if (old self).has_room_for_departures(datagram) {
+      every (done, refused) in datagram.reports[..at] {
+        if leaves_story(story, refused) { @knows_of(datagram.playthrough, done) }
+      }
+    }
+
     is_reload = report.event is :reload(_)
     outcome = if has_reload_failed and not is_reload {
       Outcome.skipped
@@ -199,7 +244,7 @@ pub fn State.add_reports(edit self, datagram: Datagram) -> List<Outcome> {
       has_reload_failed = not (outcome is :saved | :reload_not_repeated | :repeated)
     }
 
-    if leaves(story, report) { @add_departure(datagram.playthrough, number) }
+    if leaves_story(story, report) { @add_departure(datagram.playthrough, number) }
     outcomes.push(outcome)
   }
 
@@ -332,7 +377,10 @@ pub fn State.reports_of(self, id: PlaythroughId) -> List<(Number, Report)> {
 // ## Leaving the story
 
 // The story lacks the report's scene, or the choice that it takes. What it offers doesn't matter.
-fn leaves(story: Story, report: Report) -> Bool {
+fn leaves_story(story: Story, report: Report) -> Bool {
+  // A report that the story accepts never leaves it, apart from a reload.
+  claim if result and report.event is not :reload(_) { not fits(story, report) }
+
   scene = story.scenes.get(report.scene) else return true
   report.event is :choice(taken, _) and not scene.choices.has(taken)
 }
@@ -348,8 +396,23 @@ fn State.add_departure(edit self, id: PlaythroughId, number: Number) {
 
 // Returns the numbers of the refused reports with which a playthrough left the story.
 pub fn State.departures_of(self, id: PlaythroughId) -> List<Number> {
+  claim every number: Number { result.has(number) == @has_departure(id, number) }
+
   var found = List<Number>()
-  for row in @departures.all().under((id.story, id.tester, id.name)) { found.push(row.key().3) }
+  for row in @departures.all().under((id.story, id.tester, id.name)) {
+    invariant every number in found { @has_departure(id, number) }
+    invariant every number: Number {
+      if @has_departure(id, number) {
+        found.has(number)
+          or _rest.rows_left().get((id.story, id.tester, id.name, number)) is not none
+      }
+    }
+
+    key = row.key()
+    prove key.0 == id.story
+    prove key.1 == id.tester and key.2 == id.name
+    found.push(key.3)
+  }
 
   found
 }

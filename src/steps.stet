@@ -22,7 +22,7 @@ pub fn of(story: Story, links: Links, tree: Tree) -> List<(Fate, Step)> {
   proved require story.has_links(links)
 
   // The known steps are just the tree's nodes, and a scene is inferred only when no route from one
-  // of those to the next avoids it.
+  // of those to the next avoids it, and the tester isn't known to have left the story on the way.
   claim known_count(result) == tree.nodes.size and are_steps_of(story, tree, result)
   claim every at, node in tree.nodes { result.has((tree.fates[at], :known(node))) }
 
@@ -149,9 +149,19 @@ spec fn is_step_to(story: Story, tree: Tree, at: Int, fate: Fate, step: Step) ->
 
   fate == tree.fates[at] and match step {
     :known(node) => node == tree.nodes[at]
-    :inferred(scene) => may_infer(story, tree.nodes[..at], tree.nodes[at], scene)
+    :inferred(scene) =>
+      may_infer(story, tree.nodes[..at], tree.nodes[at], scene) and not crosses_departure(tree, at)
     :lost(_) | :jump | :unknown => true
   }
+}
+
+// The tester left the story in the gap before that node or, if it follows a lost reload, in any gap
+// that the reload may have gone back into.
+spec fn crosses_departure(tree: Tree, at: Int) -> Bool {
+  node = tree.nodes.get(at) else return false
+  previous = tree.nodes.get(at - 1)?.number else 0
+  from = if follows_lost_reload(tree.nodes[..at], node) { 0 } else { previous }
+  tree.has_departure_between(from, node.number)
 }
 
 // Reports are missing, and every route to the node enters the scene. The routes are from the

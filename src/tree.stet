@@ -34,6 +34,10 @@ pub type Tree {
 pub fn grow(reports: [(Number, Report)], departures: [Number]) -> Tree {
   proved require history.is_rising(reports)
   claim holds_just(result.nodes, reports)
+  claim every number: Number {
+    result.departures.has(number)
+      == (departures.has(number) and not has_number(result.nodes, number))
+  }
 
   // Whatever was played, and whichever of its reports were lost, no fate is wrong.
   claim every played: [Report] {
@@ -137,8 +141,14 @@ pub fn Tree.lost_before(self, at: Size) -> Int {
   @nodes[at].number - (@nodes.get(at - 1)?.number else 0) - 1
 }
 
+pub spec fn Tree.has_departure_between(self, from: Int, to: Int) -> Bool {
+  any number in @departures { from < number < to }
+}
+
 // Whether the tester is known to have left the story in a gap between those numbers.
 pub fn Tree.left_story_between(self, from: Int, to: Int) -> Bool {
+  claim result == @has_departure_between(from, to)
+
   at = @departures.partition_point(number => number <= from)
   at < @departures.size and @departures[at] < to
 }
