@@ -39,7 +39,6 @@
   inferred, even if it's too long for the gap.
 - Only scenes are inferred, never choices or offers. A tester who's inferred to have crossed a scene
   doesn't count as offered its choices.
-- Nothing is inferred after a branch's last report, not even the scene that its last choice leads to.
 - A way through a gap needs a lost report for each scene and each choice on it. If none fits, it's a `jump`.
 - A scene or an offer on an undone branch still counts as reached or offered.
 - Counts are of testers, over all their playthroughs. One who takes a choice, reloads and takes it again
@@ -59,7 +58,6 @@
 - A reload that names a report that isn't a save is shown after `unknown`.
 - Reports that arrive before their story is loaded, or while the disk or memory is full, are lost.
 - Names are case-sensitive, but it doesn't matter whether an accent is typed as a separate character.
-- Loading the same story again under its name succeeds, and changes nothing.
 - A wrong token, an unknown command, a line over 1,024 bytes, a story over 200,000 lines or 16 MiB, or ten
   idle minutes close a writer's connection. So does a line that takes over 60 s to arrive, with no reply
   unless it's part of a `LOAD`.

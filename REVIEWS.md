@@ -1,4 +1,5 @@
 # Reviews
+The bug and the questions below have since been mended or settled. README.md says what holds today.
 
 ## 2027-01-07, at aed06cd
 **No bug found.**
