@@ -227,11 +227,6 @@ pub fn State.add_reports(edit self, datagram: Datagram) -> List<Outcome> {
 
     invariant @departures.count_in(:under(datagram.playthrough.story))
       <= (old @departures).count_in(:under(datagram.playthrough.story)) + at
-    invariant if (old self).has_room_for_departures(datagram) {
-      every (done, refused) in datagram.reports[..at] {
-        if leaves_story(story, refused) { @knows_of(datagram.playthrough, done) }
-      }
-    }
 
     is_reload = report.event is :reload(_)
     outcome = if has_reload_failed and not is_reload {
@@ -400,7 +395,6 @@ pub fn State.departures_of(self, id: PlaythroughId) -> List<Number> {
 
   var found = List<Number>()
   for row in @departures.all().under((id.story, id.tester, id.name)) {
-    invariant every number in found { @has_departure(id, number) }
     invariant every number: Number {
       if @has_departure(id, number) {
         found.has(number)
