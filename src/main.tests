@@ -5,8 +5,11 @@ import server/scenarios {
   HostProcess, close, power_loss, send_sigterm, set_disk_fault, start, start_command,
   udp_connect_to, wait, write_bytes,
 }
-import ./manor
-import ./samples { castle_text }
+import ./samples { Sample }
+import ./stories/example
+import ./stories/forest
+import ./stories/manor
+import ./stories/stronghold
 
 with scenarios
 
@@ -38,9 +41,11 @@ fn ask(request: Str, connection: Str = "ola") -> Text {
   reply.bytes().utf8_lossy().trim_end()
 }
 
-fn with_castle(scenario: fn()) {
+fn load(sample: Sample) { expect ask("LOAD {sample.name}\n{sample.text}\nEND") == "OK" }
+
+fn with_story(sample: Sample, scenario: fn()) {
   with_server(() => {
-    expect ask("LOAD zamek\n{castle_text}\nEND") == "OK"
+    load(sample)
     scenario()
   })
 }
@@ -52,7 +57,7 @@ fn send_datagram(sender: Str, text: Str) {
 }
 
 // Sends reports from a tester's playthrough. They're separated by semicolons.
-fn report(tester: Str, lines: Str, story_name: Str = "zamek", playthrough: Str = "1") {
+fn report(tester: Str, lines: Str, story_name: Str = "puszcza", playthrough: Str = "1") {
   send_datagram(
     tester,
     "{build_key} {story_name} {tester} {playthrough}\n{lines.replace(";", "\n")}",
@@ -82,18 +87,18 @@ test "a stranger gets the same reply whether or not a story and its reports exis
       ("AUTH {writer_token}x\n", "ERR bad_token\n"),
     )
     if each(false, true) {
-      expect ask("LOAD zamek\n{castle_text}\nEND") == "OK"
+      load(forest.sample)
       report("ania", "1 scene karczma")
     }
 
     for i, request in [
       "STATUS",
       "STORIES",
-      "SCENES zamek",
-      "TREE zamek ania 1",
-      "PATH zamek ania 1",
-      "REGRETS zamek",
-      "TAKEBACKS zamek karczma las",
+      "SCENES puszcza",
+      "TREE puszcza ania 1",
+      "PATH puszcza ania 1",
+      "REGRETS puszcza",
+      "TAKEBACKS puszcza karczma las",
     ] {
       reply = write_bytes("stranger-{i}", "{greeting}{request}\n", 10s)
       expect reply.bytes() == expected and reply.is_closed()
@@ -102,11 +107,11 @@ test "a stranger gets the same reply whether or not a story and its reports exis
 }
 
 test "a report is saved only if it has the builds' key" {
-  with_castle(() => {
+  with_story(forest.sample, () => {
     key = each("", "{writer_token}", "{build_key}x", "{build_key[1..]}")
-    send_datagram("stranger", "{key} zamek ania 1\n1 scene las")
+    send_datagram("stranger", "{key} puszcza ania 1\n1 scene las")
     report("ania", "1 scene karczma")
-    expect ask("TREE zamek ania 1") == "OK 1\nkept 1 scene karczma"
+    expect ask("TREE puszcza ania 1") == "OK 1\nkept 1 scene karczma"
   })
 }
 
@@ -324,37 +329,37 @@ test "a web page's request gets no reply" {
 // ## Collecting reports
 
 test "STATUS shows what became of each datagram" {
-  with_castle(() => {
+  with_story(forest.sample, () => {
     report("ania", "1 scene karczma; 2 scene młyn")
     report("ania", "1 scene karczma; 3 save las")
     report("ania", "four scene las")
     report("ania", "4 scene las{" ".repeat(9_000)}")
-    send_datagram("stranger", "{writer_token} zamek ania 1\n5 scene las")
+    send_datagram("stranger", "{writer_token} puszcza ania 1\n5 scene las")
     expect ask("STATUS") == """
       OK 5
       datagrams bad_key count=1
       datagrams malformed count=2
-      reports repeated count=1 latest=zamek/ania/1/1
-      reports saved count=2 latest=zamek/ania/1/3
-      reports unknown_scene count=1 latest=zamek/ania/1/2
+      reports repeated count=1 latest=puszcza/ania/1/1
+      reports saved count=2 latest=puszcza/ania/1/3
+      reports unknown_scene count=1 latest=puszcza/ania/1/2
       """
   })
 }
 
 test "STATUS gives away a build that doesn't repeat its reloads" {
-  with_castle(() => {
+  with_story(forest.sample, () => {
     report("ania", "4 reload karczma 2 0")
     report("ania", "5 choice karczma las")
     expect ask("STATUS") == """
       OK 2
-      reports reload_not_repeated count=1 latest=zamek/ania/1/5
-      reports saved count=1 latest=zamek/ania/1/4
+      reports reload_not_repeated count=1 latest=puszcza/ania/1/5
+      reports saved count=1 latest=puszcza/ania/1/4
       """
   })
 }
 
 test "a shutdown saves the reports that are waiting for the disk" {
-  with_castle(() => {
+  with_story(forest.sample, () => {
     set_disk_fault(:slow(500ms))
     for number in 1..=3 { report("ania", "{number} save las") }
 
@@ -362,59 +367,59 @@ test "a shutdown saves the reports that are waiting for the disk" {
     set_disk_fault(:ok)
     start([])
     report("ania", "1 save las; 2 save las; 3 save las")
-    expect ask("STATUS") == "OK 1\nreports repeated count=3 latest=zamek/ania/1/3"
+    expect ask("STATUS") == "OK 1\nreports repeated count=3 latest=puszcza/ania/1/3"
   })
 }
 
 test "a full disk loses reports openly, and collecting goes on once there's room" {
-  with_castle(() => {
+  with_story(forest.sample, () => {
     set_disk_fault(:full)
     report("ania", "1 scene karczma")
     expect ask("STATUS") == "OK 1\ndatagrams save_failed count=1"
 
     set_disk_fault(:ok)
     report("ania", "1 scene karczma")
-    expect ask("STATUS").ends_with("reports saved count=1 latest=zamek/ania/1/1")
+    expect ask("STATUS").ends_with("reports saved count=1 latest=puszcza/ania/1/1")
   })
 }
 
 // ## Reading
 
 test "a late report takes the place of an inferred scene" {
-  with_castle(() => {
+  with_story(forest.sample, () => {
     report("ania", "1 scene karczma; 2 choice karczma las; 4 scene most")
-    expect ask("ROUTE zamek ania 1")
+    expect ask("ROUTE puszcza ania 1")
       == "OK 5\n1 scene karczma\n2 choice karczma las\n- lost 1\n- inferred las\n4 scene most"
 
     report("ania", "3 scene las")
-    expect ask("ROUTE zamek ania 2\nROUTE zamek ania 1")
+    expect ask("ROUTE puszcza ania 2\nROUTE puszcza ania 1")
       == "ERR unknown_playthrough\nOK 4\n1 scene karczma\n2 choice karczma las\n3 scene las\n4 scene most"
   })
 }
 
 test "whatever fails, a datagram is saved whole or not at all, and what a writer saw stays" {
-  with_castle(() => {
+  with_story(forest.sample, () => {
     seen = simulate(() => {
       report("ania", "1 scene karczma; 2 choice karczma las")
-      ask("ROUTE zamek ania 1")
+      ask("ROUTE puszcza ania 1")
     })
 
     whole = "OK 2\n1 scene karczma\n2 choice karczma las"
-    afterward = ask("ROUTE zamek ania 1", "reader")
+    afterward = ask("ROUTE puszcza ania 1", "reader")
     expect afterward == whole or (afterward == "ERR unknown_playthrough" and seen != whole)
   })
 }
 
 test "after a power failure, a late report still joins the branch that it was made on" {
-  with_castle(() => {
+  with_story(forest.sample, () => {
     report("ania", "4 reload karczma 2 0; 5 choice karczma rzeka las")
-    seen = ask("TREE zamek ania 1")
+    seen = ask("TREE puszcza ania 1")
     power_loss()
     start([])
-    expect ask("TREE zamek ania 1") == seen
+    expect ask("TREE puszcza ania 1") == seen
 
     report("ania", "1 scene karczma; 3 choice karczma las")
-    expect ask("TREE zamek ania 1") == """
+    expect ask("TREE puszcza ania 1") == """
       OK 5
       kept 1 scene karczma
       kept 2 save karczma recovered
@@ -426,7 +431,7 @@ test "after a power failure, a late report still joins the branch that it was ma
 }
 
 test "testers who report at once, while a writer reads, are all counted" {
-  with_castle(() => {
+  with_story(forest.sample, () => {
     _ = simulate(
       only: [],
       () => tasks.all(
@@ -434,33 +439,27 @@ test "testers who report at once, while a writer reads, are all counted" {
           3,
           i => report("tester-{i}", "2 choice karczma las; 3 reload karczma 1 0"),
         ),
-        () => expect ask("UNDONE zamek").starts_with("OK"),
+        () => expect ask("UNDONE puszcza").starts_with("OK"),
       ),
     )
-    expect ask("UNDONE zamek")
+    expect ask("UNDONE puszcza")
       == "OK 1\nkarczma las offered=3 taken=3 kept=0 undone=3 unsure=0 popularity=0%"
   })
 }
 
 // ## Choices that were taken back
 
-// README.md's story. Its lines are separated by semicolons.
-const example_story: Text = "scene karczma;choice walcz most;choice uciekaj las;scene most;"
-  + "next loch;scene loch;scene las;scene skarbiec"
-
 test "REGRETS and TAKEBACKS reply and refuse on one connection" {
-  with_server(() => {
-    expect ask("LOAD zamek\n{example_story.replace(";", "\n")}\nEND") == "OK"
-
+  with_story(example.sample, () => {
     enter = "1 scene karczma walcz uciekaj"
     fight = "choice karczma walcz uciekaj"
     flee = "7 reload karczma 2 0; 8 choice karczma uciekaj walcz"
-    report("łucja", "{enter}; 2 save karczma; 3 {fight}; 6 save loch; {flee}; 9 scene las")
-    report("ania", "{enter}; 2 {fight}; 3 scene most; 4 save most; 5 scene loch")
-    report("ania", "9 reload most 7 6; 10 scene loch; 12 reload most 4 0")
-    report("basia", "{enter}; 3 {fight}; 4 scene most; 8 reload most 7 6")
-    report("celina", "{enter}; 2 save karczma; 3 {fight}; {flee}; 12 reload karczma 11 10")
-    report("dorota", "{enter}; 2 {fight}; 4 reload karczma 1 0")
+    report("łucja", "{enter}; 2 save karczma; 3 {fight}; 6 save loch; {flee}; 9 scene las", "zamek")
+    report("ania", "{enter}; 2 {fight}; 3 scene most; 4 save most; 5 scene loch", "zamek")
+    report("ania", "9 reload most 7 6; 10 scene loch; 12 reload most 4 0", "zamek")
+    report("basia", "{enter}; 3 {fight}; 4 scene most; 8 reload most 7 6", "zamek")
+    report("celina", "{enter}; 2 save karczma; 3 {fight}; {flee}; 12 reload karczma 11 10", "zamek")
+    report("dorota", "{enter}; 2 {fight}; 4 reload karczma 1 0", "zamek")
 
     expect ask("""
       REGRETS zamek
@@ -486,8 +485,7 @@ test "REGRETS and TAKEBACKS reply and refuse on one connection" {
 }
 
 test "REGRETS ranks the choices that were changed, and is the same after a restart" {
-  with_server(() => {
-    expect ask("LOAD dwór\n{manor.story_text}\nEND") == "OK"
+  with_story(manor.sample, () => {
     playthroughs: List<(Text, Text, List<Text>)> = [
       ("ewa", "1", manor.ewa),
       ("filip", "1", manor.filip),
@@ -518,15 +516,8 @@ test "REGRETS ranks the choices that were changed, and is the same after a resta
 
 // ## Paths
 
-fn with_manor(scenario: fn()) {
-  with_server(() => {
-    expect ask("LOAD dwór\n{manor.story_text}\nEND") == "OK"
-    scenario()
-  })
-}
-
 test "PATH gives the scenes of the final route on one line" {
-  with_manor(() => {
+  with_story(manor.sample, () => {
     paths: List<(Text, List<Text>, Text)> = [
       ("gosia", manor.gosia, "brama > sień > piwnica > sala"),
       ("ewa", manor.ewa, "brama > sień > sala"),
@@ -544,7 +535,7 @@ test "PATH gives the scenes of the final route on one line" {
 }
 
 test "late reports close a break in a path" {
-  with_manor(() => {
+  with_story(manor.sample, () => {
     begins = "1 scene brama pukaj wejdź; 2 choice brama pukaj wejdź; 3 scene sień"
     report("marta", "{begins}; 6 scene sala kłam wyznaj milcz", "dwór")
     expect ask("PATH dwór marta 1") == "OK 1\nbrama > sień > ? > sala"
@@ -555,7 +546,7 @@ test "late reports close a break in a path" {
 }
 
 test "a debug jump is a break in a path, and makes one with the gap before it" {
-  with_manor(() => {
+  with_story(manor.sample, () => {
     enter = "scene wieża skacz czekaj"
     report("nina", "1 {enter}; 2 choice wieża skacz czekaj; 3 scene ogród; 5 {enter}", "dwór")
     expect ask("PATH dwór nina 1") == "OK 1\n? > wieża > ogród > ? > wieża"
@@ -563,14 +554,14 @@ test "a debug jump is a break in a path, and makes one with the gap before it" {
 }
 
 test "a path may end with a break, and is the same after a restart" {
-  with_server(() => {
-    expect ask("LOAD zamek\n{example_story.replace(";", "\n")}\nEND") == "OK"
+  with_story(example.sample, () => {
     report(
       "celina",
       "1 scene karczma walcz uciekaj; 2 save karczma; 3 choice karczma walcz uciekaj",
+      "zamek",
     )
-    report("celina", "7 reload karczma 2 0; 8 choice karczma uciekaj walcz")
-    report("celina", "12 reload karczma 11 10")
+    report("celina", "7 reload karczma 2 0; 8 choice karczma uciekaj walcz", "zamek")
+    report("celina", "12 reload karczma 11 10", "zamek")
     expect ask("ROUTE zamek celina 1") == "OK 2\n1 scene karczma\n- unknown"
     expect ask("PATH zamek celina 1") == "OK 1\nkarczma > ?"
 
@@ -581,7 +572,7 @@ test "a path may end with a break, and is the same after a restart" {
 }
 
 test "PATH refuses what ROUTE does, with the same replies" {
-  with_manor(() => {
+  with_story(manor.sample, () => {
     for lines in manor.ewa { report("ewa", lines, "dwór") }
 
     command = each("PATH", "ROUTE")
@@ -593,17 +584,7 @@ test "PATH refuses what ROUTE does, with the same replies" {
 
 // ## Builds that leave the story
 
-const stronghold: Text = "scene karczma;choice walcz most;choice uciekaj las;scene most;next loch;"
-  + "scene loch;next skarbiec;scene las;scene skarbiec"
-
 const at_inn: Text = "1 scene karczma walcz uciekaj"
-
-fn with_stronghold(scenario: fn()) {
-  with_server(() => {
-    expect ask("LOAD gród\n{stronghold.replace(";", "\n")}\nEND") == "OK"
-    scenario()
-  })
-}
 
 // The lines that follow `OK n`, separated by semicolons.
 fn listing(request: Str) -> Text {
@@ -614,7 +595,7 @@ fn listing(request: Str) -> Text {
 }
 
 test "a reload undoes a choice even if its scene has no valid name" {
-  with_stronghold(() => {
+  with_story(stronghold.sample, () => {
     for lines in [
       at_inn[..],
       "2 scene tunel/a; 3 save tunel/a",
@@ -641,7 +622,7 @@ test "a reload undoes a choice even if its scene has no valid name" {
 const to_bridge: Text = "{at_inn}; 2 choice karczma walcz uciekaj; 3 scene most"
 
 test "no scene is inferred where the build reported another, even after a restart" {
-  with_stronghold(() => {
+  with_story(stronghold.sample, () => {
     report("piotr", "{to_bridge}; 4 scene tunel; 5 scene skarbiec", "gród")
     expect listing("STATUS")
       == "reports saved count=4 latest=gród/piotr/1/5; "
@@ -660,7 +641,7 @@ test "no scene is inferred where the build reported another, even after a restar
 }
 
 test "taking a choice that the story lacks leaves it, and being offered one doesn't" {
-  with_stronghold(() => {
+  with_story(stronghold.sample, () => {
     report("renata", "{to_bridge}; 5 scene skarbiec", "gród")
     expect listing("PATH gród renata 1") == "karczma > most > ? > loch (inferred) > skarbiec"
     report("renata", "4 choice most skrót", "gród")
@@ -673,7 +654,7 @@ test "taking a choice that the story lacks leaves it, and being offered one does
 }
 
 test "leaving the story adds no jump before a reload or unknown, and starts no playthrough" {
-  with_stronghold(() => {
+  with_story(stronghold.sample, () => {
     fight = "2 save karczma; 3 choice karczma walcz uciekaj"
     report("tola", "{at_inn}; {fight}; 4 scene tunel; 5 reload karczma 2 0", "gród")
     expect listing("TREE gród tola 1")
@@ -690,7 +671,7 @@ test "leaving the story adds no jump before a reload or unknown, and starts no p
 }
 
 test "the way from one scene that the story lacks to another is a jump" {
-  with_stronghold(() => {
+  with_story(stronghold.sample, () => {
     report("wanda", "{at_inn}; 6 reload tunel 3 0; 7 reload grota 5 0", "gród")
     expect listing("TREE gród wanda 1")
       == "kept 1 scene karczma; kept - lost 1; kept - jump; kept 3 save tunel recovered; "

@@ -21,17 +21,17 @@ fn played(seed: u64, style: Style = :rough) -> (Playtest, State) {
   var rng = random.new(seed), state = State.new()
   playtest = builds.play(edit rng, style)
   other = builds.play(edit rng)
-  collect(edit state, "zamek", playtest.exits, playtest.deliveries)
-  collect(edit state, "zamek2", other.exits, other.deliveries.first_items(20))
+  collect(edit state, "losowa", playtest.exits, playtest.deliveries)
+  collect(edit state, "losowa2", other.exits, other.deliveries.first_items(20))
   (playtest, state)
 }
 
 fn ask(state: State, command: Str) -> List<Text> {
-  queries.answer(state, queries.parse(command, ["zamek"]))
+  queries.answer(state, queries.parse(command, ["losowa"]))
 }
 
 fn ask_about(state: State, command: Str, playthrough: Playthrough) -> List<Text> {
-  queries.answer(state, queries.parse(command, ["zamek", playthrough.tester, playthrough.name]))
+  queries.answer(state, queries.parse(command, ["losowa", playthrough.tester, playthrough.name]))
 }
 
 fn is_a_branch_lost(playthrough: Playthrough) -> Bool {
@@ -107,7 +107,7 @@ test "after an outage, a tree still has each scene that there's no getting aroun
     playthrough = after_outage(whole, edit rng) else continue
     lines = playthrough.arrived.map(report => report.line).join(";")
     var state = State.new()
-    collect(edit state, "zamek", playtest.exits, [
+    collect(edit state, "losowa", playtest.exits, [
       Delivery { tester: whole.tester, playthrough: whole.name, lines },
     ])
 
@@ -156,7 +156,7 @@ test "reordering and repeating datagrams changes no answer" (seed: u64) {
   var rng = random.new(seed), out_of_order = State.new()
   var shuffled = playtest.deliveries + playtest.deliveries.filter(_ => rng.below(3) == 0)
   rng.shuffle(edit shuffled)
-  collect(edit out_of_order, "zamek", playtest.exits, shuffled)
+  collect(edit out_of_order, "losowa", playtest.exits, shuffled)
 
   for command in ["PLAYTHROUGHS", "CHOICES", "UNDONE", "REGRETS", "SCENES", "UNREACHED"] {
     expect ask(in_order, command) == ask(out_of_order, command)
@@ -229,7 +229,7 @@ test "each count is exactly the model's" (seed: u64) {
 
 // The choice is named as "SCENE CHOICE".
 fn takebacks(state: State, choice: Str) -> List<Text> {
-  queries.answer(state, queries.parse("TAKEBACKS", "zamek {choice}".words().list()))
+  queries.answer(state, queries.parse("TAKEBACKS", "losowa {choice}".words().list()))
 }
 
 test "each verdict and each count of them is exactly the model's" (seed: u64, style: Style) {
@@ -243,7 +243,7 @@ test "each verdict and each count of them is exactly the model's" (seed: u64, st
 // Every report arrives, up to the latest that did in the playtest.
 fn without_losses(playtest: Playtest) -> State {
   var state = State.new()
-  collect(edit state, "zamek", playtest.exits, playtest.playthroughs.flat_map(each => {
+  collect(edit state, "losowa", playtest.exits, playtest.playthroughs.flat_map(each => {
     each.sent[..each.arrived[each.arrived.size - 1].number].map(report => {
       is_repeat_due = 0 < report.branch < report.number
       above = if is_repeat_due { "{each.sent[report.branch - 1].line};" } else { "" }
@@ -271,12 +271,12 @@ test "lost reports never turn a verdict into another, except for unclear" (
 // This build sends each report alone, and has a scene that the story lacks. Nothing is lost.
 fn tree_from_careless_build(exits: Exits, playthrough: Playthrough, edit rng: Rng) -> List<Text> {
   var state = State.new()
-  _ = state.add_story("zamek", story_of(builds.story_text(exits)))
+  _ = state.add_story("losowa", story_of(builds.story_text(exits)))
 
   var lines = playthrough.sent.map(report => report.line.replace(" s7", " obóz"))
   rng.shuffle(edit lines)
   for line in lines {
-    _ = state.add_reports(datagram_of(line, "zamek {playthrough.tester} {playthrough.name}"))
+    _ = state.add_reports(datagram_of(line, "losowa {playthrough.tester} {playthrough.name}"))
   }
 
   ask_about(state, "TREE", playthrough)
@@ -303,9 +303,10 @@ test "if every reload arrives, a careless build's reports are marked truly, in a
 // The builds write that word for the scene `s7` and for each choice `c2`.
 fn state_with_spelling(playtest: Playtest, word: [u8]) -> State {
   var state = State.new()
-  _ = state.add_story("zamek", story_of(builds.story_text(playtest.exits)))
+  _ = state.add_story("losowa", story_of(builds.story_text(playtest.exits)))
   for delivery in playtest.deliveries {
-    text = "key zamek {delivery.tester} {delivery.playthrough}\n{delivery.lines.replace(";", "\n")}"
+    text =
+      "key losowa {delivery.tester} {delivery.playthrough}\n{delivery.lines.replace(";", "\n")}"
     bytes = text.bytes.replace("c2", "s7").replace("s7", word)
     _ = state.add_reports(reports.parse(bytes, sha256.sha256("key")))
   }
@@ -328,7 +329,7 @@ test "a word that's no name costs a build no more than a name that the story lac
   }
 
   for line in ask(named, "PLAYTHROUGHS") {
-    query = queries.parse("TREE", ["zamek"] + line.words().list()[..2])
+    query = queries.parse("TREE", ["losowa"] + line.words().list()[..2])
     expect queries.answer(misspelled, query)
       == queries.answer(named, query).map(step => step.replace("obóz", "(unnamed)"))
   }
@@ -337,7 +338,7 @@ test "a word that's no name costs a build no more than a name that the story lac
 // This build reports anything, and its reloads name any earlier numbers. A third of it is lost.
 fn state_from_lying_build(edit rng: Rng) -> State {
   var state = State.new()
-  _ = state.add_story("zamek", story_of("scene a\nchoice x b\nscene b\nnext a"))
+  _ = state.add_story("losowa", story_of("scene a\nchoice x b\nscene b\nnext a"))
 
   var lines = List<Text>()
   for number in 1..=12 {
@@ -352,14 +353,14 @@ fn state_from_lying_build(edit rng: Rng) -> State {
   }
 
   for datagram in lines.chunks(1 + rng.below(12)) {
-    _ = state.add_reports(datagram_of(datagram.join(";")))
+    _ = state.add_reports(datagram_of(datagram.join(";"), "losowa ania 1"))
   }
 
   state
 }
 
 fn ask_about_ania(state: State, command: Str) -> List<Text> {
-  queries.answer(state, queries.parse(command, ["zamek", "ania", "1"]))
+  queries.answer(state, queries.parse(command, ["losowa", "ania", "1"]))
 }
 
 test "whatever a build sends, TREE accounts for each number once" (seed: u64) {

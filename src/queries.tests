@@ -1,11 +1,13 @@
-import ./samples { castle, datagram_of }
+import ./samples { Sample, datagram_of }
+import ./stories/example
+import ./stories/forest
 
 // Each datagram is given as a tester, a playthrough's name and its reports.
-fn state_after(datagrams: [(Str, Str, Str)], story: Story = castle()) -> State {
+fn state_after(datagrams: [(Str, Str, Str)], sample: Sample = forest.sample) -> State {
   var state = State.new()
-  _ = state.add_story("zamek", story)
+  _ = state.add_story(sample.name, sample.story())
   for (tester, name, lines) in datagrams {
-    expect state.add_reports(datagram_of(lines, "zamek {tester} {name}"))
+    expect state.add_reports(datagram_of(lines, "{sample.name} {tester} {name}"))
       .all(each => each is :saved)
   }
 
@@ -18,7 +20,7 @@ fn ask(state: State, request: Str) -> List<Text> {
 }
 
 fn tree_after(lines: Str) -> List<Text> {
-  ask(state_after([("ania", "1", lines)]), "TREE zamek ania 1")
+  ask(state_after([("ania", "1", lines)]), "TREE puszcza ania 1")
 }
 
 test "a tree shows every branch, and a route only what was kept" {
@@ -30,7 +32,7 @@ test "a tree shows every branch, and a route only what was kept" {
     ),
     ("ania", "1", "8 scene karczma; 9 reload most 5 0; 12 scene wieża"),
   ])
-  expect ask(state, "TREE zamek ania 1") == [
+  expect ask(state, "TREE puszcza ania 1") == [
     "kept 1 scene karczma",
     "kept 2 choice karczma las",
     "kept - lost 2",
@@ -46,7 +48,7 @@ test "a tree shows every branch, and a route only what was kept" {
     "kept - inferred brama",
     "kept 12 scene wieża",
   ]
-  expect ask(state, "ROUTE zamek ania 1") == [
+  expect ask(state, "ROUTE puszcza ania 1") == [
     "1 scene karczma",
     "2 choice karczma las",
     "- lost 2",
@@ -115,7 +117,7 @@ test "a branch whose reload was lost isn't joined to the one before it" {
 
 test "a route leaves out a choice that's unsure" {
   state = state_after([("ania", "1", "2 choice karczma las; 20 reload brama 15 4; 21 scene wieża")])
-  expect ask(state, "ROUTE zamek ania 1")
+  expect ask(state, "ROUTE puszcza ania 1")
     == ["- unknown", "- inferred most", "- inferred brama", "21 scene wieża"]
 }
 
@@ -137,33 +139,23 @@ test "a lost reload doesn't make up the scenes that a debug jump skipped" {
 test "a question about something that doesn't exist is refused" {
   state = state_after([("ania", "1", "1 scene karczma")])
   expect ask(state, "TREE młyn ania 1") fails :unknown_story
-  expect ask(state, "ROUTE zamek ania 2") fails :unknown_playthrough
-  expect ask(state, "ROUTE zamek ania") fails :bad_arguments
-  expect ask(state, each("STORIES zamek", "CHOICES", "SCENES zamek ania")) fails :bad_arguments
-  expect ask(state, "ROUTE zamek ania ?") fails :bad_name
-  expect ask(state, "PATH zamek ania ?") fails :bad_name
+  expect ask(state, "ROUTE puszcza ania 2") fails :unknown_playthrough
+  expect ask(state, "ROUTE puszcza ania") fails :bad_arguments
+  expect ask(state, each("STORIES puszcza", "CHOICES", "SCENES puszcza ania")) fails :bad_arguments
+  expect ask(state, "ROUTE puszcza ania ?") fails :bad_name
+  expect ask(state, "PATH puszcza ania ?") fails :bad_name
 }
 
 // ## Lost reloads
 
 // README.md's example, and then some datagrams from another tester.
 fn example_with(tester: Str, datagrams: [Str]) -> State {
-  story = samples.story_of("""
-    scene karczma
-      choice walcz most
-      choice uciekaj las
-    scene most
-      next loch
-    scene loch
-    scene las
-    scene skarbiec
-    """)
-  example = "1 scene karczma walcz uciekaj; 2 save karczma; 3 choice karczma walcz uciekaj; "
+  played = "1 scene karczma walcz uciekaj; 2 save karczma; 3 choice karczma walcz uciekaj; "
     + "6 save loch; 7 reload karczma 2 0; 8 choice karczma uciekaj walcz; 9 scene las"
-  var sent: List<(Str, Str, Str)> = [("łucja", "1", example)]
+  var sent: List<(Str, Str, Str)> = [("łucja", "1", played)]
   for lines in datagrams { sent.push((tester, "1", lines)) }
 
-  state_after(sent, story)
+  state_after(sent, example.sample)
 }
 
 const ania_datagrams: [Str] = [
@@ -292,7 +284,8 @@ test "the reports that were lost before a reload don't explain a save in another
 // ## Paths
 
 fn path_after(lines: Str) -> Text {
-  [line] = ask(state_after([("ania", "1", lines)]), "PATH zamek ania 1") else panic("it's one line")
+  [line] =
+    ask(state_after([("ania", "1", lines)]), "PATH puszcza ania 1") else panic("it's one line")
   line
 }
 
@@ -316,8 +309,12 @@ test "a choice, a save or a reload adds no scene to a path, even as its only rep
 }
 
 test "a path has a scene twice in a row if it was entered twice" {
-  state = state_after([("ania", "1", "1 scene a; 2 scene a")], samples.story_of("scene a\nnext a"))
-  expect ask(state, "PATH zamek ania 1") == ["a > a"]
+  state = state_after([("ania", "1", "1 scene a; 2 scene a")], Sample {
+    name: "koło",
+    text: "scene a\nnext a",
+  })
+
+  expect ask(state, "PATH koło ania 1") == ["a > a"]
 }
 
 test "a path has no scene and no break from a branch that's undone or unsure" {
@@ -336,7 +333,7 @@ test "popularity is out of the testers who were offered the choice" {
     ("celina", "1", "4 scene most zapłać walcz; 5 choice most zapłać"),
     ("darek", "1", "1 scene karczma las; 9 scene wieża"),  // The bridge is only inferred.
   ])
-  expect ask(state, "CHOICES zamek") == [
+  expect ask(state, "CHOICES puszcza") == [
     "karczma las offered=1 taken=0 kept=0 undone=0 unsure=0 popularity=0%",
     "karczma rzeka offered=0 taken=0 kept=0 undone=0 unsure=0 popularity=-",
     "most zapłać offered=3 taken=2 kept=2 undone=0 unsure=0 popularity=67%",
@@ -355,7 +352,7 @@ test "a tester counts once, however often they play or reload" {
     ("ania", "2", "1000000 choice karczma las"),
     ("ania2", "1", "1 scene karczma las"),
   ])
-  expect ask(state, "CHOICES zamek")[0]
+  expect ask(state, "CHOICES puszcza")[0]
     == "karczma las offered=2 taken=1 kept=1 undone=1 unsure=0 popularity=50%"
 }
 
@@ -369,7 +366,7 @@ test "UNDONE ranks the choices that were taken back, and leaves out the unsure" 
     ("bartek", "1", "6 choice most walcz; 8 reload most 5 0; 9 choice most zapłać"),
     ("celina", "1", "2 choice karczma rzeka; 6 choice most walcz; 30 reload wieża 20 9"),
   ])
-  expect ask(state, "UNDONE zamek") == [
+  expect ask(state, "UNDONE puszcza") == [
     "most walcz offered=3 taken=3 kept=0 undone=2 unsure=1 popularity=0%",
     "karczma las offered=1 taken=1 kept=0 undone=1 unsure=0 popularity=0%",
   ]
@@ -380,11 +377,11 @@ test "UNDONE ranks the choices that were taken back, and leaves out the unsure" 
 // The tester saves in `a` and takes `x`. Returns the choices' counts after some more datagrams.
 fn choices_after(datagrams: [Str]) -> List<Text> {
   var state = State.new()
-  _ = state.add_story("zamek", samples.story_of("scene a\nchoice x a\nchoice y a"))
+  _ = state.add_story("puszcza", samples.story_of("scene a\nchoice x a\nchoice y a"))
   _ = state.add_reports(datagram_of("1 scene a x y; 2 save a; 3 choice a x y"))
   for lines in datagrams { _ = state.add_reports(datagram_of(lines)) }
 
-  choice_rows(state, "zamek")
+  choice_rows(state, "puszcza")
     .map(row => "{row.choice} kept={row.counts.kept} undone={row.counts.undone}")
 }
 
@@ -413,7 +410,7 @@ fn tree_with_refusals(datagrams: [Str]) -> Text {
   var state = state_after([])
   for lines in datagrams { _ = state.add_reports(datagram_of(lines)) }
 
-  ask(state, "TREE zamek ania 1").join("; ")
+  ask(state, "TREE puszcza ania 1").join("; ")
 }
 
 test "leaving the story makes a jump of its own gap, even the first or one within a scene" {
@@ -450,7 +447,7 @@ test "a scene is reached by a report or by inference, even on an undone branch" 
     ("ania", "2", "7 scene wieża"),
     ("bartek", "1", "2 choice karczma las; 6 scene brama"),
   ])
-  expect ask(state, "SCENES zamek") == [
+  expect ask(state, "SCENES puszcza") == [
     "karczma reported=2 inferred=0",
     "las reported=0 inferred=1",
     "rzeka reported=0 inferred=0",
@@ -460,13 +457,13 @@ test "a scene is reached by a report or by inference, even on an undone branch" 
     "wieża reported=1 inferred=0",
     "skarbiec reported=0 inferred=0",
   ]
-  expect ask(state, "UNREACHED zamek") == ["rzeka", "skarbiec"]
-  expect ask(state_after([]), "UNREACHED zamek").size == 8
+  expect ask(state, "UNREACHED puszcza") == ["rzeka", "skarbiec"]
+  expect ask(state_after([]), "UNREACHED puszcza").size == 8
 }
 
 test "the only way to a save is reached, even if a reload was lost on the way" {
   state = state_after([("ania", "1", "1 scene karczma; 20 reload wieża 15 4")])
-  expect ask(state, "UNREACHED zamek") == ["las", "rzeka", "loch", "skarbiec"]
+  expect ask(state, "UNREACHED puszcza") == ["las", "rzeka", "loch", "skarbiec"]
 }
 
 // ## What has been collected
@@ -477,13 +474,13 @@ test "stories and playthroughs are listed by name" {
     ("ania", "b", "1 scene karczma; 9 reload most 5 0"),
     ("ania", "a", "3 scene las"),
   ])
-  _ = state.add_story("zamek-2", castle())
-  expect ask(state, "STORIES") == ["zamek scenes=8 reports=4", "zamek-2 scenes=8 reports=0"]
-  expect ask(state, "PLAYTHROUGHS zamek") == [
+  _ = state.add_story("puszcza-2", forest.sample.story())
+  expect ask(state, "STORIES") == ["puszcza scenes=8 reports=4", "puszcza-2 scenes=8 reports=0"]
+  expect ask(state, "PLAYTHROUGHS puszcza") == [
     "ania a reports=1 lost=2 reloads=0 last=las",
     "ania b reports=2 lost=7 reloads=1 last=most",
     "łucja 1 reports=1 lost=0 reloads=0 last=karczma",
   ]
-  expect ask(state, "PLAYTHROUGHS zamek-2").is_empty()
-  expect ask(state, "PLAYTHROUGHS zam") fails :unknown_story
+  expect ask(state, "PLAYTHROUGHS puszcza-2").is_empty()
+  expect ask(state, "PLAYTHROUGHS pus") fails :unknown_story
 }

@@ -24,13 +24,13 @@ fn collect(exits: Exits, playthrough: Playthrough, arrived: [Sent], edit rng: Rn
   (text, _) = builds.story_text(exits).cut_text("scene s7")
   lines = text.lines().filter(line => not line.ends_with(" s7") and not line.contains(" c2 "))
   var state = State.new(), shuffled = arrived.list()
-  _ = state.add_story("zamek", story_of(lines.join("\n")))
+  _ = state.add_story("losowa", story_of(lines.join("\n")))
 
   rng.shuffle(edit shuffled)
   for report in shuffled {
     is_repeat_due = 0 < report.branch < report.number
     above = if is_repeat_due { "{playthrough.sent[report.branch - 1].line};" } else { "" }
-    _ = state.add_reports(datagram_of(above + report.line))
+    _ = state.add_reports(datagram_of(above + report.line, "losowa ania 1"))
   }
 
   state
@@ -42,7 +42,7 @@ fn ask(state: State, request: Str) -> List<Text> {
   queries.answer(state, queries.parse(words[0], words[1..])) catch :unknown_playthrough { [] }
 }
 
-fn tree_in(state: State) -> List<Text> { ask(state, "TREE zamek ania 1") }
+fn tree_in(state: State) -> List<Text> { ask(state, "TREE losowa ania 1") }
 
 test "if each report that leaves the story arrives, every inferred scene was really entered" (
   seed: u64,
@@ -114,7 +114,7 @@ test "a report that leaves the story is as if lost, except that its gap is a jum
 
     expect comparable(tree_in(state))
       == comparable(with_departures(tree_in(unaware), left.map(each => each.number)))
-    for request in ["STORIES", "PLAYTHROUGHS zamek", "CHOICES zamek"] {
+    for request in ["STORIES", "PLAYTHROUGHS losowa", "CHOICES losowa"] {
       expect ask(state, request) == ask(unaware, request)
     }
   }
@@ -128,7 +128,7 @@ test "each verdict can be read from the TREE of a tester who left the story" (se
     tree = tree_in(state)
     for at, line in tree {
       ["undone", number, "choice", scene, choice] = line.words().list() else continue
-      expect ask(state, "TAKEBACKS zamek {scene} {choice}")
+      expect ask(state, "TAKEBACKS losowa {scene} {choice}")
         .has("ania 1 {number} {model.verdict(tree, playthrough.sent, at)}")
     }
   }

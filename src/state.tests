@@ -1,27 +1,28 @@
 import random { Rng }
-import ./samples { castle, datagram_of }
+import ./samples { datagram_of }
+import ./stories/forest
 
-const ania: PlaythroughId = PlaythroughId { story: "zamek", tester: "ania", name: "1" }
+const ania: PlaythroughId = PlaythroughId { story: "puszcza", tester: "ania", name: "1" }
 
-fn state_with_castle() -> State {
+fn state_with_forest() -> State {
   var state = State {}
-  _ = state.add_story("zamek", castle())
+  _ = state.add_story("puszcza", forest.sample.story())
   state
 }
 
 // Returns the outcomes of the last datagram.
 fn outcomes_after(datagrams: [Str]) -> List<Outcome> {
-  var state = state_with_castle(), outcomes = List<Outcome>()
+  var state = state_with_forest(), outcomes = List<Outcome>()
   for lines in datagrams { outcomes = state.add_reports(datagram_of(lines)) }
 
   outcomes
 }
 
 test "reports are kept in order, once each, and apart from other playthroughs" {
-  var state = state_with_castle()
+  var state = state_with_forest()
   expect state.add_reports(datagram_of("10 scene most")) == [:saved]
   expect state.add_reports(datagram_of("9 scene las; 10 scene most")) == [:saved, :repeated]
-  expect state.add_reports(datagram_of("9 reload las 2 0", each("zamek ania 10", "zamek an 1")))
+  expect state.add_reports(datagram_of("9 reload las 2 0", each("puszcza ania 10", "puszcza an 1")))
     == [:saved]
   expect state.reports_of(ania) == datagram_of("9 scene las; 10 scene most").reports
 }
@@ -34,7 +35,7 @@ test "each playthrough of a story is listed once, in order" (
   sent: [(NameIndex, NameIndex, NameIndex, Number)],
 ) {
   var state = State {}, ids = Set<PlaythroughId>()
-  for name in close_names { _ = state.add_story(name, castle()) }
+  for name in close_names { _ = state.add_story(name, forest.sample.story()) }
   for (story, tester, name, number) in sent {
     header = "{close_names[story]} {close_names[tester]} {close_names[name]}"
     datagram = datagram_of("{number} save las", header)
@@ -53,24 +54,24 @@ test "a report has to name things that are in the story" {
     "1 scene młyn; 2 scene most las; 3 choice most las; 4 choice most walcz las; 5 save most",
   ]) == [:unknown_scene, :unknown_choice, :unknown_choice, :unknown_choice, :saved]
 
-  var state = state_with_castle()
+  var state = state_with_forest()
   expect state.add_reports(datagram_of("1 scene las", "młyn ania 1")) == [:unknown_story]
 }
 
 test "a report that leaves the story is remembered once, and doesn't take its number" {
-  var state = state_with_castle()
+  var state = state_with_forest()
   for _ in 0..2 {
     expect state.add_reports(datagram_of("1 save młyn; 2 scene most las; 3 choice most las walcz"))
       == [:unknown_scene, :unknown_choice, :unknown_choice]
   }
 
-  _ = state.add_reports(datagram_of("4 scene młyn", each("zamek ania 10", "zamek an 1")))
-  expect state.departures_of(ania) == [1, 3] and state.report_count("zamek") == 0
+  _ = state.add_reports(datagram_of("4 scene młyn", each("puszcza ania 10", "puszcza an 1")))
+  expect state.departures_of(ania) == [1, 3] and state.report_count("puszcza") == 0
   expect state.add_reports(datagram_of("1 scene las")) == [:saved]
 }
 
 test "a report that leaves the story is remembered even if it follows a refused reload" {
-  var state = state_with_castle()
+  var state = state_with_forest()
   _ = state.add_reports(datagram_of("5 reload młyn 2 0"))
   expect state.add_reports(datagram_of("5 reload młyn 3 0; 6 scene młyn; 7 scene las"))
     == [:conflict, :skipped, :skipped]
@@ -125,7 +126,7 @@ fn name_their_reloads(saved: [(Number, Report)]) -> Bool {
 test "a new report is always saved, and the first to name a wrong reload is pointed out" (
   seed: u64,
 ) {
-  var rng = random.new(seed), state = state_with_castle(), saved = List<(Number, Report)>()
+  var rng = random.new(seed), state = state_with_forest(), saved = List<(Number, Report)>()
   for _ in 0..12 {
     datagram = careless_datagram(edit rng)
     for at, outcome in state.add_reports(datagram) {
@@ -154,23 +155,23 @@ test "a new report is always saved, and the first to name a wrong reload is poin
 
 test "a server holds a thousand stories, and a retry still succeeds when it's full" {
   var state = State {}
-  story = castle()
+  story = forest.sample.story()
   for i in 0..1_000 { expect state.add_story("s{i}", story) == :loaded }
 
   expect state.add_story("another", story) == :full and state.add_story("s0", story) == :loaded
 }
 
 test "the store's rules refuse to change or remove a story, a report or a departure" {
-  var before = state_with_castle()
+  var before = state_with_forest()
   _ = before.add_reports(datagram_of("1 scene las; 2 scene młyn"))
 
   var after = copy before, tx = saved_state.fake_tx("", Moment.epoch())
-  key: ReportKey = ("zamek", "ania", "1", 1)
+  key: ReportKey = ("puszcza", "ania", "1", 1)
   match each(0..5) {
-    0 => after.stories.remove("zamek")
-    1 => after.stories.put("zamek", Frozen.of(samples.story_of("scene a")))
+    0 => after.stories.remove("puszcza")
+    1 => after.stories.put("puszcza", Frozen.of(samples.story_of("scene a")))
     2 => after.reports.remove(key)
-    3 => after.departures.remove(("zamek", "ania", "1", 2))
+    3 => after.departures.remove(("puszcza", "ania", "1", 2))
     else => after.reports.put(key, Report { scene: "most", event: :save })
   }
 

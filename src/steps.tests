@@ -1,7 +1,8 @@
 // Compares the steps between two reports with all that a tester could have done in between.
 import random
 import ./builds { Exits }
-import ./samples { castle, datagram_of, story_of }
+import ./samples { datagram_of, story_of }
+import ./stories/forest
 
 // A report, as the scene that it's in and the choice that it makes, if any.
 data Move { scene: Int, is_entry: Bool = false, choice: Int? = none }
@@ -79,7 +80,8 @@ test "a gap may hide a choice, unless it's full of inferred scenes or comes befo
     ("1 scene karczma; 3 scene wieża", true),         // a jump across a gap
     ("1 scene karczma; 2 reload karczma 1 0", true),  // `unknown`, as 1 isn't a save
   )
-  expect may_hide_choice_before_last(castle(), castle().links(), lines) == expected
+  story = forest.sample.story()
+  expect may_hide_choice_before_last(story, story.links(), lines) == expected
 }
 
 test "a gap may hide a choice whenever some play with one fits in it" (seed: u64) {

@@ -1,12 +1,12 @@
-import ./manor { first_try, knock_again }
+import ./stories/manor { first_try, knock_again }
 import ./queries
-import ./samples { datagram_of, story_of }
+import ./samples { datagram_of }
 import ./state { State }
 
 // Each playthrough is given as "TESTER PLAYTHROUGH" and its datagrams.
 fn played(playthroughs: [(Text, List<Text>)]) -> State {
   var state = State.new()
-  _ = state.add_story("dwór", story_of(manor.story_text))
+  _ = state.add_story("dwór", manor.sample.story())
   for (id, datagrams) in playthroughs {
     for lines in datagrams {
       expect state.add_reports(datagram_of(lines, "dwór {id}"))

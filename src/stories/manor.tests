@@ -1,7 +1,10 @@
 // A story in which testers take choices back, and what each of them sends. In each datagram, the
 // reports are separated by semicolons.
+import ../samples { Sample }
 
-pub const story_text: Str = """
+pub const sample: Sample = Sample { name: "dwór", text }
+
+const text: Text = """
   scene brama
     choice pukaj sień
     choice wejdź sień
