@@ -1,6 +1,7 @@
 // Simulated testers play a random story, and their builds report over a bad network. This keeps
 // what really happened, and uses none of the server's code.
 import random { Rng }
+import ./samples { Play, Sample }
 
 pub const scene_count = 8
 
@@ -29,18 +30,24 @@ pub data Sent {
 
 pub data Playthrough { tester: Text, name: Text, sent: List<Sent>, arrived: List<Sent> }
 
-// The reports are separated by semicolons.
-pub data Delivery { tester: Text, playthrough: Text, lines: Text }
+pub fn Playthrough.id(self) -> Text { "{@tester} {@name}" }
+
+// The least that a datagram with this report may hold: the reload that it follows, and itself.
+pub fn Playthrough.datagram_with(self, report: Sent) -> Text {
+  is_repeat_due = 0 < report.branch < report.number
+  if is_repeat_due { "{@sent[report.branch - 1].line};{report.line}" } else { report.line }
+}
 
 // The playthroughs are in order of their names, and those of which nothing arrived are left out.
-pub data Playtest { exits: Exits, playthroughs: List<Playthrough>, deliveries: List<Delivery> }
+// There's a delivery for each datagram that arrived.
+pub data Playtest { exits: Exits, playthroughs: List<Playthrough>, deliveries: List<Play> }
 
 // The final route, as of the latest report that arrived.
 pub fn true_route(playthrough: Playthrough) -> List<Int> {
   playthrough.arrived[playthrough.arrived.size - 1].route
 }
 
-pub fn story_text(exits: Exits) -> Text {
+pub fn sample_of(exits: Exits) -> Sample {
   var text = ""
   for scene, ways in exits {
     text.add("scene s{scene}\n")
@@ -51,7 +58,7 @@ pub fn story_text(exits: Exits) -> Text {
     }
   }
 
-  text
+  Sample { name: "losowa", text }
 }
 
 // A choice can only be seen to change if another is on offer, and few reports are lost around it.
@@ -69,7 +76,7 @@ pub fn random_story(edit rng: Rng, style: Style = :rough) -> Exits {
 
 pub fn play(edit rng: Rng, style: Style = :rough) -> Playtest {
   exits = random_story(edit rng, style)
-  var playthroughs = List<Playthrough>(), deliveries = List<Delivery>()
+  var playthroughs = List<Playthrough>(), deliveries = List<Play>()
   for tester in testers {
     for name in playthrough_names.first_items(rng.below(4)) {
       var build = Build { style }
@@ -80,7 +87,7 @@ pub fn play(edit rng: Rng, style: Style = :rough) -> Playtest {
       datagrams = surviving_datagrams(build.sent, style, edit rng)
       for numbers in datagrams {
         lines = numbers.map(number => build.sent[number - 1].line).join(";")
-        deliveries.push(Delivery { tester, playthrough: name, lines })
+        deliveries.push(("{tester} {name}", [lines]))
       }
 
       arrived = build.sent.filter(report => datagrams.any(numbers => numbers.has(report.number)))

@@ -1,37 +1,22 @@
 // Compares the server's answers with what simulated testers really did.
 import random { Rng }
 import sha256
-import ./builds { Delivery, Exits, Playtest, Playthrough, Style, true_route }
+import ./builds { Exits, Playtest, Playthrough, Style, sample_of, true_route }
 import ./model
-import ./queries
 import ./reports
-import ./samples { datagram_of, story_of }
+import ./samples { Sample }
 import ./state { State }
-
-fn collect(edit state: State, story_name: Str, exits: Exits, deliveries: [Delivery]) {
-  expect state.add_story(story_name, story_of(builds.story_text(exits))) == :loaded
-  for delivery in deliveries {
-    datagram = datagram_of(delivery.lines, "{story_name} {delivery.tester} {delivery.playthrough}")
-    expect state.add_reports(datagram).all(outcome => outcome is :saved | :repeated)
-  }
-}
+import ./states { add_playtest, ask, state_after, state_after_faulty, state_with }
 
 // The same testers play a second story too, which mustn't show in any answer about the first.
-fn played(seed: u64, style: Style = :rough) -> (Playtest, State) {
-  var rng = random.new(seed), state = State.new()
+fn random_playtest(seed: u64, style: Style = :rough) -> (Playtest, State) {
+  var rng = random.new(seed)
   playtest = builds.play(edit rng, style)
   other = builds.play(edit rng)
-  collect(edit state, "losowa", playtest.exits, playtest.deliveries)
-  collect(edit state, "losowa2", other.exits, other.deliveries.first_items(20))
+  var state = state_after(sample_of(playtest.exits), playtest.deliveries)
+  second = Sample { ..sample_of(other.exits), name: "losowa2" }
+  add_playtest(edit state, second, other.deliveries.first_items(20))
   (playtest, state)
-}
-
-fn ask(state: State, command: Str) -> List<Text> {
-  queries.answer(state, queries.parse(command, ["losowa"]))
-}
-
-fn ask_about(state: State, command: Str, playthrough: Playthrough) -> List<Text> {
-  queries.answer(state, queries.parse(command, ["losowa", playthrough.tester, playthrough.name]))
 }
 
 fn is_a_branch_lost(playthrough: Playthrough) -> Bool {
@@ -41,9 +26,9 @@ fn is_a_branch_lost(playthrough: Playthrough) -> Bool {
 }
 
 test "a report is called kept or undone only if it really was" (seed: u64) {
-  (playtest, state) = played(seed)
+  (playtest, state) = random_playtest(seed)
   for playthrough in playtest.playthroughs {
-    for line in ask_about(state, "TREE", playthrough) {
+    for line in ask(state, "TREE losowa {playthrough.id()}") {
       words = line.words().list()
       expect words[2] != "jump"
       number = words[1].to_int() else continue
@@ -57,10 +42,10 @@ test "a report is called kept or undone only if it really was" (seed: u64) {
 }
 
 test "lost reports are called undone only if they all really were" (seed: u64) {
-  (playtest, state) = played(seed)
+  (playtest, state) = random_playtest(seed)
   for playthrough in playtest.playthroughs {
     var previous = 0
-    for line in ask_about(state, "TREE", playthrough) {
+    for line in ask(state, "TREE losowa {playthrough.id()}") {
       previous = line.words().get(1)?.to_int() else previous
       count = line.strip_prefix("undone - lost ")?.to_int() else continue
       expect not true_route(playthrough).any(number => previous < number <= previous + count)
@@ -69,11 +54,11 @@ test "lost reports are called undone only if they all really were" (seed: u64) {
 }
 
 test "an inferred scene was really entered, in that gap and in that order" (seed: u64) {
-  (playtest, state) = played(seed)
+  (playtest, state) = random_playtest(seed)
   for playthrough in playtest.playthroughs {
     // The route that's shown has to be the true one with some reports left out.
     var rest = true_route(playthrough).map(number => playthrough.sent[number - 1])
-    for line in ask_about(state, "TREE", playthrough) {
+    for line in ask(state, "TREE losowa {playthrough.id()}") {
       step = line.trim_suffix(" recovered").strip_prefix("kept ") else continue
       words = step.words().list()
       found = match words {
@@ -106,12 +91,9 @@ test "after an outage, a tree still has each scene that there's no getting aroun
   for whole in playtest.playthroughs {
     playthrough = after_outage(whole, edit rng) else continue
     lines = playthrough.arrived.map(report => report.line).join(";")
-    var state = State.new()
-    collect(edit state, "losowa", playtest.exits, [
-      Delivery { tester: whole.tester, playthrough: whole.name, lines },
-    ])
+    state = state_after(sample_of(playtest.exits), [(whole.id(), [lines])])
 
-    tree = ask_about(state, "TREE", playthrough)
+    tree = ask(state, "TREE losowa {playthrough.id()}")
     expect tree == model.tree(playtest.exits, playthrough)
     for scene in 0..builds.scene_count {
       around = model.reachable(playtest.exits, [0], scene)
@@ -129,8 +111,8 @@ fn count_in(line: Str, label: Str) -> Int {
 test "choices are counted from the reports that arrived, and kept only on the true route" (
   seed: u64,
 ) {
-  (playtest, state) = played(seed)
-  for line in ask(state, "CHOICES") {
+  (playtest, state) = random_playtest(seed)
+  for line in ask(state, "CHOICES losowa") {
     words = line.words().list()
     var offered = Set<Text>(), kept = Set<Text>(), undone = Set<Text>()
     for playthrough in playtest.playthroughs {
@@ -152,24 +134,25 @@ test "choices are counted from the reports that arrived, and kept only on the tr
 }
 
 test "reordering and repeating datagrams changes no answer" (seed: u64) {
-  (playtest, in_order) = played(seed)
-  var rng = random.new(seed), out_of_order = State.new()
+  (playtest, in_order) = random_playtest(seed)
+  var rng = random.new(seed)
   var shuffled = playtest.deliveries + playtest.deliveries.filter(_ => rng.below(3) == 0)
   rng.shuffle(edit shuffled)
-  collect(edit out_of_order, "losowa", playtest.exits, shuffled)
+  out_of_order = state_after(sample_of(playtest.exits), shuffled)
 
   for command in ["PLAYTHROUGHS", "CHOICES", "UNDONE", "REGRETS", "SCENES", "UNREACHED"] {
-    expect ask(in_order, command) == ask(out_of_order, command)
+    expect ask(in_order, "{command} losowa") == ask(out_of_order, "{command} losowa")
   }
 
   for playthrough in playtest.playthroughs {
-    expect ask_about(in_order, "TREE", playthrough) == ask_about(out_of_order, "TREE", playthrough)
+    request = "TREE losowa {playthrough.id()}"
+    expect ask(in_order, request) == ask(out_of_order, request)
   }
 }
 
 test "a scene that nobody entered is unreached, and one that somebody reported isn't" (seed: u64) {
-  (playtest, state) = played(seed)
-  unreached = ask(state, "UNREACHED")
+  (playtest, state) = random_playtest(seed)
+  unreached = ask(state, "UNREACHED losowa")
   for scene in 0..builds.scene_count {
     if unreached.has("s{scene}") {
       expect playtest.playthroughs.all(each => each.arrived.all(report => report.scene != scene))
@@ -180,17 +163,17 @@ test "a scene that nobody entered is unreached, and one that somebody reported i
 }
 
 test "each tree and route is exactly the model's" (seed: u64) {
-  (playtest, state) = played(seed)
+  (playtest, state) = random_playtest(seed)
   for playthrough in playtest.playthroughs {
-    expect ask_about(state, "TREE", playthrough) == model.tree(playtest.exits, playthrough)
-    expect ask_about(state, "ROUTE", playthrough) == model.route(playtest.exits, playthrough)
+    expect ask(state, "TREE losowa {playthrough.id()}") == model.tree(playtest.exits, playthrough)
+    expect ask(state, "ROUTE losowa {playthrough.id()}") == model.route(playtest.exits, playthrough)
   }
 }
 
 test "each path is exactly the model's" (seed: u64, style: Style) {
-  (playtest, state) = played(seed, style)
+  (playtest, state) = random_playtest(seed, style)
   for playthrough in playtest.playthroughs {
-    expect ask_about(state, "PATH", playthrough)
+    expect ask(state, "PATH losowa {playthrough.id()}")
       == [model.path(model.route(playtest.exits, playthrough))]
   }
 }
@@ -198,13 +181,13 @@ test "each path is exactly the model's" (seed: u64, style: Style) {
 test "a path is the true route with some scenes left out, and bare names were reported" (
   seed: u64,
 ) {
-  (playtest, state) = played(seed)
+  (playtest, state) = random_playtest(seed)
   for playthrough in playtest.playthroughs {
     var rest = true_route(playthrough)
       .map(number => playthrough.sent[number - 1])
       .filter(each => each.act is :enter)
       .map(each => "s{each.scene}{if playthrough.arrived.has(each) { "" } else { " (inferred)" }}")
-    for stop in ask_about(state, "PATH", playthrough)[0].split_text(" > ") {
+    for stop in ask(state, "PATH losowa {playthrough.id()}")[0].split_text(" > ") {
       if stop == "?" { continue }
       at = rest.find_where(each => each == stop) else panic("`{stop}` isn't on the true route")
       rest.remove_range(0, at + 1)
@@ -213,73 +196,62 @@ test "a path is the true route with some scenes left out, and bare names were re
 }
 
 test "each count is exactly the model's" (seed: u64) {
-  (playtest, state) = played(seed)
-  expect ask(state, "PLAYTHROUGHS") == model.playthroughs(playtest)
+  (playtest, state) = random_playtest(seed)
+  expect ask(state, "PLAYTHROUGHS losowa") == model.playthroughs(playtest)
 
   choices = model.choices(playtest)
   undone = choices.filter(line => count_in(line, "undone") > 0)
-  expect ask(state, "CHOICES") == choices
-  expect ask(state, "UNDONE") == undone.sorted_by(line => -count_in(line, "undone"))
+  expect ask(state, "CHOICES losowa") == choices
+  expect ask(state, "UNDONE losowa") == undone.sorted_by(line => -count_in(line, "undone"))
 
   scenes = model.scenes(playtest)
-  expect ask(state, "SCENES") == scenes
-  expect ask(state, "UNREACHED").map(scene => "{scene} reported=0 inferred=0")
+  expect ask(state, "SCENES losowa") == scenes
+  expect ask(state, "UNREACHED losowa").map(scene => "{scene} reported=0 inferred=0")
     == scenes.filter(line => line.ends_with(" reported=0 inferred=0"))
 }
 
-// The choice is named as "SCENE CHOICE".
-fn takebacks(state: State, choice: Str) -> List<Text> {
-  queries.answer(state, queries.parse("TAKEBACKS", "losowa {choice}".words().list()))
-}
-
 test "each verdict and each count of them is exactly the model's" (seed: u64, style: Style) {
-  (playtest, state) = played(seed, style)
-  for choice, lines in model.takebacks(playtest) { expect takebacks(state, choice) == lines }
+  (playtest, state) = random_playtest(seed, style)
+  for choice, lines in model.takebacks(playtest) {
+    expect ask(state, "TAKEBACKS losowa {choice}") == lines
+  }
 
-  expect ask(state, "REGRETS")
+  expect ask(state, "REGRETS losowa")
     == model.regrets(playtest).sorted_by(line => -count_in(line, "changed"))
 }
 
 // Every report arrives, up to the latest that did in the playtest.
 fn without_losses(playtest: Playtest) -> State {
-  var state = State.new()
-  collect(edit state, "losowa", playtest.exits, playtest.playthroughs.flat_map(each => {
-    each.sent[..each.arrived[each.arrived.size - 1].number].map(report => {
-      is_repeat_due = 0 < report.branch < report.number
-      above = if is_repeat_due { "{each.sent[report.branch - 1].line};" } else { "" }
-      Delivery { tester: each.tester, playthrough: each.name, lines: above + report.line }
-    })
-  }))
-
-  state
+  state_after(
+    sample_of(playtest.exits),
+    playtest.playthroughs.map(each => {
+      sent = each.sent[..each.arrived[each.arrived.size - 1].number]
+      (each.id(), sent.map(report => each.datagram_with(report)))
+    }),
+  )
 }
 
 test "lost reports never turn a verdict into another, except for unclear" (
   seed: u64,
   style: Style,
 ) {
-  (playtest, state) = played(seed, style)
+  (playtest, state) = random_playtest(seed, style)
   whole = without_losses(playtest)
-  for row in ask(state, "CHOICES") {
+  for row in ask(state, "CHOICES losowa") {
     choice = row.words().list()[..2].join(" ")
-    truth = takebacks(whole, choice)
+    truth = ask(whole, "TAKEBACKS losowa {choice}")
     expect not truth.any(line => line.ends_with(" unclear"))
-    expect takebacks(state, choice).all(line => line.ends_with(" unclear") or truth.has(line))
+    expect ask(state, "TAKEBACKS losowa {choice}")
+      .all(line => line.ends_with(" unclear") or truth.has(line))
   }
 }
 
 // This build sends each report alone, and has a scene that the story lacks. Nothing is lost.
 fn tree_from_careless_build(exits: Exits, playthrough: Playthrough, edit rng: Rng) -> List<Text> {
-  var state = State.new()
-  _ = state.add_story("losowa", story_of(builds.story_text(exits)))
-
   var lines = playthrough.sent.map(report => report.line.replace(" s7", " obóz"))
   rng.shuffle(edit lines)
-  for line in lines {
-    _ = state.add_reports(datagram_of(line, "losowa {playthrough.tester} {playthrough.name}"))
-  }
-
-  ask_about(state, "TREE", playthrough)
+  state = state_after_faulty(sample_of(exits), [(playthrough.id(), lines)])
+  ask(state, "TREE losowa {playthrough.id()}")
 }
 
 test "if every reload arrives, a careless build's reports are marked truly, in any order" (
@@ -302,13 +274,13 @@ test "if every reload arrives, a careless build's reports are marked truly, in a
 
 // The builds write that word for the scene `s7` and for each choice `c2`.
 fn state_with_spelling(playtest: Playtest, word: [u8]) -> State {
-  var state = State.new()
-  _ = state.add_story("losowa", story_of(builds.story_text(playtest.exits)))
-  for delivery in playtest.deliveries {
-    text =
-      "key losowa {delivery.tester} {delivery.playthrough}\n{delivery.lines.replace(";", "\n")}"
-    bytes = text.bytes.replace("c2", "s7").replace("s7", word)
-    _ = state.add_reports(reports.parse(bytes, sha256.sha256("key")))
+  var state = state_with(sample_of(playtest.exits))
+  for (id, datagrams) in playtest.deliveries {
+    for lines in datagrams {
+      text = "key losowa {id}\n{lines.replace(";", "\n")}"
+      bytes = text.bytes.replace("c2", "s7").replace("s7", word)
+      _ = state.add_reports(reports.parse(bytes, sha256.sha256("key")))
+    }
   }
 
   state
@@ -325,21 +297,18 @@ test "a word that's no name costs a build no more than a name that the story lac
   (named, misspelled) = (state_with_spelling(playtest, "obóz"), state_with_spelling(playtest, word))
 
   for command in ["CHOICES", "REGRETS", "SCENES"] {
-    expect ask(misspelled, command) == ask(named, command)
+    expect ask(misspelled, "{command} losowa") == ask(named, "{command} losowa")
   }
 
-  for line in ask(named, "PLAYTHROUGHS") {
-    query = queries.parse("TREE", ["losowa"] + line.words().list()[..2])
-    expect queries.answer(misspelled, query)
-      == queries.answer(named, query).map(step => step.replace("obóz", "(unnamed)"))
+  for line in ask(named, "PLAYTHROUGHS losowa") {
+    request = "TREE losowa {line.words().list()[..2].join(" ")}"
+    expect ask(misspelled, request)
+      == ask(named, request).map(step => step.replace("obóz", "(unnamed)"))
   }
 }
 
 // This build reports anything, and its reloads name any earlier numbers. A third of it is lost.
 fn state_from_lying_build(edit rng: Rng) -> State {
-  var state = State.new()
-  _ = state.add_story("losowa", story_of("scene a\nchoice x b\nscene b\nnext a"))
-
   var lines = List<Text>()
   for number in 1..=12 {
     if number < 12 and rng.below(3) == 0 { continue }
@@ -352,20 +321,14 @@ fn state_from_lying_build(edit rng: Rng) -> State {
     }
   }
 
-  for datagram in lines.chunks(1 + rng.below(12)) {
-    _ = state.add_reports(datagram_of(datagram.join(";"), "losowa ania 1"))
-  }
-
-  state
-}
-
-fn ask_about_ania(state: State, command: Str) -> List<Text> {
-  queries.answer(state, queries.parse(command, ["losowa", "ania", "1"]))
+  sample = Sample { name: "losowa", text: "scene a\nchoice x b\nscene b\nnext a" }
+  datagrams = lines.chunks(1 + rng.below(12)).map(chunk => chunk.join(";"))
+  state_after_faulty(sample, [("ania 1", datagrams)])
 }
 
 test "whatever a build sends, TREE accounts for each number once" (seed: u64) {
   var rng = random.new(seed), next = 1
-  for line in ask_about_ania(state_from_lying_build(edit rng), "TREE") {
+  for line in ask(state_from_lying_build(edit rng), "TREE losowa ania 1") {
     match line.words().list() {
       [_, "-", "lost", count] => next += count.to_int() else panic("it's a number")
       [_, "-", ..] => {}
@@ -382,27 +345,27 @@ test "whatever a build sends, TREE accounts for each number once" (seed: u64) {
 test "whatever a build sends, PATH can be read from ROUTE, and isn't empty" (seed: u64) {
   var rng = random.new(seed)
   state = state_from_lying_build(edit rng)
-  expected = model.path(ask_about_ania(state, "ROUTE"))
-  expect ask_about_ania(state, "PATH") == [expected] and not expected.is_empty()
+  expected = model.path(ask(state, "ROUTE losowa ania 1"))
+  expect ask(state, "PATH losowa ania 1") == [expected] and not expected.is_empty()
 }
 
 test "whatever a build sends, each verdict can be read from its TREE" (seed: u64) {
   var rng = random.new(seed), expected = List<Text>()
   state = state_from_lying_build(edit rng)
-  tree = ask_about_ania(state, "TREE")
+  tree = ask(state, "TREE losowa ania 1")
   for at, line in tree {
     ["undone", number, "choice", ..] = line.words().list() else continue
     expected.push("ania 1 {number} {model.verdict(tree, [], at)}")
   }
 
-  expect takebacks(state, "a x") == expected
+  expect ask(state, "TAKEBACKS losowa a x") == expected
 }
 
 // The tests above would pass without trying the hard cases, if the playtests didn't have them.
 test "at least a quarter of the playtests have each kind of step" {
   shown = List.filled_by(40, seed => {
-    (playtest, state) = played(u64(seed))
-    playtest.playthroughs.flat_map(each => ask_about(state, "TREE", each)).join("\n")
+    (playtest, state) = random_playtest(u64(seed))
+    playtest.playthroughs.flat_map(each => ask(state, "TREE losowa {each.id()}")).join("\n")
   })
 
   for word in ["undone", "inferred", "recovered", "unsure", "unknown"] {
@@ -412,7 +375,7 @@ test "at least a quarter of the playtests have each kind of step" {
 
 test "at least a quarter of the rich playtests have each verdict" {
   shown = List.filled_by(40, seed => {
-    (playtest, _) = played(u64(seed), :rich)
+    (playtest, _) = random_playtest(u64(seed), :rich)
     model.takebacks(playtest).values().map(lines => lines.join("\n")).join("\n")
   })
 

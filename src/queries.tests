@@ -1,36 +1,19 @@
-import ./samples { Sample, datagram_of }
+import ./samples { Sample }
+import ./states { ask, state_after, state_after_faulty, state_with }
 import ./stories/example
 import ./stories/forest
 
-// Each datagram is given as a tester, a playthrough's name and its reports.
-fn state_after(datagrams: [(Str, Str, Str)], sample: Sample = forest.sample) -> State {
-  var state = State.new()
-  _ = state.add_story(sample.name, sample.story())
-  for (tester, name, lines) in datagrams {
-    expect state.add_reports(datagram_of(lines, "{sample.name} {tester} {name}"))
-      .all(each => each is :saved)
-  }
-
-  state
-}
-
-fn ask(state: State, request: Str) -> List<Text> {
-  words = request.words().list()
-  answer(state, parse(words[0], words[1..]))
-}
-
 fn tree_after(lines: Str) -> List<Text> {
-  ask(state_after([("ania", "1", lines)]), "TREE puszcza ania 1")
+  ask(state_after(forest.sample, [("ania 1", [lines])]), "TREE puszcza ania 1")
 }
 
 test "a tree shows every branch, and a route only what was kept" {
-  state = state_after([
+  state = state_after(forest.sample, [
     (
-      "ania",
-      "1",
-      "1 scene karczma las rzeka; 2 choice karczma las; 5 save most; 6 choice most walcz",
+      "ania 1",
+      ["1 scene karczma las rzeka; 2 choice karczma las; 5 save most; 6 choice most walcz"],
     ),
-    ("ania", "1", "8 scene karczma; 9 reload most 5 0; 12 scene wieża"),
+    ("ania 1", ["8 scene karczma; 9 reload most 5 0; 12 scene wieża"]),
   ])
   expect ask(state, "TREE puszcza ania 1") == [
     "kept 1 scene karczma",
@@ -116,7 +99,9 @@ test "a branch whose reload was lost isn't joined to the one before it" {
 }
 
 test "a route leaves out a choice that's unsure" {
-  state = state_after([("ania", "1", "2 choice karczma las; 20 reload brama 15 4; 21 scene wieża")])
+  state = state_after(forest.sample, [
+    ("ania 1", ["2 choice karczma las; 20 reload brama 15 4; 21 scene wieża"]),
+  ])
   expect ask(state, "ROUTE puszcza ania 1")
     == ["- unknown", "- inferred most", "- inferred brama", "21 scene wieża"]
 }
@@ -137,7 +122,7 @@ test "a lost reload doesn't make up the scenes that a debug jump skipped" {
 }
 
 test "a question about something that doesn't exist is refused" {
-  state = state_after([("ania", "1", "1 scene karczma")])
+  state = state_after(forest.sample, [("ania 1", ["1 scene karczma"])])
   expect ask(state, "TREE młyn ania 1") fails :unknown_story
   expect ask(state, "ROUTE puszcza ania 2") fails :unknown_playthrough
   expect ask(state, "ROUTE puszcza ania") fails :bad_arguments
@@ -149,16 +134,11 @@ test "a question about something that doesn't exist is refused" {
 // ## Lost reloads
 
 // README.md's example, and then some datagrams from another tester.
-fn example_with(tester: Str, datagrams: [Str]) -> State {
-  played = "1 scene karczma walcz uciekaj; 2 save karczma; 3 choice karczma walcz uciekaj; "
-    + "6 save loch; 7 reload karczma 2 0; 8 choice karczma uciekaj walcz; 9 scene las"
-  var sent: List<(Str, Str, Str)> = [("łucja", "1", played)]
-  for lines in datagrams { sent.push((tester, "1", lines)) }
-
-  state_after(sent, example.sample)
+fn example_with(tester: Str, datagrams: List<Text>) -> State {
+  state_after(example.sample, [("łucja 1", example.lucja), ("{tester} 1", datagrams)])
 }
 
-const ania_datagrams: [Str] = [
+const ania_datagrams: List<Text> = [
   "1 scene karczma walcz uciekaj; 2 choice karczma walcz uciekaj; 3 scene most; 4 save most",
   "5 scene loch",
   "9 reload most 7 6; 10 scene loch",
@@ -172,11 +152,11 @@ test "a choice that was made before any save is kept, even if a reload is lost l
     == "karczma walcz offered=2 taken=2 kept=1 undone=1 unsure=0 popularity=50%"
 }
 
-fn example_tree(tester: Str, datagrams: [Str]) -> Text {
+fn example_tree(tester: Str, datagrams: List<Text>) -> Text {
   ask(example_with(tester, datagrams), "TREE zamek {tester} 1").join("\n")
 }
 
-const celina_datagrams: [Str] = [
+const celina_datagrams: List<Text> = [
   "1 scene karczma walcz uciekaj; 2 save karczma; 3 choice karczma walcz uciekaj",
   "7 reload karczma 2 0; 8 choice karczma uciekaj walcz",
 ]
@@ -284,8 +264,8 @@ test "the reports that were lost before a reload don't explain a save in another
 // ## Paths
 
 fn path_after(lines: Str) -> Text {
-  [line] =
-    ask(state_after([("ania", "1", lines)]), "PATH puszcza ania 1") else panic("it's one line")
+  [line] = ask(state_after(forest.sample, [("ania 1", [lines])]), "PATH puszcza ania 1")
+    else panic("it's one line")
   line
 }
 
@@ -309,11 +289,8 @@ test "a choice, a save or a reload adds no scene to a path, even as its only rep
 }
 
 test "a path has a scene twice in a row if it was entered twice" {
-  state = state_after([("ania", "1", "1 scene a; 2 scene a")], Sample {
-    name: "koło",
-    text: "scene a\nnext a",
-  })
-
+  circle = Sample { name: "koło", text: "scene a\nnext a" }
+  state = state_after(circle, [("ania 1", ["1 scene a; 2 scene a"])])
   expect ask(state, "PATH koło ania 1") == ["a > a"]
 }
 
@@ -327,11 +304,11 @@ test "a path has no scene and no break from a branch that's undone or unsure" {
 // ## Choices
 
 test "popularity is out of the testers who were offered the choice" {
-  state = state_after([
-    ("ania", "1", "4 scene most zapłać walcz przekup; 5 choice most przekup"),
-    ("bartek", "1", "5 choice most zapłać walcz"),
-    ("celina", "1", "4 scene most zapłać walcz; 5 choice most zapłać"),
-    ("darek", "1", "1 scene karczma las; 9 scene wieża"),  // The bridge is only inferred.
+  state = state_after(forest.sample, [
+    ("ania 1", ["4 scene most zapłać walcz przekup; 5 choice most przekup"]),
+    ("bartek 1", ["5 choice most zapłać walcz"]),
+    ("celina 1", ["4 scene most zapłać walcz; 5 choice most zapłać"]),
+    ("darek 1", ["1 scene karczma las; 9 scene wieża"]),  // The bridge is only inferred.
   ])
   expect ask(state, "CHOICES puszcza") == [
     "karczma las offered=1 taken=0 kept=0 undone=0 unsure=0 popularity=0%",
@@ -343,28 +320,23 @@ test "popularity is out of the testers who were offered the choice" {
 }
 
 test "a tester counts once, however often they play or reload" {
-  state = state_after([
+  state = state_after(forest.sample, [
     (
-      "ania",
-      "1",
-      "1 save karczma; 2 choice karczma las; 3 reload karczma 1 0; 4 choice karczma las",
+      "ania 1",
+      ["1 save karczma; 2 choice karczma las; 3 reload karczma 1 0; 4 choice karczma las"],
     ),
-    ("ania", "2", "1000000 choice karczma las"),
-    ("ania2", "1", "1 scene karczma las"),
+    ("ania 2", ["1000000 choice karczma las"]),
+    ("ania2 1", ["1 scene karczma las"]),
   ])
   expect ask(state, "CHOICES puszcza")[0]
     == "karczma las offered=2 taken=1 kept=1 undone=1 unsure=0 popularity=50%"
 }
 
 test "UNDONE ranks the choices that were taken back, and leaves out the unsure" {
-  state = state_after([
-    (
-      "ania",
-      "1",
-      "2 save karczma; 3 choice karczma las; 6 choice most walcz; 7 reload karczma 2 0",
-    ),
-    ("bartek", "1", "6 choice most walcz; 8 reload most 5 0; 9 choice most zapłać"),
-    ("celina", "1", "2 choice karczma rzeka; 6 choice most walcz; 30 reload wieża 20 9"),
+  state = state_after(forest.sample, [
+    ("ania 1", ["2 save karczma; 3 choice karczma las; 6 choice most walcz; 7 reload karczma 2 0"]),
+    ("bartek 1", ["6 choice most walcz; 8 reload most 5 0; 9 choice most zapłać"]),
+    ("celina 1", ["2 choice karczma rzeka; 6 choice most walcz; 30 reload wieża 20 9"]),
   ])
   expect ask(state, "UNDONE puszcza") == [
     "most walcz offered=3 taken=3 kept=0 undone=2 unsure=1 popularity=0%",
@@ -375,14 +347,14 @@ test "UNDONE ranks the choices that were taken back, and leaves out the unsure" 
 // ## Builds that are careless, or ahead of the story
 
 // The tester saves in `a` and takes `x`. Returns the choices' counts after some more datagrams.
-fn choices_after(datagrams: [Str]) -> List<Text> {
-  var state = State.new()
-  _ = state.add_story("puszcza", samples.story_of("scene a\nchoice x a\nchoice y a"))
-  _ = state.add_reports(datagram_of("1 scene a x y; 2 save a; 3 choice a x y"))
-  for lines in datagrams { _ = state.add_reports(datagram_of(lines)) }
-
-  choice_rows(state, "puszcza")
-    .map(row => "{row.choice} kept={row.counts.kept} undone={row.counts.undone}")
+fn choices_after(datagrams: List<Text>) -> List<Text> {
+  crossroads = Sample { name: "rozstaje", text: "scene a\nchoice x a\nchoice y a" }
+  begins: List<Text> = ["1 scene a x y; 2 save a; 3 choice a x y"]
+  ask(state_after_faulty(crossroads, [("ania 1", begins + datagrams)]), "CHOICES rozstaje")
+    .map(line => {
+      [_, choice, _, _, kept, undone, ..] = line.words().list() else panic("it has every count")
+      "{choice} {kept} {undone}"
+    })
 }
 
 test "if a build repeats its reload, the reload's own datagram may be early, late or lost" {
@@ -406,11 +378,8 @@ test "a reload undoes a choice even if the story lacks the scene that it returns
 }
 
 // The tree of a build that has scenes which the story lacks.
-fn tree_with_refusals(datagrams: [Str]) -> Text {
-  var state = state_after([])
-  for lines in datagrams { _ = state.add_reports(datagram_of(lines)) }
-
-  ask(state, "TREE puszcza ania 1").join("; ")
+fn tree_with_refusals(datagrams: List<Text>) -> Text {
+  ask(state_after_faulty(forest.sample, [("ania 1", datagrams)]), "TREE puszcza ania 1").join("; ")
 }
 
 test "leaving the story makes a jump of its own gap, even the first or one within a scene" {
@@ -442,10 +411,10 @@ test "after a lost reload, nothing is inferred if the tester left the story in a
 // ## Scenes
 
 test "a scene is reached by a report or by inference, even on an undone branch" {
-  state = state_after([
-    ("ania", "1", "1 scene karczma; 6 choice most walcz; 7 scene loch; 8 reload most 5 0"),
-    ("ania", "2", "7 scene wieża"),
-    ("bartek", "1", "2 choice karczma las; 6 scene brama"),
+  state = state_after(forest.sample, [
+    ("ania 1", ["1 scene karczma; 6 choice most walcz; 7 scene loch; 8 reload most 5 0"]),
+    ("ania 2", ["7 scene wieża"]),
+    ("bartek 1", ["2 choice karczma las; 6 scene brama"]),
   ])
   expect ask(state, "SCENES puszcza") == [
     "karczma reported=2 inferred=0",
@@ -458,21 +427,21 @@ test "a scene is reached by a report or by inference, even on an undone branch" 
     "skarbiec reported=0 inferred=0",
   ]
   expect ask(state, "UNREACHED puszcza") == ["rzeka", "skarbiec"]
-  expect ask(state_after([]), "UNREACHED puszcza").size == 8
+  expect ask(state_with(forest.sample), "UNREACHED puszcza").size == 8
 }
 
 test "the only way to a save is reached, even if a reload was lost on the way" {
-  state = state_after([("ania", "1", "1 scene karczma; 20 reload wieża 15 4")])
+  state = state_after(forest.sample, [("ania 1", ["1 scene karczma; 20 reload wieża 15 4"])])
   expect ask(state, "UNREACHED puszcza") == ["las", "rzeka", "loch", "skarbiec"]
 }
 
 // ## What has been collected
 
 test "stories and playthroughs are listed by name" {
-  var state = state_after([
-    ("łucja", "1", "1 scene karczma"),
-    ("ania", "b", "1 scene karczma; 9 reload most 5 0"),
-    ("ania", "a", "3 scene las"),
+  var state = state_after(forest.sample, [
+    ("łucja 1", ["1 scene karczma"]),
+    ("ania b", ["1 scene karczma; 9 reload most 5 0"]),
+    ("ania a", ["3 scene las"]),
   ])
   _ = state.add_story("puszcza-2", forest.sample.story())
   expect ask(state, "STORIES") == ["puszcza scenes=8 reports=4", "puszcza-2 scenes=8 reports=0"]

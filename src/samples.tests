@@ -15,3 +15,10 @@ pub fn Sample.story(self) -> Story { story_of(@text) }
 pub fn datagram_of(lines: Str, header: Str = "puszcza ania 1") -> Datagram {
   reports.parse("key {header}\n{lines.replace(";", "\n")}", sha256.sha256("key"))
 }
+
+// A playthrough, as "TESTER PLAYTHROUGH", and the reports in each of its datagrams.
+pub type Play = (Text, List<Text>)
+
+pub fn Sample.datagrams_of(self, plays: [Play]) -> List<Datagram> {
+  plays.flat_map(((id, datagrams)) => datagrams.map(lines => datagram_of(lines, "{@name} {id}")))
+}

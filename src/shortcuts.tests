@@ -1,11 +1,11 @@
 // Simulated testers play a build that's ahead of the story, which lacks the scene `s7`, every link
 // to it, and each choice `c2`.
 import random { Rng }
-import ./builds { Exits, Playtest, Playthrough, Sent, Style }
+import ./builds { Exits, Playthrough, Sent, Style }
 import ./model
-import ./queries
-import ./samples { datagram_of, story_of }
+import ./samples { Sample }
 import ./state { State }
+import ./states { ask, state_after_faulty }
 
 fn is_lacking(exits: Exits, scene: Int, choice: Int) -> Bool {
   choice == 2 or exits[scene][choice].target == 7
@@ -19,30 +19,23 @@ fn leaves_story(exits: Exits, report: Sent) -> Bool {
   }
 }
 
-// The reports arrive in any order, each in a datagram with the reload that it follows.
-fn collect(exits: Exits, playthrough: Playthrough, arrived: [Sent], edit rng: Rng) -> State {
-  (text, _) = builds.story_text(exits).cut_text("scene s7")
+fn without_shortcuts(sample: Sample) -> Sample {
+  (text, _) = sample.text.cut_text("scene s7")
   lines = text.lines().filter(line => not line.ends_with(" s7") and not line.contains(" c2 "))
-  var state = State.new(), shuffled = arrived.list()
-  _ = state.add_story("losowa", story_of(lines.join("\n")))
+  Sample { ..sample, text: lines.join("\n") }
+}
 
-  rng.shuffle(edit shuffled)
-  for report in shuffled {
-    is_repeat_due = 0 < report.branch < report.number
-    above = if is_repeat_due { "{playthrough.sent[report.branch - 1].line};" } else { "" }
-    _ = state.add_reports(datagram_of(above + report.line, "losowa ania 1"))
-  }
-
-  state
+// The reports arrive in any order, each in a datagram with the reload that it follows.
+fn shuffled_state(exits: Exits, playthrough: Playthrough, arrived: [Sent], edit rng: Rng) -> State {
+  var datagrams = arrived.map(report => playthrough.datagram_with(report))
+  rng.shuffle(edit datagrams)
+  state_after_faulty(without_shortcuts(builds.sample_of(exits)), [("ania 1", datagrams)])
 }
 
 // This is empty if all that arrived was refused.
-fn ask(state: State, request: Str) -> List<Text> {
-  words = request.words().list()
-  queries.answer(state, queries.parse(words[0], words[1..])) catch :unknown_playthrough { [] }
+fn tree_in(state: State) -> List<Text> {
+  ask(state, "TREE losowa ania 1") catch :unknown_playthrough { [] }
 }
-
-fn tree_in(state: State) -> List<Text> { ask(state, "TREE losowa ania 1") }
 
 test "if each report that leaves the story arrives, every inferred scene was really entered" (
   seed: u64,
@@ -53,7 +46,7 @@ test "if each report that leaves the story arrives, every inferred scene was rea
     arrived =
       playthrough.arrived + playthrough.sent.filter(each => leaves_story(playtest.exits, each))
     var inferred = List<Text>()
-    for line in tree_in(collect(playtest.exits, playthrough, arrived, edit rng)) {
+    for line in tree_in(shuffled_state(playtest.exits, playthrough, arrived, edit rng)) {
       words = line.words().list()
       if words[2] == "inferred" { inferred.push(words[3]) }
 
@@ -109,8 +102,8 @@ test "a report that leaves the story is as if lost, except that its gap is a jum
   for playthrough in playtest.playthroughs {
     left = playthrough.arrived.filter(each => leaves_story(playtest.exits, each))
     others = playthrough.arrived.filter(each => not left.has(each))
-    state = collect(playtest.exits, playthrough, playthrough.arrived, edit rng)
-    unaware = collect(playtest.exits, playthrough, others, edit rng)
+    state = shuffled_state(playtest.exits, playthrough, playthrough.arrived, edit rng)
+    unaware = shuffled_state(playtest.exits, playthrough, others, edit rng)
 
     expect comparable(tree_in(state))
       == comparable(with_departures(tree_in(unaware), left.map(each => each.number)))
@@ -124,7 +117,7 @@ test "each verdict can be read from the TREE of a tester who left the story" (se
   var rng = random.new(seed)
   playtest = builds.play(edit rng, :rich)
   for playthrough in playtest.playthroughs {
-    state = collect(playtest.exits, playthrough, playthrough.arrived, edit rng)
+    state = shuffled_state(playtest.exits, playthrough, playthrough.arrived, edit rng)
     tree = tree_in(state)
     for at, line in tree {
       ["undone", number, "choice", scene, choice] = line.words().list() else continue

@@ -1,25 +1,20 @@
 import random { Rng }
 import ./samples { datagram_of }
+import ./states { state_with }
 import ./stories/forest
 
 const ania: PlaythroughId = PlaythroughId { story: "puszcza", tester: "ania", name: "1" }
 
-fn state_with_forest() -> State {
-  var state = State {}
-  _ = state.add_story("puszcza", forest.sample.story())
-  state
-}
-
 // Returns the outcomes of the last datagram.
 fn outcomes_after(datagrams: [Str]) -> List<Outcome> {
-  var state = state_with_forest(), outcomes = List<Outcome>()
+  var state = state_with(forest.sample), outcomes = List<Outcome>()
   for lines in datagrams { outcomes = state.add_reports(datagram_of(lines)) }
 
   outcomes
 }
 
 test "reports are kept in order, once each, and apart from other playthroughs" {
-  var state = state_with_forest()
+  var state = state_with(forest.sample)
   expect state.add_reports(datagram_of("10 scene most")) == [:saved]
   expect state.add_reports(datagram_of("9 scene las; 10 scene most")) == [:saved, :repeated]
   expect state.add_reports(datagram_of("9 reload las 2 0", each("puszcza ania 10", "puszcza an 1")))
@@ -54,12 +49,12 @@ test "a report has to name things that are in the story" {
     "1 scene młyn; 2 scene most las; 3 choice most las; 4 choice most walcz las; 5 save most",
   ]) == [:unknown_scene, :unknown_choice, :unknown_choice, :unknown_choice, :saved]
 
-  var state = state_with_forest()
+  var state = state_with(forest.sample)
   expect state.add_reports(datagram_of("1 scene las", "młyn ania 1")) == [:unknown_story]
 }
 
 test "a report that leaves the story is remembered once, and doesn't take its number" {
-  var state = state_with_forest()
+  var state = state_with(forest.sample)
   for _ in 0..2 {
     expect state.add_reports(datagram_of("1 save młyn; 2 scene most las; 3 choice most las walcz"))
       == [:unknown_scene, :unknown_choice, :unknown_choice]
@@ -71,7 +66,7 @@ test "a report that leaves the story is remembered once, and doesn't take its nu
 }
 
 test "a report that leaves the story is remembered even if it follows a refused reload" {
-  var state = state_with_forest()
+  var state = state_with(forest.sample)
   _ = state.add_reports(datagram_of("5 reload młyn 2 0"))
   expect state.add_reports(datagram_of("5 reload młyn 3 0; 6 scene młyn; 7 scene las"))
     == [:conflict, :skipped, :skipped]
@@ -126,7 +121,7 @@ fn name_their_reloads(saved: [(Number, Report)]) -> Bool {
 test "a new report is always saved, and the first to name a wrong reload is pointed out" (
   seed: u64,
 ) {
-  var rng = random.new(seed), state = state_with_forest(), saved = List<(Number, Report)>()
+  var rng = random.new(seed), state = state_with(forest.sample), saved = List<(Number, Report)>()
   for _ in 0..12 {
     datagram = careless_datagram(edit rng)
     for at, outcome in state.add_reports(datagram) {
@@ -162,7 +157,7 @@ test "a server holds a thousand stories, and a retry still succeeds when it's fu
 }
 
 test "the store's rules refuse to change or remove a story, a report or a departure" {
-  var before = state_with_forest()
+  var before = state_with(forest.sample)
   _ = before.add_reports(datagram_of("1 scene las; 2 scene młyn"))
 
   var after = copy before, tx = saved_state.fake_tx("", Moment.epoch())

@@ -1,7 +1,7 @@
 // Compares the steps between two reports with all that a tester could have done in between.
 import random
 import ./builds { Exits }
-import ./samples { datagram_of, story_of }
+import ./samples { datagram_of }
 import ./stories/forest
 
 // A report, as the scene that it's in and the choice that it makes, if any.
@@ -45,7 +45,7 @@ fn every_move(exits: Exits) -> List<Move> {
 test "a step is a jump just when no play fits in the reports that were lost" (seed: u64) {
   var rng = random.new(seed)
   exits = builds.random_story(edit rng)
-  story = story_of(builds.story_text(exits))
+  story = builds.sample_of(exits).story()
   links = story.links()
   moves = every_move(exits)
   first = moves[rng.below(moves.size)]
@@ -87,7 +87,7 @@ test "a gap may hide a choice, unless it's full of inferred scenes or comes befo
 test "a gap may hide a choice whenever some play with one fits in it" (seed: u64) {
   var rng = random.new(seed)
   exits = builds.random_story(edit rng)
-  story = story_of(builds.story_text(exits))
+  story = builds.sample_of(exits).story()
   links = story.links()
   moves = every_move(exits)
   first = moves[rng.below(moves.size)]

@@ -1,31 +1,13 @@
-import ./stories/manor { first_try, knock_again }
-import ./queries
-import ./samples { datagram_of }
+import ./samples { Play }
 import ./state { State }
-
-// Each playthrough is given as "TESTER PLAYTHROUGH" and its datagrams.
-fn played(playthroughs: [(Text, List<Text>)]) -> State {
-  var state = State.new()
-  _ = state.add_story("dwór", manor.sample.story())
-  for (id, datagrams) in playthroughs {
-    for lines in datagrams {
-      expect state.add_reports(datagram_of(lines, "dwór {id}"))
-        .all(outcome => outcome is :saved | :repeated)
-    }
-  }
-
-  state
-}
-
-fn takebacks(state: State, choice: Str) -> List<Text> {
-  queries.answer(state, queries.parse("TAKEBACKS", "dwór {choice}".words().list()))
-}
+import ./states { ask, state_after, state_with }
+import ./stories/manor { first_try, knock_again }
 
 // The lines for the three choices of the first try.
 fn verdicts_after(tester: Str, datagrams: List<Text>) -> Text {
-  state = played([("{tester} 1", datagrams)])
+  state = state_after(manor.sample, [("{tester} 1", datagrams)])
   ["brama pukaj", "sala kłam", "wieża skacz"]
-    .flat_map(choice => takebacks(state, choice))
+    .flat_map(choice => ask(state, "TAKEBACKS dwór {choice}"))
     .join("; ")
 }
 
@@ -52,13 +34,14 @@ test "a gap on the final route leaves verdicts unclear, until it's filled" {
 }
 
 test "a tester who goes back to a branch that they had left changes the later choice" {
-  state = played([("janek 1", manor.janek)])
-  expect takebacks(state, "brama wejdź") == ["janek 1 7 changed 3 pukaj"]
-  expect takebacks(state, "brama pukaj").is_empty()
+  state = state_after(manor.sample, [("janek 1", manor.janek)])
+  expect ask(state, "TAKEBACKS dwór brama wejdź") == ["janek 1 7 changed 3 pukaj"]
+  expect ask(state, "TAKEBACKS dwór brama pukaj").is_empty()
 }
 
 test "each undone report has a line, in order of playthroughs and then of numbers" {
-  expect takebacks(played([("kasia 2", manor.kasia_2), ("kasia 1", manor.kasia_1)]), "sala kłam")
+  state = state_after(manor.sample, [("kasia 2", manor.kasia_2), ("kasia 1", manor.kasia_1)])
+  expect ask(state, "TAKEBACKS dwór sala kłam")
     == ["kasia 1 6 changed 11 wyznaj", "kasia 1 9 changed 11 wyznaj", "kasia 2 6 changed 8 milcz"]
 }
 
@@ -99,31 +82,34 @@ test "a lost reload on the final route leaves unclear what forks before it" {
 }
 
 test "TAKEBACKS refuses what the story lacks" {
-  state = played([])
-  expect takebacks(state, each("las pukaj", "sala pukaj", "sień sala")) fails :unknown_choice
-  expect takebacks(state, each("", "sala", "sala kłam ewa")) fails :bad_arguments
-  expect takebacks(state, each("? kłam", "sala ?")) fails :bad_name
-  expect takebacks(State.new(), "las pukaj") fails :unknown_story
+  state = state_with(manor.sample)
+  expect ask(
+    state,
+    "TAKEBACKS dwór {each("las pukaj", "sala pukaj", "sień sala")}",
+  ) fails :unknown_choice
+  expect ask(state, "TAKEBACKS dwór {each("", "sala", "sala kłam ewa")}") fails :bad_arguments
+  expect ask(state, "TAKEBACKS dwór {each("? kłam", "sala ?")}") fails :bad_name
+  expect ask(State.new(), "TAKEBACKS dwór las pukaj") fails :unknown_story
 }
 
 // ## REGRETS
 
-fn regrets_in(state: State) -> List<Text> {
-  queries.answer(state, queries.parse("REGRETS", ["dwór"]))
+fn regrets_after(plays: [Play]) -> List<Text> {
+  ask(state_after(manor.sample, plays), "REGRETS dwór")
 }
 
 test "REGRETS leaves out a choice that was undone but not changed" {
-  expect regrets_in(played([("ewa 1", [first_try, knock_again])])).is_empty()
+  expect regrets_after([("ewa 1", [first_try, knock_again])]).is_empty()
 }
 
 test "REGRETS counts each verdict, and lists ties among the replacements in story order" {
-  expect regrets_in(played([
+  expect regrets_after([
     ("ewa 1", manor.ewa),
     ("filip 1", manor.filip),
     ("gosia 1", manor.gosia),
     ("hela 1", manor.hela),
     ("iwo 1", manor.iwo),
-  ]))
+  ])
     == [
       "sala kłam taken=5 changed=2 repeated=0 swept=2 open=0 unclear=1 regret=40% "
         + "instead=wyznaj:1,milcz:1",
@@ -132,7 +118,7 @@ test "REGRETS counts each verdict, and lists ties among the replacements in stor
 
 test "a tester may be in several counts, but is in each of them once" {
   undone = "1 save sala; 2 choice sala kłam; 3 reload sala 1 0"
-  expect regrets_in(played([
+  expect regrets_after([
     ("kasia 1", manor.kasia_1),
     ("kasia 2", manor.kasia_2),
     ("kasia 3", manor.kasia_2),
@@ -140,7 +126,7 @@ test "a tester may be in several counts, but is in each of them once" {
     ("kasia 5", ["{undone}; 4 choice sala kłam"]),
     ("kasia 6", ["{undone}; 4 choice sala milcz"]),
     ("kasia 7", ["{undone}; 5 choice sala milcz kłam"]),
-  ]))
+  ])
     == [
       "sala kłam taken=1 changed=1 repeated=1 swept=1 open=1 unclear=1 regret=100% "
         + "instead=wyznaj:1,milcz:1",
@@ -150,7 +136,7 @@ test "a tester may be in several counts, but is in each of them once" {
 test "regret counts the unsure as having taken the choice, and rounds a half up" {
   lost_reload: List<Text> = ["1 save sala; 2 choice sala kłam; 9 reload sala 8 7"]
   unsure = List.filled_by(7, i => ("t{i} 1", lost_reload))
-  expect regrets_in(played(unsure + [("kasia 2", manor.kasia_2)])) == [
+  expect regrets_after(unsure + [("kasia 2", manor.kasia_2)]) == [
     "sala kłam taken=8 changed=1 repeated=0 swept=0 open=0 unclear=0 regret=13% instead=milcz:1",
   ]
 }
