@@ -1,5 +1,7 @@
 // The story in README.md's example, and what its testers send.
 import ../samples { Sample }
+import ../state { State }
+import ../states { state_after }
 
 pub const sample: Sample = Sample { name: "zamek", text }
 
@@ -18,3 +20,19 @@ pub const lucja: List<Text> = [
   "1 scene karczma walcz uciekaj; 2 save karczma; 3 choice karczma walcz uciekaj; 6 save loch; "
     + "7 reload karczma 2 0; 8 choice karczma uciekaj walcz; 9 scene las",
 ]
+
+pub const ania: List<Text> = [
+  "1 scene karczma walcz uciekaj; 2 choice karczma walcz uciekaj; 3 scene most; 4 save most",
+  "5 scene loch",
+  "9 reload most 7 6; 10 scene loch",
+]
+
+pub const celina: List<Text> = [
+  "1 scene karczma walcz uciekaj; 2 save karczma; 3 choice karczma walcz uciekaj",
+  "7 reload karczma 2 0; 8 choice karczma uciekaj walcz",
+]
+
+// README.md's playthrough, and then some datagrams from another tester.
+pub fn state_with_tester(tester: Str, datagrams: List<Text>) -> State {
+  state_after(sample, [("łucja 1", lucja), ("{tester} 1", datagrams)])
+}

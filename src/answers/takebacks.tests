@@ -1,7 +1,6 @@
-import ./samples { Play }
-import ./state { State }
-import ./states { ask, state_after, state_with }
-import ./stories/manor { first_try, knock_again }
+// TAKEBACKS, and the verdicts that it shows.
+import ../states { ask, state_after }
+import ../stories/manor { first_try, knock_again }
 
 // The lines for the three choices of the first try.
 fn verdicts_after(tester: Str, datagrams: List<Text>) -> Text {
@@ -79,64 +78,4 @@ test "a lost reload on the final route leaves unclear what forks before it" {
     lost_reload,
     "{branch}; 14 choice sala kłam; 15 reload ogród 12 9",
   ]) == "ola 1 14 unclear"
-}
-
-test "TAKEBACKS refuses what the story lacks" {
-  state = state_with(manor.sample)
-  expect ask(
-    state,
-    "TAKEBACKS dwór {each("las pukaj", "sala pukaj", "sień sala")}",
-  ) fails :unknown_choice
-  expect ask(state, "TAKEBACKS dwór {each("", "sala", "sala kłam ewa")}") fails :bad_arguments
-  expect ask(state, "TAKEBACKS dwór {each("? kłam", "sala ?")}") fails :bad_name
-  expect ask(State.new(), "TAKEBACKS dwór las pukaj") fails :unknown_story
-}
-
-// ## REGRETS
-
-fn regrets_after(plays: [Play]) -> List<Text> {
-  ask(state_after(manor.sample, plays), "REGRETS dwór")
-}
-
-test "REGRETS leaves out a choice that was undone but not changed" {
-  expect regrets_after([("ewa 1", [first_try, knock_again])]).is_empty()
-}
-
-test "REGRETS counts each verdict, and lists ties among the replacements in story order" {
-  expect regrets_after([
-    ("ewa 1", manor.ewa),
-    ("filip 1", manor.filip),
-    ("gosia 1", manor.gosia),
-    ("hela 1", manor.hela),
-    ("iwo 1", manor.iwo),
-  ])
-    == [
-      "sala kłam taken=5 changed=2 repeated=0 swept=2 open=0 unclear=1 regret=40% "
-        + "instead=wyznaj:1,milcz:1",
-    ]
-}
-
-test "a tester may be in several counts, but is in each of them once" {
-  undone = "1 save sala; 2 choice sala kłam; 3 reload sala 1 0"
-  expect regrets_after([
-    ("kasia 1", manor.kasia_1),
-    ("kasia 2", manor.kasia_2),
-    ("kasia 3", manor.kasia_2),
-    ("kasia 4", [undone]),
-    ("kasia 5", ["{undone}; 4 choice sala kłam"]),
-    ("kasia 6", ["{undone}; 4 choice sala milcz"]),
-    ("kasia 7", ["{undone}; 5 choice sala milcz kłam"]),
-  ])
-    == [
-      "sala kłam taken=1 changed=1 repeated=1 swept=1 open=1 unclear=1 regret=100% "
-        + "instead=wyznaj:1,milcz:1",
-    ]
-}
-
-test "regret counts the unsure as having taken the choice, and rounds a half up" {
-  lost_reload: List<Text> = ["1 save sala; 2 choice sala kłam; 9 reload sala 8 7"]
-  unsure = List.filled_by(7, i => ("t{i} 1", lost_reload))
-  expect regrets_after(unsure + [("kasia 2", manor.kasia_2)]) == [
-    "sala kłam taken=8 changed=1 repeated=0 swept=0 open=0 unclear=0 regret=13% instead=milcz:1",
-  ]
 }
