@@ -1,11 +1,15 @@
-// These tests run the real main on a simulated network, disk and clock.
+// These tests run the real main on a simulated network, disk and clock. They cover connections,
+// collecting and restarts. What each answer says is tested in answers/.
 import net
 import tasks
 import server/scenarios {
   HostProcess, close, power_loss, send_sigterm, set_disk_fault, start, start_command,
   udp_connect_to, wait, write_bytes,
 }
-import ./samples { Sample }
+import ./queries
+import ./samples { Play, Sample }
+import ./state { State }
+import ./states
 import ./stories/example
 import ./stories/forest
 import ./stories/manor
@@ -56,12 +60,17 @@ fn send_datagram(sender: Str, text: Str) {
   expect write_bytes(sender, text, 100ms).bytes().is_empty()
 }
 
-// Sends reports from a tester's playthrough. They're separated by semicolons.
-fn report(tester: Str, lines: Str, story_name: Str = "puszcza", playthrough: Str = "1") {
-  send_datagram(
-    tester,
-    "{build_key} {story_name} {tester} {playthrough}\n{lines.replace(";", "\n")}",
-  )
+// Sends reports from a tester's first playthrough of the forest. They're separated by semicolons.
+fn report(tester: Str, lines: Str) { send_play(forest.sample, ("{tester} 1", [copy lines])) }
+
+fn send_play(sample: Sample, play: Play) {
+  (id, datagrams) = play
+  for lines in datagrams {
+    send_datagram(
+      id.replace(" ", "-"),
+      "{build_key} {sample.name} {id}\n{lines.replace(";", "\n")}",
+    )
+  }
 }
 
 // ## Signing in
@@ -96,6 +105,7 @@ test "a stranger gets the same reply whether or not a story and its reports exis
       "STORIES",
       "SCENES puszcza",
       "TREE puszcza ania 1",
+      "ROUTE puszcza ania 1",
       "PATH puszcza ania 1",
       "REGRETS puszcza",
       "TAKEBACKS puszcza karczma las",
@@ -358,6 +368,33 @@ test "STATUS gives away a build that doesn't repeat its reloads" {
   })
 }
 
+test "STATUS shows the reports that name a scene or a choice which the story lacks" {
+  with_story(stronghold.sample, () => {
+    send_play(stronghold.sample, ("olga 1", stronghold.olga))
+    expect ask("STATUS") == """
+      OK 2
+      reports saved count=6 latest=gród/olga/1/8
+      reports unknown_scene count=2 latest=gród/olga/1/3
+      """
+
+    send_play(stronghold.sample, ("piotr 1", stronghold.piotr))
+    expect ask("STATUS") == """
+      OK 2
+      reports saved count=10 latest=gród/piotr/1/5
+      reports unknown_scene count=3 latest=gród/piotr/1/4
+      """
+
+    send_play(stronghold.sample, ("renata 1", stronghold.renata))
+    send_play(stronghold.sample, ("staś 1", stronghold.stas))
+    expect ask("STATUS") == """
+      OK 3
+      reports saved count=18 latest=gród/staś/1/5
+      reports unknown_choice count=2 latest=gród/staś/1/4
+      reports unknown_scene count=3 latest=gród/piotr/1/4
+      """
+  })
+}
+
 test "a shutdown saves the reports that are waiting for the disk" {
   with_story(forest.sample, () => {
     set_disk_fault(:slow(500ms))
@@ -380,20 +417,6 @@ test "a full disk loses reports openly, and collecting goes on once there's room
     set_disk_fault(:ok)
     report("ania", "1 scene karczma")
     expect ask("STATUS").ends_with("reports saved count=1 latest=puszcza/ania/1/1")
-  })
-}
-
-// ## Reading
-
-test "a late report takes the place of an inferred scene" {
-  with_story(forest.sample, () => {
-    report("ania", "1 scene karczma; 2 choice karczma las; 4 scene most")
-    expect ask("ROUTE puszcza ania 1")
-      == "OK 5\n1 scene karczma\n2 choice karczma las\n- lost 1\n- inferred las\n4 scene most"
-
-    report("ania", "3 scene las")
-    expect ask("ROUTE puszcza ania 2\nROUTE puszcza ania 1")
-      == "ERR unknown_playthrough\nOK 4\n1 scene karczma\n2 choice karczma las\n3 scene las\n4 scene most"
   })
 }
 
@@ -447,239 +470,59 @@ test "testers who report at once, while a writer reads, are all counted" {
   })
 }
 
-// ## Choices that were taken back
+// ## Sending answers
 
-test "REGRETS and TAKEBACKS reply and refuse on one connection" {
-  with_story(example.sample, () => {
-    enter = "1 scene karczma walcz uciekaj"
-    fight = "choice karczma walcz uciekaj"
-    flee = "7 reload karczma 2 0; 8 choice karczma uciekaj walcz"
-    report("łucja", "{enter}; 2 save karczma; 3 {fight}; 6 save loch; {flee}; 9 scene las", "zamek")
-    report("ania", "{enter}; 2 {fight}; 3 scene most; 4 save most; 5 scene loch", "zamek")
-    report("ania", "9 reload most 7 6; 10 scene loch; 12 reload most 4 0", "zamek")
-    report("basia", "{enter}; 3 {fight}; 4 scene most; 8 reload most 7 6", "zamek")
-    report("celina", "{enter}; 2 save karczma; 3 {fight}; {flee}; 12 reload karczma 11 10", "zamek")
-    report("dorota", "{enter}; 2 {fight}; 4 reload karczma 1 0", "zamek")
+// Each command about the story and about that playthrough, with refusals in between.
+fn every_request(sample: Sample, id: Str) -> List<Text> {
+  var requests: List<Text> = ["STORIES"]
+  for command in ["PLAYTHROUGHS", "CHOICES", "UNDONE", "REGRETS", "SCENES", "UNREACHED"] {
+    requests += ["{command} nie", "{command} {sample.name}"]
+  }
 
-    expect ask("""
-      REGRETS zamek
-      TAKEBACKS zamek karczma walcz
-      TAKEBACKS zamek karczma uciekaj
-      TAKEBACKS zamek las walcz
-      TAKEBACKS zamek wieża walcz
-      TAKEBACKS zamek karczma
-      REGRETS nie
-      """)
-      == """
-        OK 1
-        karczma walcz taken=5 changed=1 repeated=0 swept=0 open=0 unclear=0 regret=20% instead=uciekaj:1
-        OK 1
-        łucja 1 3 changed 8 uciekaj
-        OK 0
-        ERR unknown_choice
-        ERR unknown_choice
-        ERR bad_arguments
-        ERR unknown_story
-        """
-  })
+  for command in ["TREE", "ROUTE", "PATH"] {
+    requests += ["{command} nie {id}", "{command} {sample.name}", "{command} {sample.name} nikt 1"]
+    requests.push("{command} {sample.name} {id}")
+  }
+
+  for name, scene in sample.story().scenes {
+    requests += ["TAKEBACKS {sample.name} {name}", "TAKEBACKS {sample.name} {name} nic"]
+    for choice, _ in scene.choices { requests.push("TAKEBACKS {sample.name} {name} {choice}") }
+  }
+
+  requests
 }
 
-test "REGRETS ranks the choices that were changed, and is the same after a restart" {
-  with_story(manor.sample, () => {
-    playthroughs: List<(Text, Text, List<Text>)> = [
-      ("ewa", "1", manor.ewa),
-      ("filip", "1", manor.filip),
-      ("gosia", "1", manor.gosia),
-      ("hela", "1", manor.hela),
-      ("iwo", "1", manor.iwo + [manor.knock_again]),
-      ("janek", "1", manor.janek),
-      ("kasia", "1", manor.kasia_1),
-      ("kasia", "2", manor.kasia_2),
-      ("lena", "1", manor.lena),
-    ]
-    for (tester, name, datagrams) in playthroughs {
-      for lines in datagrams { report(tester, lines, "dwór", name) }
+// Sends them all on one connection.
+fn expect_answers_from(state: State, requests: [Text]) {
+  replies = requests.map(request => {
+    lines = states.ask(state, request) catch queries.Refusal(refusal) {
+      return "ERR {refusal.name}"
     }
 
-    expected = """
-      OK 3
-      sala kłam taken=7 changed=4 repeated=0 swept=2 open=0 unclear=1 regret=57% instead=milcz:3,wyznaj:2
-      brama pukaj taken=7 changed=1 repeated=5 swept=0 open=0 unclear=0 regret=14% instead=wejdź:1
-      brama wejdź taken=3 changed=1 repeated=0 swept=0 open=0 unclear=0 regret=33% instead=pukaj:1
-      """
-    expect ask("REGRETS dwór") == expected
-    power_loss()
-    start([])
-    expect ask("REGRETS dwór") == expected
+    (["OK {lines.size}"] + lines).join("\n")
   })
+
+  expect ask(requests.join("\n")) == replies.join("\n")
 }
 
-// ## Paths
-
-test "PATH gives the scenes of the final route on one line" {
-  with_story(manor.sample, () => {
-    paths: List<(Text, List<Text>, Text)> = [
-      ("gosia", manor.gosia, "brama > sień > piwnica > sala"),
-      ("ewa", manor.ewa, "brama > sień > sala"),
-      ("janek", manor.janek, "brama > sień"),
-      ("lena", manor.lena, "brama"),
-      ("kasia", manor.kasia_1, "brama > sień > sala"),
-      ("hela", manor.hela, "brama > ? > sień (inferred) > sala"),
-    ]
-    for (tester, datagrams, expected) in paths {
-      for lines in datagrams { report(tester, lines, "dwór") }
-
-      expect ask("PATH dwór {tester} 1") == "OK 1\n{expected}"
+test "a writer gets the answers that the reports so far give, even after a power failure" {
+  (sample, plays) = each(
+    (example.sample, example.playtest),
+    (manor.sample, manor.playtest + [("marta 1", manor.marta), ("nina 1", manor.nina)]),
+    (stronghold.sample, stronghold.playtest),
+  )
+  with_story(sample, () => {
+    var state = states.state_with(sample)
+    for (id, datagrams) in plays {
+      for lines in datagrams {
+        send_play(sample, (id, [lines]))
+        _ = state.add_batch(sample.datagrams_of([(id, [lines])]))
+        expect_answers_from(state, every_request(sample, id))
+      }
     }
-  })
-}
-
-test "late reports close a break in a path" {
-  with_story(manor.sample, () => {
-    begins = "1 scene brama pukaj wejdź; 2 choice brama pukaj wejdź; 3 scene sień"
-    report("marta", "{begins}; 6 scene sala kłam wyznaj milcz", "dwór")
-    expect ask("PATH dwór marta 1") == "OK 1\nbrama > sień > ? > sala"
-
-    report("marta", "4 scene piwnica szukaj; 5 choice piwnica szukaj", "dwór")
-    expect ask("PATH dwór marta 1") == "OK 1\nbrama > sień > piwnica > sala"
-  })
-}
-
-test "a debug jump is a break in a path, and makes one with the gap before it" {
-  with_story(manor.sample, () => {
-    enter = "scene wieża skacz czekaj"
-    report("nina", "1 {enter}; 2 choice wieża skacz czekaj; 3 scene ogród; 5 {enter}", "dwór")
-    expect ask("PATH dwór nina 1") == "OK 1\n? > wieża > ogród > ? > wieża"
-  })
-}
-
-test "a path may end with a break, and is the same after a restart" {
-  with_story(example.sample, () => {
-    report(
-      "celina",
-      "1 scene karczma walcz uciekaj; 2 save karczma; 3 choice karczma walcz uciekaj",
-      "zamek",
-    )
-    report("celina", "7 reload karczma 2 0; 8 choice karczma uciekaj walcz", "zamek")
-    report("celina", "12 reload karczma 11 10", "zamek")
-    expect ask("ROUTE zamek celina 1") == "OK 2\n1 scene karczma\n- unknown"
-    expect ask("PATH zamek celina 1") == "OK 1\nkarczma > ?"
 
     power_loss()
     start([])
-    expect ask("PATH zamek celina 1") == "OK 1\nkarczma > ?"
-  })
-}
-
-test "PATH refuses what ROUTE does, with the same replies" {
-  with_story(manor.sample, () => {
-    for lines in manor.ewa { report("ewa", lines, "dwór") }
-
-    command = each("PATH", "ROUTE")
-    expect ask("{command} dwór ewa 2\n{command} nie ewa 1\n{command} dwór ewa")
-      == "ERR unknown_playthrough\nERR unknown_story\nERR bad_arguments"
-    expect write_bytes("stranger", "{command} dwór ewa 1\n", 10s).bytes() == "ERR sign_in_first\n"
-  })
-}
-
-// ## Builds that leave the story
-
-const at_inn: Text = "1 scene karczma walcz uciekaj"
-
-// The lines that follow `OK n`, separated by semicolons.
-fn listing(request: Str) -> Text {
-  reply = ask(request)
-  lines = reply.lines()
-  expect lines[0] == "OK {lines.size - 1}"
-  lines[1..].join("; ")
-}
-
-test "a reload undoes a choice even if its scene has no valid name" {
-  with_story(stronghold.sample, () => {
-    for lines in [
-      at_inn[..],
-      "2 scene tunel/a; 3 save tunel/a",
-      "4 scene karczma walcz uciekaj; 5 choice karczma walcz uciekaj",
-      "6 reload tunel/a 3 0; 7 scene karczma walcz uciekaj; 8 choice karczma uciekaj walcz",
-    ] {
-      report("olga", lines, "gród")
-    }
-
-    expect listing("CHOICES gród")
-      == "karczma walcz offered=1 taken=1 kept=0 undone=1 unsure=0 popularity=0%; "
-        + "karczma uciekaj offered=1 taken=1 kept=1 undone=0 unsure=0 popularity=100%"
-    expect listing("TREE gród olga 1")
-      == "kept 1 scene karczma; kept - lost 1; kept - jump; kept 3 save (unnamed) recovered; "
-        + "undone - jump; undone 4 scene karczma; undone 5 choice karczma walcz; "
-        + "kept 6 reload (unnamed) 3; kept - jump; kept 7 scene karczma; "
-        + "kept 8 choice karczma uciekaj"
-    expect listing("STATUS")
-      == "reports saved count=6 latest=gród/olga/1/8; "
-        + "reports unknown_scene count=2 latest=gród/olga/1/3"
-  })
-}
-
-const to_bridge: Text = "{at_inn}; 2 choice karczma walcz uciekaj; 3 scene most"
-
-test "no scene is inferred where the build reported another, even after a restart" {
-  with_story(stronghold.sample, () => {
-    report("piotr", "{to_bridge}; 4 scene tunel; 5 scene skarbiec", "gród")
-    expect listing("STATUS")
-      == "reports saved count=4 latest=gród/piotr/1/5; "
-        + "reports unknown_scene count=1 latest=gród/piotr/1/4"
-    if each(false, true) {
-      power_loss()
-      start([])
-    }
-
-    expect listing("ROUTE gród piotr 1")
-      == "1 scene karczma; 2 choice karczma walcz; 3 scene most; - lost 1; - jump; 5 scene skarbiec"
-    expect listing("PATH gród piotr 1") == "karczma > most > ? > skarbiec"
-    expect listing("PLAYTHROUGHS gród") == "piotr 1 reports=4 lost=1 reloads=0 last=skarbiec"
-    expect listing("UNREACHED gród") == "loch; las"
-  })
-}
-
-test "taking a choice that the story lacks leaves it, and being offered one doesn't" {
-  with_story(stronghold.sample, () => {
-    report("renata", "{to_bridge}; 5 scene skarbiec", "gród")
-    expect listing("PATH gród renata 1") == "karczma > most > ? > loch (inferred) > skarbiec"
-    report("renata", "4 choice most skrót", "gród")
-    expect listing("PATH gród renata 1") == "karczma > most > ? > skarbiec"
-
-    report("staś", "{to_bridge}; 4 scene loch nowy/2; 5 scene skarbiec", "gród")
-    expect listing("STATUS").ends_with("reports unknown_choice count=2 latest=gród/staś/1/4")
-    expect listing("PATH gród staś 1") == "karczma > most > ? > loch (inferred) > skarbiec"
-  })
-}
-
-test "leaving the story adds no jump before a reload or unknown, and starts no playthrough" {
-  with_story(stronghold.sample, () => {
-    fight = "2 save karczma; 3 choice karczma walcz uciekaj"
-    report("tola", "{at_inn}; {fight}; 4 scene tunel; 5 reload karczma 2 0", "gród")
-    expect listing("TREE gród tola 1")
-      == "kept 1 scene karczma; kept 2 save karczma; undone 3 choice karczma walcz; "
-        + "undone - lost 1; kept 5 reload karczma 2"
-
-    report("ula", "2 scene tunel", "gród")
-    expect ask("TREE gród ula 1") == "ERR unknown_playthrough"
-    report("ula", "{at_inn}; 9 reload most 8 7", "gród")
-    expect listing("TREE gród ula 1")
-      == "kept 1 scene karczma; unsure - lost 6; kept - unknown; kept 8 save most recovered; "
-        + "kept 9 reload most 8"
-  })
-}
-
-test "the way from one scene that the story lacks to another is a jump" {
-  with_story(stronghold.sample, () => {
-    report("wanda", "{at_inn}; 6 reload tunel 3 0; 7 reload grota 5 0", "gród")
-    expect listing("TREE gród wanda 1")
-      == "kept 1 scene karczma; kept - lost 1; kept - jump; kept 3 save tunel recovered; "
-        + "kept - lost 1; kept - jump; kept 5 save grota recovered; undone 6 reload tunel 3; "
-        + "kept 7 reload grota 5"
-    expect listing("ROUTE gród wanda 1") == "1 scene karczma; - lost 1; - jump; - lost 1; - jump"
-
-    report("zosia", "{at_inn}; 6 reload tunel 3 0; 7 reload tunel 5 0", "gród")
-    expect listing("ROUTE gród zosia 1") == "1 scene karczma; - lost 1; - jump; - lost 1"
+    for (id, _) in plays { expect_answers_from(state, every_request(sample, id)) }
   })
 }

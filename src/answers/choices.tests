@@ -3,6 +3,7 @@ import ../samples { Sample }
 import ../states { ask, state_after, state_after_faulty }
 import ../stories/example
 import ../stories/forest
+import ../stories/stronghold
 
 test "popularity is out of the testers who were offered the choice" {
   state = state_after(forest.sample, [
@@ -81,4 +82,10 @@ test "a reload undoes a choice even if the story lacks the scene that it returns
     "4 scene a x y; 5 save obóz; 6 scene a x y; 7 choice a y x",
     "8 reload obóz 5 0; 9 scene a x y; 10 choice a x y",
   ]) == ["x kept=1 undone=0", "y kept=0 undone=1"]
+}
+
+test "a choice counts as undone even if the reload's scene has no valid name" {
+  expect stronghold.ask_after("olga", stronghold.olga, "CHOICES gród")
+    == "karczma walcz offered=1 taken=1 kept=0 undone=1 unsure=0 popularity=0%; "
+      + "karczma uciekaj offered=1 taken=1 kept=1 undone=0 unsure=0 popularity=100%"
 }

@@ -1,7 +1,10 @@
 // PATH.
 import ../samples { Sample }
 import ../states { ask, state_after }
+import ../stories/example
 import ../stories/forest
+import ../stories/manor
+import ../stories/stronghold
 
 fn path_after(lines: Str) -> Text {
   [line] = ask(state_after(forest.sample, [("ania 1", [lines])]), "PATH puszcza ania 1")
@@ -39,4 +42,45 @@ test "a path has no scene and no break from a branch that's undone or unsure" {
   expect path_after("{begins}; 9 reload karczma 2 0; 10 choice karczma rzeka; 11 scene rzeka")
     == "karczma > rzeka"
   expect path_after("{begins}; 12 reload karczma 11 10") == "karczma > ?"
+}
+
+test "PATH gives the scenes of the final route on one line" {
+  state = state_after(manor.sample, manor.playtest)
+  expect ask(state, "PATH dwór gosia 1") == ["brama > sień > piwnica > sala"]
+  expect ask(state, "PATH dwór ewa 1") == ["brama > sień > sala"]
+  expect ask(state, "PATH dwór janek 1") == ["brama > sień"]
+  expect ask(state, "PATH dwór lena 1") == ["brama"]
+  expect ask(state, "PATH dwór kasia 1") == ["brama > sień > sala"]
+  expect ask(state, "PATH dwór hela 1") == ["brama > ? > sień (inferred) > sala"]
+}
+
+test "late reports close a break in a path" {
+  expect ask(state_after(manor.sample, [("marta 1", [manor.marta[0]])]), "PATH dwór marta 1")
+    == ["brama > sień > ? > sala"]
+  expect ask(state_after(manor.sample, [("marta 1", manor.marta)]), "PATH dwór marta 1")
+    == ["brama > sień > piwnica > sala"]
+}
+
+test "a debug jump is a break in a path, and makes one with the gap before it" {
+  expect ask(state_after(manor.sample, [("nina 1", manor.nina)]), "PATH dwór nina 1")
+    == ["? > wieża > ogród > ? > wieża"]
+}
+
+test "a path may end with a break" {
+  expect ask(state_after(example.sample, example.playtest), "PATH zamek celina 1")
+    == ["karczma > ?"]
+}
+
+test "a path has no inferred scene where the build reported another" {
+  expect stronghold.ask_after("piotr", stronghold.piotr, "PATH gród piotr 1")
+    == "karczma > most > ? > skarbiec"
+}
+
+test "taking a choice that the story lacks leaves it, and being offered one doesn't" {
+  expect stronghold.ask_after("renata", stronghold.renata[..1], "PATH gród renata 1")
+    == "karczma > most > ? > loch (inferred) > skarbiec"
+  expect stronghold.ask_after("renata", stronghold.renata, "PATH gród renata 1")
+    == "karczma > most > ? > skarbiec"
+  expect stronghold.ask_after("staś", stronghold.stas, "PATH gród staś 1")
+    == "karczma > most > ? > loch (inferred) > skarbiec"
 }

@@ -1,6 +1,7 @@
 // STORIES and PLAYTHROUGHS.
 import ../states { ask, state_after }
 import ../stories/forest
+import ../stories/stronghold
 
 test "stories and playthroughs are listed by name" {
   var state = state_after(forest.sample, [
@@ -17,4 +18,9 @@ test "stories and playthroughs are listed by name" {
   ]
   expect ask(state, "PLAYTHROUGHS puszcza-2").is_empty()
   expect ask(state, "PLAYTHROUGHS pus") fails :unknown_story
+}
+
+test "a report that leaves the story counts as lost" {
+  expect stronghold.ask_after("piotr", stronghold.piotr, "PLAYTHROUGHS gród")
+    == "piotr 1 reports=4 lost=1 reloads=0 last=skarbiec"
 }

@@ -1,6 +1,7 @@
 // Questions that get ERR.
 import ../state { State }
 import ../states { ask, state_after, state_with }
+import ../stories/example
 import ../stories/forest
 import ../stories/manor
 
@@ -23,4 +24,19 @@ test "TAKEBACKS refuses what the story lacks" {
   expect ask(state, "TAKEBACKS dwór {each("", "sala", "sala kłam ewa")}") fails :bad_arguments
   expect ask(state, "TAKEBACKS dwór {each("? kłam", "sala ?")}") fails :bad_name
   expect ask(State.new(), "TAKEBACKS dwór las pukaj") fails :unknown_story
+}
+
+test "TAKEBACKS and REGRETS refuse the same when the story has reports" {
+  state = state_after(example.sample, example.playtest)
+  expect ask(state, "TAKEBACKS zamek {each("las", "wieża")} walcz") fails :unknown_choice
+  expect ask(state, "TAKEBACKS zamek karczma") fails :bad_arguments
+  expect ask(state, "REGRETS nie") fails :unknown_story
+}
+
+test "PATH refuses what ROUTE does, with the same replies" {
+  state = state_after(manor.sample, [("ewa 1", manor.ewa)])
+  command = each("PATH", "ROUTE")
+  expect ask(state, "{command} dwór ewa 2") fails :unknown_playthrough
+  expect ask(state, "{command} nie ewa 1") fails :unknown_story
+  expect ask(state, "{command} dwór ewa") fails :bad_arguments
 }

@@ -1,6 +1,7 @@
 // REGRETS.
 import ../samples { Play }
 import ../states { ask, state_after }
+import ../stories/example
 import ../stories/manor { first_try, knock_again }
 
 fn regrets_after(plays: [Play]) -> List<Text> {
@@ -47,5 +48,21 @@ test "regret counts the unsure as having taken the choice, and rounds a half up"
   unsure = List.filled_by(7, i => ("t{i} 1", lost_reload))
   expect regrets_after(unsure + [("kasia 2", manor.kasia_2)]) == [
     "sala kłam taken=8 changed=1 repeated=0 swept=0 open=0 unclear=0 regret=13% instead=milcz:1",
+  ]
+}
+
+test "REGRETS ranks the choices that were changed" {
+  expect regrets_after(manor.playtest) == [
+    "sala kłam taken=7 changed=4 repeated=0 swept=2 open=0 unclear=1 regret=57% "
+      + "instead=milcz:3,wyznaj:2",
+    "brama pukaj taken=7 changed=1 repeated=5 swept=0 open=0 unclear=0 regret=14% instead=wejdź:1",
+    "brama wejdź taken=3 changed=1 repeated=0 swept=0 open=0 unclear=0 regret=33% instead=pukaj:1",
+  ]
+}
+
+test "a choice that's kept or unsure counts as taken, and has no verdict" {
+  expect ask(state_after(example.sample, example.playtest), "REGRETS zamek") == [
+    "karczma walcz taken=5 changed=1 repeated=0 swept=0 open=0 unclear=0 regret=20% "
+      + "instead=uciekaj:1",
   ]
 }

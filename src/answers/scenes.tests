@@ -1,6 +1,7 @@
 // SCENES and UNREACHED.
 import ../states { ask, state_after, state_with }
 import ../stories/forest
+import ../stories/stronghold
 
 test "a scene is reached by a report or by inference, even on an undone branch" {
   state = state_after(forest.sample, [
@@ -25,4 +26,8 @@ test "a scene is reached by a report or by inference, even on an undone branch" 
 test "the only way to a save is reached, even if a reload was lost on the way" {
   state = state_after(forest.sample, [("ania 1", ["1 scene karczma; 20 reload wieża 15 4"])])
   expect ask(state, "UNREACHED puszcza") == ["las", "rzeka", "loch", "skarbiec"]
+}
+
+test "a scene isn't reached by a tester whose build reported a way around it" {
+  expect stronghold.ask_after("piotr", stronghold.piotr, "UNREACHED gród") == "loch; las"
 }

@@ -1,5 +1,6 @@
 // TAKEBACKS, and the verdicts that it shows.
 import ../states { ask, state_after }
+import ../stories/example
 import ../stories/manor { first_try, knock_again }
 
 // The lines for the three choices of the first try.
@@ -78,4 +79,10 @@ test "a lost reload on the final route leaves unclear what forks before it" {
     lost_reload,
     "{branch}; 14 choice sala kłam; 15 reload ogród 12 9",
   ]) == "ola 1 14 unclear"
+}
+
+test "a choice that's kept or unsure has no line" {
+  state = state_after(example.sample, example.playtest)
+  expect ask(state, "TAKEBACKS zamek karczma walcz") == ["łucja 1 3 changed 8 uciekaj"]
+  expect ask(state, "TAKEBACKS zamek karczma uciekaj").is_empty()
 }

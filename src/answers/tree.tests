@@ -2,6 +2,7 @@
 import ../states { ask, state_after, state_after_faulty }
 import ../stories/example
 import ../stories/forest
+import ../stories/stronghold
 
 fn tree_after(lines: Str) -> List<Text> {
   ask(state_after(forest.sample, [("ania 1", [lines])]), "TREE puszcza ania 1")
@@ -54,6 +55,16 @@ test "a lost beginning is filled from the story's start" {
   ]
 }
 
+test "a late report takes the place of an inferred scene" {
+  early = "1 scene karczma; 2 choice karczma las; 4 scene most"
+  expect ask(state_after(forest.sample, [("ania 1", [early])]), "ROUTE puszcza ania 1")
+    == ["1 scene karczma", "2 choice karczma las", "- lost 1", "- inferred las", "4 scene most"]
+  expect ask(
+    state_after(forest.sample, [("ania 1", [early, "3 scene las"])]),
+    "ROUTE puszcza ania 1",
+  ) == ["1 scene karczma", "2 choice karczma las", "3 scene las", "4 scene most"]
+}
+
 test "a move that the story doesn't allow is a jump, and nothing is inferred" {
   expect tree_after("1 scene brama; 9 scene skarbiec") == [
     "kept - jump",
@@ -104,6 +115,11 @@ test "a route leaves out a choice that's unsure" {
   ])
   expect ask(state, "ROUTE puszcza ania 1")
     == ["- unknown", "- inferred most", "- inferred brama", "21 scene wieża"]
+}
+
+test "a route may end with `unknown`" {
+  expect ask(state_after(example.sample, example.playtest), "ROUTE zamek celina 1")
+    == ["1 scene karczma", "- unknown"]
 }
 
 test "a lost reload doesn't make up the scenes that a debug jump skipped" {
@@ -196,10 +212,7 @@ test "the reports that were lost just before an undone `unknown` are undone" {
 }
 
 test "a lost report may have been a save, so what follows it can be unsure" {
-  expect example_tree("basia", [
-    "1 scene karczma walcz uciekaj; 3 choice karczma walcz uciekaj; 4 scene most",
-    "8 reload most 7 6",
-  ]) == """
+  expect example_tree("basia", example.basia) == """
     kept 1 scene karczma
     unsure - lost 1
     unsure 3 choice karczma walcz
@@ -212,9 +225,7 @@ test "a lost report may have been a save, so what follows it can be unsure" {
 }
 
 test "a reload that names a report which isn't a save ends the opening, and hides no loss" {
-  expect example_tree("dorota", [
-    "1 scene karczma walcz uciekaj; 2 choice karczma walcz uciekaj; 4 reload karczma 1 0",
-  ]) == """
+  expect example_tree("dorota", example.dorota) == """
     kept 1 scene karczma
     unsure 2 choice karczma walcz
     unsure - lost 1
@@ -264,4 +275,43 @@ test "after a lost reload, nothing is inferred if the tester left the story in a
     == "{shown}; kept 15 save wieża recovered; kept 16 reload wieża 15"
   expect tree_with_refusals([begins, "16 reload skarbiec 15 5"])
     == "{shown}; kept - jump; kept 15 save skarbiec recovered; kept 16 reload skarbiec 15"
+}
+
+test "a reload undoes a choice even if its scene has no valid name" {
+  expect stronghold.ask_after("olga", stronghold.olga, "TREE gród olga 1")
+    == "kept 1 scene karczma; kept - lost 1; kept - jump; kept 3 save (unnamed) recovered; "
+      + "undone - jump; undone 4 scene karczma; undone 5 choice karczma walcz; "
+      + "kept 6 reload (unnamed) 3; kept - jump; kept 7 scene karczma; "
+      + "kept 8 choice karczma uciekaj"
+}
+
+test "no scene is inferred where the build reported another" {
+  expect stronghold.ask_after("piotr", stronghold.piotr, "ROUTE gród piotr 1")
+    == "1 scene karczma; 2 choice karczma walcz; 3 scene most; - lost 1; - jump; 5 scene skarbiec"
+}
+
+test "leaving the story adds no jump before a reload or unknown, and starts no playthrough" {
+  expect stronghold.ask_after("tola", stronghold.tola, "TREE gród tola 1")
+    == "kept 1 scene karczma; kept 2 save karczma; undone 3 choice karczma walcz; "
+      + "undone - lost 1; kept 5 reload karczma 2"
+
+  expect stronghold.ask_after(
+    "ula",
+    stronghold.ula[..1],
+    "TREE gród ula 1",
+  ) fails :unknown_playthrough
+  expect stronghold.ask_after("ula", stronghold.ula, "TREE gród ula 1")
+    == "kept 1 scene karczma; unsure - lost 6; kept - unknown; kept 8 save most recovered; "
+      + "kept 9 reload most 8"
+}
+
+test "the way from one scene that the story lacks to another is a jump" {
+  expect stronghold.ask_after("wanda", stronghold.wanda, "TREE gród wanda 1")
+    == "kept 1 scene karczma; kept - lost 1; kept - jump; kept 3 save tunel recovered; "
+      + "kept - lost 1; kept - jump; kept 5 save grota recovered; undone 6 reload tunel 3; "
+      + "kept 7 reload grota 5"
+  expect stronghold.ask_after("wanda", stronghold.wanda, "ROUTE gród wanda 1")
+    == "1 scene karczma; - lost 1; - jump; - lost 1; - jump"
+  expect stronghold.ask_after("zosia", stronghold.zosia, "ROUTE gród zosia 1")
+    == "1 scene karczma; - lost 1; - jump; - lost 1"
 }

@@ -1,6 +1,6 @@
 // A story in which testers take choices back, and what each of them sends. In each datagram, the
 // reports are separated by semicolons.
-import ../samples { Sample }
+import ../samples { Play, Sample }
 
 pub const sample: Sample = Sample { name: "dwór", text }
 
@@ -79,4 +79,30 @@ pub const lena: List<Text> = [
   "1 scene brama pukaj wejdź; 2 save brama; 3 choice brama pukaj wejdź",
   "10 reload sala 8 4; 11 choice sala kłam wyznaj milcz",
   "12 reload brama 2 0; 13 choice brama wejdź pukaj",
+]
+
+// Her second datagram is late.
+pub const marta: List<Text> = [
+  "1 scene brama pukaj wejdź; 2 choice brama pukaj wejdź; 3 scene sień; "
+    + "6 scene sala kłam wyznaj milcz",
+  "4 scene piwnica szukaj; 5 choice piwnica szukaj",
+]
+
+// She begins with a debug jump, and makes another in a gap.
+pub const nina: List<Text> = [
+  "1 scene wieża skacz czekaj; 2 choice wieża skacz czekaj; 3 scene ogród; "
+    + "5 scene wieża skacz czekaj",
+]
+
+// The testers who take a choice back.
+pub const playtest: List<Play> = [
+  ("ewa 1", ewa),
+  ("filip 1", filip),
+  ("gosia 1", gosia),
+  ("hela 1", hela),
+  ("iwo 1", iwo + [knock_again]),
+  ("janek 1", janek),
+  ("kasia 1", kasia_1),
+  ("kasia 2", kasia_2),
+  ("lena 1", lena),
 ]
