@@ -19,6 +19,7 @@ with scenarios
 
 const writer_token = "a-writer-token-for-tests"
 const build_key = "a-build-key-for-tests"
+const sign_in: Text = "AUTH {writer_token}\n"
 
 fn with_server(scenario: fn()) {
   scenarios.run(
@@ -38,7 +39,7 @@ fn with_server(scenario: fn()) {
 // Signs in on a new connection, and sends a request. Returns the reply, which is empty if there
 // wasn't one.
 fn ask(request: Str, connection: Str = "ola") -> Text {
-  is_signed_in = write_bytes(connection, "AUTH {writer_token}\n", 10s).bytes() == "OK\n"
+  is_signed_in = write_bytes(connection, sign_in, 10s).bytes() == "OK\n"
   if not is_signed_in { return "" }
   reply = write_bytes(connection, "{request}\n", 10s)
   if not reply.is_closed() { close(connection) }
@@ -205,6 +206,18 @@ test "a loaded story survives a power failure, and is never replaced" {
   })
 }
 
+test "a story is the same with its choices or later scenes reordered, but not its `next` lines" {
+  with_server(() => {
+    expect ask("LOAD staw\nscene a\nchoice x b\nchoice y c\nscene b\nnext a\nnext c\nscene c\nEND")
+      == "OK"
+    expect ask("LOAD staw\nscene a\nchoice y c\nchoice x b\nscene c\nscene b\nnext a\nnext c\nEND")
+      == "OK"
+    expect ask("LOAD staw\nscene a\nchoice x b\nchoice y c\nscene b\nnext c\nnext a\nscene c\nEND")
+      == "ERR name_taken"
+    expect ask("UNREACHED staw") == "OK 3\na\nb\nc"
+  })
+}
+
 test "a story with a mistake isn't saved, and the writer can try again" {
   with_server(() => {
     expect ask("LOAD demo\nscene a\nnext b\nEND") == "ERR unknown_scene line=2"
@@ -222,16 +235,6 @@ test "when two writers load different stories under one name, only one succeeds"
   })
 }
 
-test "a line that's too long or isn't a command closes the connection" {
-  with_server(() => {
-    (line, expected) =
-      each(("HELLO", "ERR unknown_command\n"), ("x".repeat(1_025), "ERR too_long\n"))
-    expect write_bytes("ola", "AUTH {writer_token}\n", 10s).bytes() == "OK\n"
-    reply = write_bytes("ola", "{line}\nLOAD demo\nscene a\nEND\n", 10s)
-    expect reply.bytes() == expected and reply.is_closed()
-  })
-}
-
 test "a writer isn't told OK for a story that the disk couldn't take" {
   with_server(() => {
     set_disk_fault(:full)
@@ -242,14 +245,38 @@ test "a writer isn't told OK for a story that the disk couldn't take" {
   })
 }
 
+// ## What closes a connection
+
+test "a line that's too long or isn't a command closes the connection" {
+  with_server(() => {
+    (line, expected) =
+      each(("HELLO", "ERR unknown_command\n"), ("x".repeat(1_025), "ERR too_long\n"))
+    expect write_bytes("ola", sign_in, 10s).bytes() == "OK\n"
+    reply = write_bytes("ola", "{line}\nLOAD demo\nscene a\nEND\n", 10s)
+    expect reply.bytes() == expected and reply.is_closed()
+  })
+}
+
+test "a question with the wrong arguments leaves the connection open, but STATUS or LOAD doesn't" {
+  with_server(() => {
+    line = each("STATUS x", "LOAD", "LOAD a b", "choices staw")
+    reply = write_bytes("ola", "{sign_in}\nCHOICES\n{line}\nSTORIES\n", 10s)
+    expect reply.bytes() == "OK\nERR bad_arguments\nERR unknown_command\n" and reply.is_closed()
+  })
+}
+
 test "ten idle minutes close a writer's connection" {
   with_server(() => {
-    expect write_bytes("ola", "AUTH {writer_token}\n", 10s).bytes() == "OK\n"
+    expect write_bytes("ola", sign_in, 10s).bytes() == "OK\n"
     wait(590s)
     expect write_bytes("ola", "STORIES\n", 10s).bytes() == "OK 0\n"
     wait(610s)
     expect write_bytes("ola", "", 1s).is_closed()
   })
+}
+
+test "a web page's request gets no reply" {
+  with_server(() => expect send_and_close("POST / HTTP/1.1\r\n\r\n{sign_in}STORIES") == "")
 }
 
 // ## Requests that are cut short
@@ -267,8 +294,6 @@ fn send_only(bytes: [u8], closes: Bool) -> Text {
 }
 
 fn send_and_close(text: Str) -> Text { send_only(text, closes: true) }
-
-const sign_in: Text = "AUTH {writer_token}\n"
 
 test "a last line counts without a line end" {
   with_server(() => {
@@ -314,6 +339,14 @@ test "wherever a LOAD stops, it gets one reply, and is loaded just if that's OK"
   })
 }
 
+test "a question that has no line end after 60 s closes the connection, with no reply" {
+  with_server(() => {
+    began = Clock.monotonic()
+    expect send_only("{sign_in}CHOICES sta", closes: false) == "OK\n"
+    expect 60s <= Clock.monotonic() - began < 61s
+  })
+}
+
 test "any last line gets the same reply with no line end as with one" {
   with_server(() => {
     text = each(
@@ -330,10 +363,6 @@ test "any last line gets the same reply with no line end as with one" {
     )
     expect send_and_close(text) == send_and_close("{text}\n")
   })
-}
-
-test "a web page's request gets no reply" {
-  with_server(() => expect send_and_close("POST / HTTP/1.1\r\n\r\n{sign_in}STORIES") == "")
 }
 
 // ## Collecting reports
@@ -392,6 +421,18 @@ test "STATUS shows the reports that name a scene or a choice which the story lac
       reports unknown_choice count=2 latest=gród/staś/1/4
       reports unknown_scene count=3 latest=gród/piotr/1/4
       """
+  })
+}
+
+test "a name is the same however its accents are typed, but not in another case" {
+  with_story(manor.sample, () => {
+    send_datagram(
+      "edyta",
+      "{build_key} dwo\u{301}r edyta 1\n1 scene brama wejdz\u{301}\n2 choice brama wejdz\u{301}\n"
+        + "3 scene sien\u{301}",
+    )
+    expect ask("PATH {each("dwór", "dwo\u{301}r")} edyta 1") == "OK 1\nbrama > sie\u{144}"
+    expect ask("PATH dwór Edyta 1") == "ERR unknown_playthrough"
   })
 }
 

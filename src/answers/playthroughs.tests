@@ -1,5 +1,5 @@
 // STORIES and PLAYTHROUGHS.
-import ../states { ask, state_after }
+import ../states { ask, state_after, state_after_faulty }
 import ../stories/forest
 import ../stories/stronghold
 
@@ -23,4 +23,9 @@ test "stories and playthroughs are listed by name" {
 test "a report that leaves the story counts as lost" {
   expect stronghold.ask_after("piotr", stronghold.piotr, "PLAYTHROUGHS gród")
     == "piotr 1 reports=4 lost=1 reloads=0 last=skarbiec"
+}
+
+test "a report that's refused after the last saved one doesn't count as lost" {
+  state = state_after_faulty(stronghold.second_copy, [("cezary 1", stronghold.cezary)])
+  expect ask(state, "PLAYTHROUGHS zamek2") == ["cezary 1 reports=4 lost=1 reloads=1 last=karczma"]
 }

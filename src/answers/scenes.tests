@@ -1,5 +1,5 @@
 // SCENES and UNREACHED.
-import ../states { ask, state_after, state_with }
+import ../states { ask, state_after, state_after_faulty, state_with }
 import ../stories/forest
 import ../stories/stronghold
 
@@ -30,4 +30,9 @@ test "the only way to a save is reached, even if a reload was lost on the way" {
 
 test "a scene isn't reached by a tester whose build reported a way around it" {
   expect stronghold.ask_after("piotr", stronghold.piotr, "UNREACHED gród") == "loch; las"
+}
+
+test "nothing is reached after a branch's last report, even the scene that it chose" {
+  state = state_after_faulty(stronghold.second_copy, [("cezary 1", stronghold.cezary)])
+  expect ask(state, "UNREACHED zamek2") == ["most", "loch", "las", "skarbiec"]
 }

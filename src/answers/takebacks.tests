@@ -1,7 +1,8 @@
 // TAKEBACKS, and the verdicts that it shows.
-import ../states { ask, state_after }
+import ../states { ask, state_after, state_after_faulty }
 import ../stories/example
 import ../stories/manor { first_try, knock_again }
+import ../stories/stronghold
 
 // The lines for the three choices of the first try.
 fn verdicts_after(tester: Str, datagrams: List<Text>) -> Text {
@@ -85,4 +86,23 @@ test "a choice that's kept or unsure has no line" {
   state = state_after(example.sample, example.playtest)
   expect ask(state, "TAKEBACKS zamek karczma walcz") == ["łucja 1 3 changed 8 uciekaj"]
   expect ask(state, "TAKEBACKS zamek karczma uciekaj").is_empty()
+}
+
+test "a report that's refused after the last saved one leaves a choice open" {
+  state = state_after_faulty(stronghold.second_copy, [("cezary 1", stronghold.cezary)])
+  expect ask(state, "TAKEBACKS zamek2 karczma uciekaj") == ["cezary 1 3 open"]
+}
+
+test "a full gap may hide a choice once it's known to leave the story, until its report arrives" {
+  daria: List<Text> = [
+    "1 save brama; 2 choice brama pukaj wejdź; 3 scene sień; 4 scene sala; "
+      + "5 choice sala kłam milcz; 6 reload brama 1 0; 7 choice brama pukaj wejdź; 9 scene sala; "
+      + "10 choice sala milcz kłam",
+    "6 reload brama 1 0; 8 scene tunel",
+    "6 reload brama 1 0; 8 scene sień",
+  ]
+  (arrived, verdict) = each((1, "changed 10 milcz"), (2, "unclear"), (3, "changed 10 milcz"))
+  state = state_after_faulty(manor.sample, [("daria 1", copy daria[..arrived])])
+  expect ask(state, "TAKEBACKS dwór sala kłam") == ["daria 1 5 {verdict}"]
+  expect ask(state, "TAKEBACKS dwór brama pukaj") == ["daria 1 2 repeated 7 pukaj"]
 }

@@ -211,6 +211,12 @@ test "the reports that were lost just before an undone `unknown` are undone" {
     """
 }
 
+test "a lost reload has no `unknown` if nothing before it arrived" {
+  expect stronghold.ask_after("borys", ["7 reload most 6 4"], "TREE gród borys 1")
+    == "kept - lost 5; kept - inferred karczma; kept - inferred most; kept 6 save most recovered; "
+      + "kept 7 reload most 6"
+}
+
 test "a lost report may have been a save, so what follows it can be unsure" {
   expect example_tree("basia", example.basia) == """
     kept 1 scene karczma
@@ -314,4 +320,12 @@ test "the way from one scene that the story lacks to another is a jump" {
     == "1 scene karczma; - lost 1; - jump; - lost 1; - jump"
   expect stronghold.ask_after("zosia", stronghold.zosia, "ROUTE gród zosia 1")
     == "1 scene karczma; - lost 1; - jump; - lost 1"
+}
+
+test "scenes that have no valid name count as one, with no jump between them" {
+  adam = "{stronghold.at_inn}; 6 reload tunel/a 3 0; 7 reload grota/b 5 0"
+  expect stronghold.ask_after("adam", [adam], "TREE gród adam 1")
+    == "kept 1 scene karczma; kept - lost 1; kept - jump; kept 3 save (unnamed) recovered; "
+      + "kept - lost 1; kept 5 save (unnamed) recovered; undone 6 reload (unnamed) 3; "
+      + "kept 7 reload (unnamed) 5"
 }

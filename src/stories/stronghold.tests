@@ -4,6 +4,7 @@ import ../samples { Play, Sample }
 import ../states { ask, state_after_faulty }
 
 pub const sample: Sample = Sample { name: "gród", text }
+pub const second_copy: Sample = Sample { name: "zamek2", text }
 
 const text: Text = """
   scene karczma
@@ -49,6 +50,11 @@ pub const ula: List<Text> = ["2 scene tunel", "{at_inn}; 9 reload most 8 7"]
 pub const wanda: List<Text> = ["{at_inn}; 6 reload tunel 3 0; 7 reload grota 5 0"]
 pub const zosia: List<Text> = ["{at_inn}; 6 reload tunel 3 0; 7 reload tunel 5 0"]
 
+// He chooses the forest and reloads, and his last report leaves the story.
+pub const cezary: List<Text> = [
+  "{at_inn}; 2 save karczma; 3 choice karczma uciekaj walcz; 5 reload karczma 2 0; 6 scene tunel",
+]
+
 pub const playtest: List<Play> = [
   ("olga 1", olga),
   ("piotr 1", piotr),
@@ -58,6 +64,7 @@ pub const playtest: List<Play> = [
   ("ula 1", ula),
   ("wanda 1", wanda),
   ("zosia 1", zosia),
+  ("cezary 1", cezary),
 ]
 
 // Asks about a story that just this tester has played. Semicolons separate the answer's lines.
