@@ -39,7 +39,13 @@ pub fn of(story: Story, links: Links, tree: Tree) -> List<(Fate, Step)> {
     if lost > 0 { steps.push((tree.fate_of_lost(at), :lost(lost))) }
 
     fate = tree.fates[at]
-    for step in way_to(story, links, tree, at, visited) {
+    leading = if tree.origin(at) is :unknown {
+      steps_from_unknown(story, links, tree, at, visited)
+    } else {
+      steps_from_origin(story, links, tree, at)
+    }
+
+    for step in leading {
       invariant known_count(steps) == at and are_steps_of(story, tree, steps)
       invariant is_fully_numbered(steps) and number_count(steps) == node.number - 1
       invariant every i in 0..at { visited.has(tree.nodes[i].report.scene) }
@@ -82,8 +88,8 @@ pub fn may_hide_choice(story: Story, links: Links, tree: Tree, at: Size) -> Bool
   lost = tree.lost_before(at)
   if lost == 0 { return false }
 
-  way = way_to(story, links, tree, at, Set())
-  inferred = way.count(step => step is :inferred(_))
+  leading = steps_from_origin(story, links, tree, at)
+  inferred = leading.count(step => step is :inferred(_))
   prove every played: [Report] {
     every last: Int {
       if inferred == lost
@@ -94,11 +100,139 @@ pub fn may_hide_choice(story: Story, links: Links, tree: Tree, at: Size) -> Bool
       }
     }
   } by {
-    full_gap_only_enters(story, played, tree, last, at, way)
+    full_gap_only_enters(story, played, tree, last, at, leading)
   }
 
   inferred != lost
 }
+
+// ## From an origin that's known
+
+// The steps that lead to a node from its parent, or from the story's start.
+fn steps_from_origin(story: Story, links: Links, tree: Tree, at: Size) -> List<Step> {
+  proved require story.has_links(links)
+  proved require at < tree.nodes.size and tree.origin(at) is not :unknown
+  claim lead_to(story, tree, at, result)
+  claim is_jump_or_inferred(result)
+
+  // The story has no way into or out of a scene that it lacks.
+  claim if tree.origin(at) is :after(parent) {
+    spec from = tree.nodes[parent].report.scene
+    spec to = tree.nodes[at].report.scene
+    if from != to and not (story.scenes.has(from) and story.scenes.has(to)) { result == [:jump] }
+  }
+
+  // A reload follows its save directly, whatever was lost on the branch that it left.
+  node = tree.nodes[at]
+  lost = if node.report.event is :reload(_) { 0 } else { tree.lost_before(at) }
+  if tree.left_story_between(node.number - lost - 1, node.number) { return [:jump] }
+
+  from: read Report? = if tree.origin(at) is :after(parent) {
+    tree.nodes[parent].report
+  } else {
+    none
+  }
+
+  fill_from(story, links, from, node.report, lost)
+}
+
+// Fills the gap after a report, or after the story's start if there's none.
+fn fill_from(story: Story, links: Links, from: read Report?, to: Report, lost: Int) -> List<Step> {
+  proved require story.has_links(links)
+  claim is_jump_or_inferred(result)
+  claim every step in result {
+    if step is :inferred(scene) { lost > 0 and is_unavoidable(story, from, to, scene) }
+  }
+
+  (some(start), some(goal)) = (place_after(story, from), place_before(story, to)) else {
+    // The story lacks a scene, so the tester either stayed in it or jumped.
+    return if from is some(report) and report.scene == to.scene { [] } else { [:jump] }
+  }
+
+  if start == goal { return [] }
+  scenes = gaps.fill(links, [start], goal, lost) else return [:jump]
+  proof names_are_unavoidable(story, links, from, to, start, goal, scenes)
+  scenes.map(scene => Step.inferred(story.scenes.key_at(scene)))
+}
+
+// ## From an origin that's unknown
+
+// The steps that lead to a node that follows a lost reload, or that reloads what isn't a save.
+// `visited` has the scenes of all the steps above.
+fn steps_from_unknown(
+  story: Story,
+  links: Links,
+  tree: Tree,
+  at: Size,
+  visited: Set<Name>,
+) -> List<Step> {
+  proved require story.has_links(links)
+  proved require at < tree.nodes.size and tree.origin(at) is :unknown
+  proved require every i in 0..at { visited.has(tree.nodes[i].report.scene) }
+  claim lead_to(story, tree, at, result)
+
+  node = tree.nodes[at]
+  if node.report.event is :reload(_) { return [:unknown] }
+
+  // The lost reload may have gone back into any earlier gap, so all their reports may be on the
+  // way.
+  lost = node.number - 1 - at
+  var filling = fill_from_anywhere(story, links, visited, node.report, lost)
+  if tree.left_story_between(0, node.number) { filling.retain(step => step is not :inferred(_)) }
+  [Step.unknown] + filling
+}
+
+// Fills the gap after a lost reload, which may have gone back to any scene so far, or to a save
+// that was lost on the way to one.
+fn fill_from_anywhere(
+  story: Story,
+  links: Links,
+  visited: Set<Name>,
+  report: Report,
+  lost: Int,
+) -> List<Step> {
+  proved require story.has_links(links)
+  claim every step in result {
+    step is :jump
+      or (step is :inferred(scene)
+        and lost > 0
+        and is_unavoidable(story, none, report, scene)
+        and every from in visited {
+          is_unavoidable(story, Report { scene: from, event: :save }, report, scene)
+        })
+  }
+
+  if visited.has(report.scene) { return [] }  // This is the usual case, and needs no search.
+
+  to = place_before(story, report) else return [:jump]
+  starts =
+    [Place.before(0)] + visited.filter_map(scene => Place.inside(try story.scenes.position(scene)))
+  scenes = gaps.fill(links, starts, to, lost) else return [:jump]
+  proof unavoidable_from_anywhere(story, links, visited, report, starts, to, scenes)
+  scenes.map(scene => Step.inferred(story.scenes.key_at(scene)))
+}
+
+// ## Places in the story
+
+// A reload, and the save that's recovered from it, may be in a scene that the story lacks. They
+// then have no place.
+fn place_before(story: Story, report: Report) -> Place? {
+  claim if result is some(place) { is_place_before(story, report, place) }
+
+  scene = try story.scenes.position(report.scene)
+  if report.event is :scene(_) { Place.before(scene) } else { Place.inside(scene) }
+}
+
+fn place_after(story: Story, from: read Report?) -> Place? {
+  claim if result is some(place) { is_place_after(story, from, place) }
+
+  report = from else return Place.before(0)
+  scene = try story.scenes.position(report.scene)
+  :choice(taken, _) = report.event else return Place.inside(scene)
+  Place.before(story.id_of(story.scenes.value_at(scene).choices[taken]))
+}
+
+// ## What the claims mean
 
 // The tester starts in the first scene and moves only by the story's links, apart from reloading.
 // They save and choose only in the scene that they're in.
@@ -138,6 +272,20 @@ spec fn number_count(steps: [(Fate, Step)]) -> Int {
 
 spec fn are_steps_of(story: Story, tree: Tree, steps: [(Fate, Step)]) -> Bool {
   every i, (fate, step) in steps { is_step_to(story, tree, known_count(steps[..i]), fate, step) }
+}
+
+// The steps may stand between that node and the `lost` step or the node above it.
+spec fn lead_to(story: Story, tree: Tree, at: Size, steps: [Step]) -> Bool {
+  tree.fates.get(at) is some(fate) and every step in steps {
+    step is not (:known(_) | :lost(_)) and is_step_to(story, tree, at, fate, step)
+  }
+}
+
+// The steps are one jump, or else inferred scenes that are all different.
+spec fn is_jump_or_inferred(steps: [Step]) -> Bool {
+  steps.all_distinct(step => step)
+    and (steps.has(:jump) or every step in steps { step is :inferred(_) })
+    and (not steps.has(:jump) or steps.size == 1)
 }
 
 // The step is that node, or is in the gap before it.
@@ -219,115 +367,4 @@ spec fn can_come_next(story: Story, from: Report?, scene: Name) -> Bool {
   report = from else return scene == story.scenes.key_at(0)
   :choice(taken, _) = report.event else return story.leads_to(report.scene, scene)
   story.scenes.get(report.scene) is some(left) and left.choices.get(taken) == scene
-}
-
-// The steps that lead to a node from its origin. If that's unknown, `visited` has to have the
-// scenes of all the steps so far.
-fn way_to(story: Story, links: Links, tree: Tree, at: Size, visited: Set<Name>) -> List<Step> {
-  proved require story.has_links(links)
-  proved require if at < tree.nodes.size and tree.origin(at) is :unknown {
-    every i in 0..at { visited.has(tree.nodes[i].report.scene) }
-  }
-
-  claim every step in result {
-    step is not (:known(_) | :lost(_)) and is_step_to(story, tree, at, tree.fates[at], step)
-  }
-
-  claim if tree.origin(at) is not :unknown {
-    result.all_distinct(step => step)
-      and (result.has(:jump) or every step in result { step is :inferred(_) })
-      and (not result.has(:jump) or result.size == 1)
-  }
-
-  // The story has no way into or out of a scene that it lacks.
-  claim if tree.origin(at) is :after(parent) {
-    spec from = tree.nodes[parent].report.scene
-    spec to = tree.nodes[at].report.scene
-    if from != to and not (story.scenes.has(from) and story.scenes.has(to)) { result == [:jump] }
-  }
-
-  number = tree.nodes[at].number
-  report = tree.nodes[at].report
-  start = match tree.origin(at) {
-    :start => some(Place.before(0))
-    :after(parent) => place_after(story, tree.nodes[parent].report)
-    :unknown if report.event is :reload(_) => return [:unknown]
-    :unknown => {
-      // The lost reload may have gone back into any earlier gap, so the way may cross any of them.
-      var way = fill_from_anywhere(story, links, visited, report, number - 1 - at)
-      if tree.left_story_between(0, number) { way.retain(step => step is not :inferred(_)) }
-      return [Step.unknown] + way
-    }
-  }
-
-  // A reload follows its save directly, whatever was lost on the branch that it left.
-  lost = if report.event is :reload(_) { 0 } else { tree.lost_before(at) }
-  if tree.left_story_between(number - lost - 1, number) { return [:jump] }
-
-  (some(from), some(to)) = (start, place_before(story, report)) else {
-    // The story lacks a scene, so the tester either stayed in it or jumped.
-    has_stayed =
-      tree.origin(at) is :after(parent) and tree.nodes[parent].report.scene == report.scene
-    return if has_stayed { [] } else { [:jump] }
-  }
-
-  if from == to { return [] }
-  scenes = gaps.fill(links, [from], to, lost) else return [:jump]
-  proof names_are_unavoidable(
-    story,
-    links,
-    tree.nodes.get(at - 1)?.report,
-    report,
-    from,
-    to,
-    scenes,
-  )
-  scenes.map(scene => Step.inferred(story.scenes.key_at(scene)))
-}
-
-// Fills the gap after a lost reload, which may have gone back to any scene so far, or to a save
-// that was lost on the way to one.
-fn fill_from_anywhere(
-  story: Story,
-  links: Links,
-  visited: Set<Name>,
-  report: Report,
-  lost: Int,
-) -> List<Step> {
-  proved require story.has_links(links)
-  claim every step in result {
-    step is :jump
-      or (step is :inferred(scene)
-        and lost > 0
-        and is_unavoidable(story, none, report, scene)
-        and every from in visited {
-          is_unavoidable(story, Report { scene: from, event: :save }, report, scene)
-        })
-  }
-
-  if visited.has(report.scene) { return [] }  // This is the usual case, and needs no search.
-
-  to = place_before(story, report) else return [:jump]
-  starts =
-    [Place.before(0)] + visited.filter_map(scene => Place.inside(try story.scenes.position(scene)))
-  scenes = gaps.fill(links, starts, to, lost) else return [:jump]
-  proof unavoidable_from_anywhere(story, links, visited, report, starts, to, scenes)
-  scenes.map(scene => Step.inferred(story.scenes.key_at(scene)))
-}
-
-// A reload, and the save that's recovered from it, may be in a scene that the story lacks. They
-// then have no place.
-fn place_before(story: Story, report: Report) -> Place? {
-  claim if result is some(place) { is_place_before(story, report, place) }
-
-  scene = try story.scenes.position(report.scene)
-  if report.event is :scene(_) { Place.before(scene) } else { Place.inside(scene) }
-}
-
-fn place_after(story: Story, report: Report) -> Place? {
-  claim if result is some(place) { is_place_after(story, report, place) }
-
-  scene = try story.scenes.position(report.scene)
-  :choice(taken, _) = report.event else return Place.inside(scene)
-  Place.before(story.id_of(story.scenes.value_at(scene).choices[taken]))
 }

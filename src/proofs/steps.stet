@@ -137,12 +137,12 @@ proof fn full_gap_only_enters(
   grown: Tree,
   last: Int,
   at: Size,
-  way: [Step],
+  leading: [Step],
 ) {
   require grown.is_true_to(played, last), follows_links(story, played), 0 < at < grown.nodes.size
   require grown.origin(at) is :after(_), grown.nodes[at].report.event is not :reload(_)
-  require way.size == grown.lost_before(at), way.all_distinct(step => step)
-  require every step in way {
+  require leading.size == grown.lost_before(at), leading.all_distinct(step => step)
+  require every step in leading {
     step is :inferred(scene) and may_infer(story, grown.nodes[..at], grown.nodes[at], scene)
   }
 
@@ -155,12 +155,12 @@ proof fn full_gap_only_enters(
   prove not follows_lost_reload(grown.nodes[..at], grown.nodes[at])
   entered_is_route(story, played, from, to)
   spec steps = entered(played, from, to - 1).map(scene => Step.inferred(scene))
-  prove every step in way {
+  prove every step in leading {
     step is :inferred(scene) and entered(played, from, to - 1).has(scene)
   }
 
-  prove every step in way { steps.has(step) }
-  pigeonhole(way, step => step, steps)
+  prove every step in leading { steps.has(step) }
+  pigeonhole(leading, step => step, steps)
 }
 
 // If a slip in `follows_links` ruled out every history in which a choice is changed, the claims
