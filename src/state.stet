@@ -10,10 +10,7 @@ const max_stories = 1_000
 const max_reports_per_story = 1_000_000
 const max_departures_per_story = 1_000_000
 
-// The story, the tester, the playthrough's name and the report's number.
-type ReportKey = (Name, Name, Name, Number)
-
-// A refused report that left the story. All that matters of it is its key.
+// A departure is a refused report that left the story. All that matters of it is its key.
 data Departure {}
 
 pub type State {
@@ -47,6 +44,25 @@ pub State is saved_state.Stored {
   }
 }
 
+// ## Keys
+
+// The story, the tester, the playthrough's name and the report's number.
+type ReportKey = (Name, Name, Name, Number)
+
+spec fn playthrough_in(key: ReportKey) -> PlaythroughId {
+  PlaythroughId { story: key.0, tester: key.1, name: key.2 }
+}
+
+fn key_of(id: PlaythroughId, number: Number) -> ReportKey {
+  // The claims below use this too, so it mustn't mix up two reports.
+  claim playthrough_in(result) == id and result.3 == number
+
+  (id.story, id.tester, id.name, number)
+}
+
+// What all of a playthrough's keys begin with.
+fn prefix_of(id: PlaythroughId) -> (Name, Name, Name) { (id.story, id.tester, id.name) }
+
 // ## Stories
 
 pub type Loading = loaded | name_taken | full
@@ -78,21 +94,10 @@ pub fn State.add_story(edit self, name: Name, story: Story) -> Loading {
   :loaded
 }
 
-// ## Reports
-
-pub type Outcome =
-  | saved
-  | reload_not_repeated  // It's saved, but it or its neighbor was sent without its reload.
-  | repeated             // It had been saved already.
-  | unknown_story
-  | unknown_scene
-  | unknown_choice
-  | conflict  // A different report has its number.
-  | story_full
-  | skipped  // It follows a reload that was refused.
+// ## Saved reports
 
 pub spec fn State.report_at(self, id: PlaythroughId, number: Number) -> Report? {
-  @reports.row((id.story, id.tester, id.name, number))
+  @reports.row(key_of(id, number))
 }
 
 // All that's saved of this playthrough is from that history.
@@ -113,6 +118,116 @@ spec fn fits(story: Story, report: Report) -> Bool {
   }
 }
 
+pub fn State.report_count(self, story_name: Name) -> Int { @reports.count_under(story_name) }
+
+// Returns all of a playthrough's reports, in order of their numbers.
+pub fn State.reports_of(self, id: PlaythroughId) -> List<(Number, Report)> {
+  claim every (number, report) in result { @report_at(id, number) == report }
+  claim every number: Number {
+    if @report_at(id, number) is some(report) { result.has((number, report)) }
+  }
+
+  claim history.is_rising(result)
+  claim every played: [Report] {
+    if @agrees_with(id, played) { are_some_of(played, result) }
+  }
+
+  var found = List<(Number, Report)>()
+  for row in @reports.all().under(prefix_of(id)) {
+    invariant every number: Number {
+      if @report_at(id, number) is some(report) {
+        found.has((number, report)) or _rest.rows_left().get(key_of(id, number)) is not none
+      }
+    }
+
+    invariant history.is_rising(found)
+    invariant every (number, report) in found { @report_at(id, number) == report }
+    invariant every left: Number {
+      if _rest.rows_left().get(key_of(id, left)) is not none {
+        every (number, _) in found { number < left }
+      }
+    }
+
+    key = row.key()
+    prove key.0 == id.story
+    prove key.1 == id.tester and key.2 == id.name
+    found.push((key.3, row.value()))
+  }
+
+  found
+}
+
+// ## Departures
+
+// A build that's ahead of the story may report a scene or a choice that the story lacks. Such a
+// report is refused, but it shows that the tester left the story. So it's remembered as a
+// departure, and no scene is inferred across its gap.
+
+// The story lacks the report's scene, or the choice that it takes. What it offers doesn't matter.
+fn leaves_story(story: Story, report: Report) -> Bool {
+  // A report that the story accepts never leaves it, apart from a reload.
+  claim if result and report.event is not :reload(_) { not fits(story, report) }
+
+  scene = story.scenes.get(report.scene) else return true
+  report.event is :choice(taken, _) and not scene.choices.has(taken)
+}
+
+pub spec fn State.has_departure(self, id: PlaythroughId, number: Number) -> Bool {
+  @departures.row(key_of(id, number)) is not none
+}
+
+spec fn State.knows_of(self, id: PlaythroughId, number: Number) -> Bool {
+  @has_departure(id, number) or @report_at(id, number) is not none
+}
+
+spec fn State.has_room_for_departures(self, datagram: Datagram) -> Bool {
+  @departures.count_in(:under(datagram.playthrough.story)) + datagram.reports.size
+    <= max_departures_per_story
+}
+
+// A number that a saved report has is in no gap, so it needn't be remembered.
+fn State.add_departure(edit self, id: PlaythroughId, number: Number) {
+  key = key_of(id, number)
+  if @reports.has(key) or @departures.has(key) { return }
+  if @departures.count_under(id.story) < max_departures_per_story {
+    @departures.insert(key, Departure {})
+  }
+}
+
+// Returns the numbers of the refused reports with which a playthrough left the story.
+pub fn State.departures_of(self, id: PlaythroughId) -> List<Number> {
+  claim every number: Number { result.has(number) == @has_departure(id, number) }
+
+  var found = List<Number>()
+  for row in @departures.all().under(prefix_of(id)) {
+    invariant every number: Number {
+      if @has_departure(id, number) {
+        found.has(number) or _rest.rows_left().get(key_of(id, number)) is not none
+      }
+    }
+
+    key = row.key()
+    prove key.0 == id.story
+    prove key.1 == id.tester and key.2 == id.name
+    found.push(key.3)
+  }
+
+  found
+}
+
+// ## Saving a datagram
+
+pub type Outcome =
+  | saved
+  | reload_not_repeated  // It's saved, but it or its neighbor was sent without its reload.
+  | repeated             // It had been saved already.
+  | unknown_story
+  | unknown_scene
+  | unknown_choice
+  | conflict  // A different report has its number.
+  | story_full
+  | skipped  // It follows a reload that was refused.
+
 spec fn State.has_room_for(self, datagram: Datagram) -> Bool {
   @stories.row(datagram.playthrough.story) is not none
     and @reports.count_in(:under(datagram.playthrough.story)) + datagram.reports.size
@@ -123,19 +238,6 @@ spec fn State.can_take(self, datagram: Datagram) -> Bool {
   @has_room_for(datagram)
     and @stories.row(datagram.playthrough.story) is some(story)
     and every (_, report) in datagram.reports { fits(story, report) }
-}
-
-pub spec fn State.has_departure(self, id: PlaythroughId, number: Number) -> Bool {
-  @departures.row((id.story, id.tester, id.name, number)) is not none
-}
-
-spec fn State.knows_of(self, id: PlaythroughId, number: Number) -> Bool {
-  @has_departure(id, number) or @report_at(id, number) is not none
-}
-
-spec fn State.has_room_for_departures(self, datagram: Datagram) -> Bool {
-  @departures.count_in(:under(datagram.playthrough.story)) + datagram.reports.size
-    <= max_departures_per_story
 }
 
 pub fn State.add_batch(edit self, batch: [Datagram]) -> List<List<Outcome>> {
@@ -162,7 +264,7 @@ pub fn State.add_reports(edit self, datagram: Datagram) -> List<Outcome> {
   claim every key: ReportKey {
     identical(@reports.row(key), (old @reports).row(key))
       or ((old @reports).row(key) is none
-        and PlaythroughId { story: key.0, tester: key.1, name: key.2 } == datagram.playthrough
+        and playthrough_in(key) == datagram.playthrough
         and @reports.row(key) is some(report)
         and datagram.reports.has((key.3, report)))
   }
@@ -187,8 +289,8 @@ pub fn State.add_reports(edit self, datagram: Datagram) -> List<Outcome> {
     }
   }
 
-  // While there's room, a report that leaves the story is remembered, unless a saved one has its
-  // number. Nothing else is, and none is forgotten.
+  // While there's room, a report that leaves the story is remembered as a departure, unless a saved
+  // one has its number.
   claim if (old @stories).row(datagram.playthrough.story) is some(story)
       and (old self).has_room_for_departures(datagram) {
     every (number, report) in datagram.reports {
@@ -196,10 +298,11 @@ pub fn State.add_reports(edit self, datagram: Datagram) -> List<Outcome> {
     }
   }
 
+  // Nothing else is, and no departure is forgotten.
   claim every key: ReportKey {
     identical(@departures.row(key), (old @departures).row(key))
       or ((old @departures).row(key) is none
-        and PlaythroughId { story: key.0, tester: key.1, name: key.2 } == datagram.playthrough
+        and playthrough_in(key) == datagram.playthrough
         and @stories.row(key.0) is some(story)
         and any (number, report) in datagram.reports {
           number == key.3 and leaves_story(story, report)
@@ -253,7 +356,7 @@ fn State.add_report(
   number: Number,
   report: Report,
 ) -> Outcome {
-  claim @reports.differs_only_at(old @reports, (id.story, id.tester, id.name, number))
+  claim @reports.differs_only_at(old @reports, key_of(id, number))
   claim if result is :saved | :reload_not_repeated {
     (old self).report_at(id, number) is none and @report_at(id, number) == report
   } else {
@@ -283,7 +386,7 @@ fn State.add_report(
     }
   }
 
-  key: ReportKey = (id.story, id.tester, id.name, number)
+  key = key_of(id, number)
   if @reports.get(key) is some(saved) {
     is_same = saved.scene == report.scene and saved.event == report.event
     return if is_same { :repeated } else { :conflict }
@@ -303,8 +406,8 @@ fn State.agrees_with_neighbors(self, id: PlaythroughId, number: Number, report: 
     if @agrees_with(id, played) and was_played(played, number, report) { result }
   }
 
-  key: ReportKey = (id.story, id.tester, id.name, number)
-  playthrough = (id.story, id.tester, id.name)
+  key = key_of(id, number)
+  playthrough = prefix_of(id)
   earlier = @reports.all().under(playthrough).before(key).reversed().limit(1).to_list()
   later = @reports.all().under(playthrough).after(key).limit(1).to_list()
   if earlier is [(at, other)] and not agree(number, report, at.3, other) { return false }
@@ -327,88 +430,6 @@ fn agree(number: Number, report: Report, other_number: Number, other: Report) ->
 
   report.latest_reload == other.latest_reload
     or max(report.latest_reload else 0, other.latest_reload else 0) > min(number, other_number)
-}
-
-pub fn State.report_count(self, story_name: Name) -> Int { @reports.count_under(story_name) }
-
-// Returns all of a playthrough's reports, in order of their numbers.
-pub fn State.reports_of(self, id: PlaythroughId) -> List<(Number, Report)> {
-  claim every (number, report) in result { @report_at(id, number) == report }
-  claim every number: Number {
-    if @report_at(id, number) is some(report) { result.has((number, report)) }
-  }
-
-  claim history.is_rising(result)
-  claim every played: [Report] {
-    if @agrees_with(id, played) { are_some_of(played, result) }
-  }
-
-  var found = List<(Number, Report)>()
-  for row in @reports.all().under((id.story, id.tester, id.name)) {
-    invariant every number: Number {
-      if @report_at(id, number) is some(report) {
-        found.has((number, report))
-          or _rest.rows_left().get((id.story, id.tester, id.name, number)) is not none
-      }
-    }
-
-    invariant history.is_rising(found)
-    invariant every (number, report) in found { @report_at(id, number) == report }
-    invariant every left: Number {
-      if _rest.rows_left().get((id.story, id.tester, id.name, left)) is not none {
-        every (number, _) in found { number < left }
-      }
-    }
-
-    key = row.key()
-    prove key.0 == id.story
-    prove key.1 == id.tester and key.2 == id.name
-    found.push((key.3, row.value()))
-  }
-
-  found
-}
-
-// ## Leaving the story
-
-// The story lacks the report's scene, or the choice that it takes. What it offers doesn't matter.
-fn leaves_story(story: Story, report: Report) -> Bool {
-  // A report that the story accepts never leaves it, apart from a reload.
-  claim if result and report.event is not :reload(_) { not fits(story, report) }
-
-  scene = story.scenes.get(report.scene) else return true
-  report.event is :choice(taken, _) and not scene.choices.has(taken)
-}
-
-// A number that a saved report has is in no gap, so it needn't be remembered.
-fn State.add_departure(edit self, id: PlaythroughId, number: Number) {
-  key: ReportKey = (id.story, id.tester, id.name, number)
-  if @reports.has(key) or @departures.has(key) { return }
-  if @departures.count_under(id.story) < max_departures_per_story {
-    @departures.insert(key, Departure {})
-  }
-}
-
-// Returns the numbers of the refused reports with which a playthrough left the story.
-pub fn State.departures_of(self, id: PlaythroughId) -> List<Number> {
-  claim every number: Number { result.has(number) == @has_departure(id, number) }
-
-  var found = List<Number>()
-  for row in @departures.all().under((id.story, id.tester, id.name)) {
-    invariant every number: Number {
-      if @has_departure(id, number) {
-        found.has(number)
-          or _rest.rows_left().get((id.story, id.tester, id.name, number)) is not none
-      }
-    }
-
-    key = row.key()
-    prove key.0 == id.story
-    prove key.1 == id.tester and key.2 == id.name
-    found.push(key.3)
-  }
-
-  found
 }
 
 // ## Playthroughs
@@ -435,8 +456,9 @@ pub fn State.playthroughs_of(self, story_name: Name) -> List<PlaythroughId> {
 
   var found = List<PlaythroughId>(), next = @reports.all().under(story_name).limit(1).keys()
   while next is [(_, tester, name, _)] {
-    found.push(PlaythroughId { story: story_name, tester, name })
-    end: ReportKey = (story_name, tester, name, reports.max_number)
+    id = PlaythroughId { story: story_name, tester, name }
+    end = key_of(id, reports.max_number)
+    found.push(id)
     next = @reports.all().under(story_name).after(end).limit(1).keys()
   }
 

@@ -125,7 +125,9 @@ fn steps_from_origin(story: Story, links: Links, tree: Tree, at: Size) -> List<S
   // A reload follows its save directly, whatever was lost on the branch that it left.
   node = tree.nodes[at]
   lost = if node.report.event is :reload(_) { 0 } else { tree.lost_before(at) }
-  if tree.left_story_between(node.number - lost - 1, node.number) { return [:jump] }
+  if tree.first_departure_between(node.number - lost - 1, node.number) is not none {
+    return [:jump]
+  }
 
   from: read Report? = if tree.origin(at) is :after(parent) {
     tree.nodes[parent].report
@@ -178,7 +180,10 @@ fn steps_from_unknown(
   // way.
   lost = node.number - 1 - at
   var filling = fill_from_anywhere(story, links, visited, node.report, lost)
-  if tree.left_story_between(0, node.number) { filling.retain(step => step is not :inferred(_)) }
+  if tree.first_departure_between(0, node.number) is not none {
+    filling.retain(step => step is not :inferred(_))
+  }
+
   [Step.unknown] + filling
 }
 

@@ -22,7 +22,7 @@ pub type Fate =
 pub type Tree {
   pub readonly nodes: List<Node>,
   pub readonly fates: List<Fate>,
-  pub readonly departures: List<Number>,  // the missing reports that are known to leave the story
+  pub readonly departures: List<Number>,  // the numbers of the departures that are in its gaps
 } where fates.size == nodes.size
   claim is_rising(@nodes) and @departures.is_sorted()
 
@@ -145,12 +145,11 @@ pub spec fn Tree.has_departure_between(self, from: Int, to: Int) -> Bool {
   any number in @departures { from < number < to }
 }
 
-// Whether the tester is known to have left the story in a gap between those numbers.
-pub fn Tree.left_story_between(self, from: Int, to: Int) -> Bool {
-  claim result == @has_departure_between(from, to)
+pub fn Tree.first_departure_between(self, from: Int, to: Int) -> Number? {
+  claim (result is not none) == @has_departure_between(from, to)
 
-  at = @departures.partition_point(number => number <= from)
-  at < @departures.size and @departures[at] < to
+  next = try @departures.get(@departures.partition_point(number => number <= from))
+  if next < to { next } else { none }
 }
 
 // The fate of the reports that are missing just before a node. If the node begins a branch, they
