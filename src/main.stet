@@ -12,6 +12,7 @@ import server/config
 import server/listener
 import server/saved_state
 import ./collector { Counters, Waiting }
+import ./replies
 import ./reports
 import ./state { database }
 import ./talk
@@ -41,7 +42,7 @@ fn serve(options: Options, writers: config.Tokens, key_hash: [u8; 32]) {
       talk.options,
       port => Console.line("writers connect to {options.writers.line_with_port(port)}"),
       connection => talk.handle_connection(edit connection, writers),
-      talk.send_goodbye,
+      replies.send_goodbye,
       background: () => collector.run(socket, key_hash),
     )
     if not has_listened { tasks.quit(1) }

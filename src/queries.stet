@@ -34,7 +34,10 @@ pub type Refusal =
   | unknown_playthrough
   | unknown_choice
 
-pub fn parse(command: Str, words: [Str]) -> Query fails Refusal {
+pub fn parse(line: Str) -> Query fails Refusal {
+  all_words = line.words().list()
+  command = all_words.first() else fail :unknown_command
+  words = all_words[1..]
   match command {
     "STORIES" => if words.is_empty() { :stories } else { fail :bad_arguments }
     "PLAYTHROUGHS" => :playthroughs(parse_story(words))

@@ -5,8 +5,7 @@ import ./samples { Play, Sample }
 import ./state { State }
 
 pub fn ask(state: State, request: Str) -> List<Text> {
-  words = request.words().list()
-  queries.answer(state, queries.parse(words[0], words[1..]))
+  queries.answer(state, queries.parse(request))
 }
 
 pub fn state_with(sample: Sample) -> State { state_after(sample, []) }
