@@ -2,16 +2,16 @@
 import ./choices { ChoiceId, Counts, Tally, Tester }
 import ./coverage { Coverage, Reach, Visits }
 import ./gaps { Links }
-import ./history
 import ./names { Name }
-import ./paths { Stop }
+import ./paths
+import ./playthroughs { tree_of }
 import ./regrets { Mark, Marks }
-import ./reports { Number, PlaythroughId, Report }
-import ./state { ByTester, State }
-import ./steps { Step }
+import ./reports { Number, PlaythroughId }
+import ./state { State }
 import ./story { Scene, Story }
-import ./tree { Fate, Node, Tree }
+import ./tree { Fate, Tree }
 import ./verdicts { Verdict }
+import ./wording
 
 pub type Query =
   | stories
@@ -79,11 +79,9 @@ pub fn answer(state: State, query: Query) -> List<Text> fails Refusal {
   match query {
     :stories => list_stories(state)
     :playthroughs(name) => list_playthroughs(state, name)
-    :tree(id) => steps_of(state, id).map(((fate, step)) => "{fate.name} {describe(step)}")
-    :route(id) => steps_of(state, id).filter_map(((fate, step)) => {
-      if fate is :kept and not is_save_or_reload(step) { describe(step) } else { none }
-    })
-    :path(id) => [paths.line(path_of(state, id))]
+    :tree(id) => wording.tree_lines(playthroughs.steps_of(state, story_with(state, id), id))
+    :route(id) => wording.route_lines(playthroughs.steps_of(state, story_with(state, id), id))
+    :path(id) => [paths.line(playthroughs.path_of(state, story_with(state, id), id))]
     :choices(name) => choice_rows(state, name).map(describe_choice)
     :undone(name) => choice_rows(state, name)
       .filter(row => row.counts.undone > 0)
@@ -99,6 +97,13 @@ pub fn answer(state: State, query: Query) -> List<Text> fails Refusal {
 
 fn find_story(state: State, name: Name) -> Frozen<Story> fails Refusal {
   state.stories.get(name) else fail :unknown_story
+}
+
+// Returns the story that a playthrough is of, if there's such a playthrough.
+fn story_with(state: State, id: PlaythroughId) -> Frozen<Story> fails Refusal {
+  story = find_story(state, id.story)
+  if not state.has_playthrough(id) { fail :unknown_playthrough }
+  story
 }
 
 // ## What has been collected
@@ -118,93 +123,6 @@ fn list_playthroughs(state: State, name: Name) -> List<Text> fails Refusal {
     "{id.tester} {id.name} reports={reported.size} lost={last_number - reported.size} "
       + "reloads={reloads} last={last.scene}"
   })
-}
-
-// ## One playthrough
-
-fn tree_of(state: State, id: PlaythroughId) -> Tree {
-  // A choice counts as kept only if it was really taken on the final route, and as undone only if
-  // it was really taken off that route.
-  claim every played: [Report] {
-    if state.agrees_with(id, played) and state.reports_of(id).last() is some((last, _)) {
-      every choice: ChoiceId {
-        every fate: Fate {
-          if fate is not :unsure and choices.has_taking(result, choice, fate) {
-            any at in 0..played.size {
-              choices.shows_taking(played[at], choice)
-                and history.is_on_route(played, at + 1, last) == (fate is :kept)
-            }
-          }
-        }
-      }
-    }
-  }
-
-  // The tree has each departure that's remembered, unless one of its nodes has that number.
-  claim every number: Number {
-    result.departures.has(number)
-      == (state.has_departure(id, number) and every node in result.nodes { node.number != number })
-  }
-
-  tree.grow(state.reports_of(id), state.departures_of(id))
-}
-
-fn steps_of(state: State, id: PlaythroughId) -> List<(Fate, Step)> fails Refusal {
-  story = find_story(state, id.story)
-  grown = tree_of(state, id)
-  if grown.nodes.is_empty() { fail :unknown_playthrough }
-  steps.of(story, story.links(), grown)
-}
-
-fn path_of(state: State, id: PlaythroughId) -> List<Stop> fails Refusal {
-  // A scene is shown as reported only if the tester really entered it on the final route, and not
-  // just on a branch that a reload undid.
-  claim if succeeds {
-    every played: [Report] {
-      if state.agrees_with(id, played) and state.reports_of(id).last() is some((last, _)) {
-        every stop in result {
-          if stop is :reported(scene) {
-            any at in 0..played.size {
-              played[at].scene == scene
-                and played[at].event is :scene(_)
-                and history.is_on_route(played, at + 1, last)
-            }
-          }
-        }
-      }
-    }
-  }
-
-  paths.of(steps_of(state, id))
-}
-
-fn is_save_or_reload(step: Step) -> Bool {
-  step is :known(node) and node.report.event is :save | :reload(_)
-}
-
-fn describe(step: Step) -> Text {
-  // An inferred scene is labeled, and only a known step begins with a number.
-  claim result.starts_with("- inferred ") == (step is :inferred(_))
-  claim result.size > 0 and result[0].is_digit() == (step is :known(_))
-
-  match step {
-    :known(node) => describe_node(node)
-    :lost(count) => "- lost {count}"
-    :inferred(scene) => "- inferred {scene}"
-    :jump => "- jump"
-    :unknown => "- unknown"
-  }
-}
-
-fn describe_node(node: Node) -> Text {
-  scene = node.report.scene
-  match node.report.event {
-    :scene(_) => "{node.number} scene {scene}"
-    :choice(taken, _) => "{node.number} choice {scene} {taken}"
-    :save if node.is_recovered => "{node.number} save {scene} recovered"
-    :save => "{node.number} save {scene}"
-    :reload(save) => "{node.number} reload {scene} {save.number}"
-  }
 }
 
 // ## Choices

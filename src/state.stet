@@ -434,7 +434,11 @@ fn agree(number: Number, report: Report, other_number: Number, other: Report) ->
 
 // ## Playthroughs
 
-pub type ByTester = Map<Name, List<PlaythroughId>>
+pub fn State.has_playthrough(self, id: PlaythroughId) -> Bool {
+  not @reports.all().under(prefix_of(id)).limit(1).keys().is_empty()
+}
+
+type ByTester = Map<Name, List<PlaythroughId>>
 
 pub fn State.playthroughs_by_tester(self, story_name: Name) -> ByTester {
   // No tester is split in two, or mixed with another.
