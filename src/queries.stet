@@ -1,15 +1,16 @@
 // Answers writers' questions. Each answer is a list of lines.
-import ./choices { ChoiceId, Counts, Tally, Tester }
+import ./choices { ChoiceId }
 import ./coverage { Coverage, Reach, Visits }
 import ./gaps { Links }
 import ./names { Name }
 import ./paths
 import ./playthroughs { tree_of }
+import ./popularity { took }
 import ./regrets { Mark, Marks }
 import ./reports { Number, PlaythroughId }
 import ./state { State }
 import ./story { Scene, Story }
-import ./tree { Fate, Tree }
+import ./tree { Tree }
 import ./verdicts { Verdict }
 import ./wording
 
@@ -82,11 +83,11 @@ pub fn answer(state: State, query: Query) -> List<Text> fails Refusal {
     :tree(id) => wording.tree_lines(playthroughs.steps_of(state, story_with(state, id), id))
     :route(id) => wording.route_lines(playthroughs.steps_of(state, story_with(state, id), id))
     :path(id) => [paths.line(playthroughs.path_of(state, story_with(state, id), id))]
-    :choices(name) => choice_rows(state, name).map(describe_choice)
-    :undone(name) => choice_rows(state, name)
+    :choices(name) => popularity.rows(state, name, find_story(state, name)).map(wording.choice_line)
+    :undone(name) => popularity.rows(state, name, find_story(state, name))
       .filter(row => row.counts.undone > 0)
       .sorted_by(row => -row.counts.undone)
-      .map(describe_choice)
+      .map(wording.choice_line)
     :regrets(name) => list_regrets(state, name)
     :takebacks(name, choice) => list_takebacks(state, name, choice)
     :scenes(name) => scene_rows(state, name).map(describe_scene)
@@ -123,106 +124,6 @@ fn list_playthroughs(state: State, name: Name) -> List<Text> fails Refusal {
     "{id.tester} {id.name} reports={reported.size} lost={last_number - reported.size} "
       + "reloads={reloads} last={last.scene}"
   })
-}
-
-// ## Choices
-
-data ChoiceRow { scene: Name, choice: Name, counts: Counts }
-
-// Returns every choice, in the story's order.
-fn choice_rows(state: State, name: Name) -> List<ChoiceRow> fails Refusal {
-  claim if succeeds {
-    every row in result {
-      counts_testers(
-        state,
-        state.playthroughs_by_tester(name).values(),
-        (row.scene, row.choice),
-        row.counts,
-      )
-    }
-  }
-
-  story = find_story(state, name)
-  tally = tally_of(state, state.playthroughs_by_tester(name).values())
-  var rows = List<ChoiceRow>()
-  for scene, links in story.scenes {
-    for choice, _ in links.choices {
-      rows.push(ChoiceRow { scene, choice, counts: tally.counts_of((scene, choice)) })
-    }
-  }
-
-  rows
-}
-
-// Each tester is given as their playthroughs, and counts once if any of those qualifies.
-spec fn counts_testers(
-  state: State,
-  testers: [List<PlaythroughId>],
-  choice: ChoiceId,
-  counts: Counts,
-) -> Bool {
-  counts.offered == testers.count(ids => was_offered(state, ids, choice))
-    and counts.kept == testers.count(ids => took(state, ids, choice, :kept))
-    and counts.undone == testers.count(ids => took(state, ids, choice, :undone))
-    and counts.unsure == testers.count(ids => took(state, ids, choice, :unsure))
-    and counts.taken == testers.count(ids => {
-      took(state, ids, choice, :kept)
-        or took(state, ids, choice, :undone)
-        or took(state, ids, choice, :unsure)
-    })
-}
-
-spec fn was_offered(state: State, ids: [PlaythroughId], choice: ChoiceId) -> Bool {
-  any id in ids {
-    any number: Number {
-      state.report_at(id, number) is some(report) and choices.shows_offer(report, choice)
-    }
-  }
-}
-
-spec fn took(state: State, ids: [PlaythroughId], choice: ChoiceId, fate: Fate) -> Bool {
-  any id in ids {
-    tree_of(state, id) returns _ and choices.has_taking(tree_of(state, id), choice, fate)
-  }
-}
-
-fn tally_of(state: State, testers: [List<PlaythroughId>]) -> Tally {
-  claim every choice: ChoiceId {
-    counts_testers(state, testers, choice, result.counts_of(choice))
-  }
-
-  var tally = Tally()
-  for at, ids in testers {
-    invariant every choice: ChoiceId {
-      counts_testers(state, testers[..at], choice, tally.counts_of(choice))
-    }
-
-    tally.add(tester_of(state, ids))
-  }
-
-  tally
-}
-
-fn tester_of(state: State, ids: [PlaythroughId]) -> Tester {
-  claim every choice: ChoiceId {
-    result.was_offered(choice) == was_offered(state, ids, choice)
-  }
-
-  claim every choice: ChoiceId {
-    every fate: Fate { result.took(choice, fate) == took(state, ids, choice, fate) }
-  }
-
-  var tester = Tester()
-  for id in ids { tester.add_playthrough(tree_of(state, id)) }
-
-  tester
-}
-
-fn describe_choice(row: ChoiceRow) -> Text {
-  counts = row.counts
-  popularity = if counts.popularity() is some(percent) { "{percent}%" } else { "-" }
-  "{row.scene} {row.choice} offered={counts.offered} taken={counts.taken} kept={counts.kept} "
-    + "undone={counts.undone} unsure={counts.unsure} popularity={popularity}"
 }
 
 // ## Choices that were taken back
@@ -336,7 +237,7 @@ fn describe_regret(scene: Scene, counts: regrets.Counts) -> Text {
     .filter_map((other, _) => (copy other, try counts.testers.get(:instead(other))))
     .sorted_by(((_, count)) => -count)
     .map(((other, count)) => "{other}:{count}")
-  regret = choices.percentage(counts.of(:changed), counts.of(:taken))
+  regret = popularity.percentage(counts.of(:changed), counts.of(:taken))
   "taken={counts.of(:taken)} changed={counts.of(:changed)} repeated={counts.of(:repeated)} "
     + "swept={counts.of(:swept)} open={counts.of(:open)} unclear={counts.of(:unclear)} "
     + "regret={regret}% instead={instead.join(",")}"

@@ -1,4 +1,5 @@
 // Words the lines of answers. README.md shows each kind.
+import ./popularity
 import ./steps { Step }
 import ./tree { Fate, Node }
 
@@ -41,4 +42,13 @@ fn describe_node(node: Node) -> Text {
     :save => "{node.number} save {scene}"
     :reload(save) => "{node.number} reload {scene} {save.number}"
   }
+}
+
+// ## Counts
+
+pub fn choice_line(row: popularity.Row) -> Text {
+  counts = row.counts
+  percent = if counts.popularity() is some(number) { "{number}%" } else { "-" }
+  "{row.scene} {row.choice} offered={counts.offered} taken={counts.taken} kept={counts.kept} "
+    + "undone={counts.undone} unsure={counts.unsure} popularity={percent}"
 }
