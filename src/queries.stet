@@ -5,13 +5,12 @@ import ./gaps { Links }
 import ./names { Name }
 import ./paths
 import ./playthroughs { tree_of }
-import ./popularity { took }
-import ./regrets { Mark, Marks }
+import ./popularity
+import ./regrets
 import ./reports { Number, PlaythroughId }
 import ./state { State }
-import ./story { Scene, Story }
-import ./tree { Tree }
-import ./verdicts { Verdict }
+import ./story { Story }
+import ./verdicts
 import ./wording
 
 pub type Query =
@@ -88,7 +87,7 @@ pub fn answer(state: State, query: Query) -> List<Text> fails Refusal {
       .filter(row => row.counts.undone > 0)
       .sorted_by(row => -row.counts.undone)
       .map(wording.choice_line)
-    :regrets(name) => list_regrets(state, name)
+    :regrets(name) => regrets.rows(state, name, find_story(state, name)).map(wording.regret_line)
     :takebacks(name, choice) => list_takebacks(state, name, choice)
     :scenes(name) => scene_rows(state, name).map(describe_scene)
     :unreached(name) =>
@@ -107,140 +106,17 @@ fn story_with(state: State, id: PlaythroughId) -> Frozen<Story> fails Refusal {
   story
 }
 
-// ## What has been collected
+// ## Listings
 
 fn list_stories(state: State) -> List<Text> {
-  state.stories.all().to_list().map(((name, story)) => {
-    "{name} scenes={story.scenes.size} reports={state.report_count(name)}"
-  })
+  state.stories.all()
+    .to_list()
+    .map(((name, story)) => { wording.story_line(name, story, state.report_count(name)) })
 }
 
 fn list_playthroughs(state: State, name: Name) -> List<Text> fails Refusal {
   _ = find_story(state, name)
-  state.playthroughs_of(name).map(id => {
-    reported = state.reports_of(id)
-    (last_number, last) = reported.last() else panic("a playthrough is known by its reports")
-    reloads = reported.count(((_, report)) => report.event is :reload(_))
-    "{id.tester} {id.name} reports={reported.size} lost={last_number - reported.size} "
-      + "reloads={reloads} last={last.scene}"
-  })
-}
-
-// ## Choices that were taken back
-
-fn list_regrets(state: State, name: Name) -> List<Text> fails Refusal {
-  story = find_story(state, name)
-  tally = regrets_of(state, story, story.links(), state.playthroughs_by_tester(name).values())
-  var rows = List<(Size, Text)>()
-  for scene, links in story.scenes {
-    for choice, _ in links.choices {
-      if tally.get((scene, choice)) is some(counts) and counts.of(:changed) > 0 {
-        rows.push((counts.of(:changed), "{scene} {choice} {describe_regret(links, counts)}"))
-      }
-    }
-  }
-
-  rows.sort_by(((changed, _)) => -changed)
-  rows.map(((_, line)) => copy line)
-}
-
-spec fn earned(
-  state: State,
-  story: Story,
-  links: Links,
-  ids: [PlaythroughId],
-  choice: ChoiceId,
-  mark: Mark,
-) -> Bool {
-  story.has_links(links) and any id in ids {
-    tree_of(state, id) returns _
-      and verdicts.of(story, links, tree_of(state, id)) returns _
-      and regrets.shows_mark(
-        tree_of(state, id),
-        verdicts.of(story, links, tree_of(state, id)),
-        choice,
-        mark,
-      )
-  }
-}
-
-spec fn ever_took(state: State, ids: [PlaythroughId], choice: ChoiceId) -> Bool {
-  took(state, ids, choice, :kept)
-    or took(state, ids, choice, :undone)
-    or took(state, ids, choice, :unsure)
-}
-
-fn regrets_of(
-  state: State,
-  story: Story,
-  links: Links,
-  testers: [List<PlaythroughId>],
-) -> regrets.Tally {
-  proved require story.has_links(links)
-
-  // Each tester is given as their playthroughs, and counts once if any of those qualifies.
-  claim every choice: ChoiceId {
-    every mark: Mark {
-      regrets.count_in(result, choice, mark)
-        == testers.count(ids => earned(state, story, links, ids, choice, mark))
-    }
-  }
-
-  // `taken` is as in CHOICES.
-  claim every choice: ChoiceId {
-    regrets.count_in(result, choice, :taken) == testers.count(ids => ever_took(state, ids, choice))
-  }
-
-  var tally: regrets.Tally = Map()
-  for at, ids in testers {
-    invariant every choice: ChoiceId {
-      every mark: Mark {
-        regrets.count_in(tally, choice, mark)
-          == testers[..at].count(each => earned(state, story, links, each, choice, mark))
-      }
-    }
-
-    invariant every choice: ChoiceId {
-      regrets.count_in(tally, choice, :taken)
-        == testers[..at].count(each => ever_took(state, each, choice))
-    }
-
-    regrets.add_tester(edit tally, marks_of(state, story, links, ids))
-  }
-
-  tally
-}
-
-fn marks_of(state: State, story: Story, links: Links, ids: [PlaythroughId]) -> Marks {
-  proved require story.has_links(links)
-  claim every choice: ChoiceId {
-    every mark: Mark {
-      regrets.has_mark(result, choice, mark) == earned(state, story, links, ids, choice, mark)
-    }
-  }
-
-  claim every choice: ChoiceId {
-    regrets.has_mark(result, choice, :taken) == ever_took(state, ids, choice)
-  }
-
-  var marks: Marks = Map()
-  for id in ids {
-    grown = tree_of(state, id)
-    regrets.add_playthrough(edit marks, grown, verdicts.of(story, links, grown))
-  }
-
-  marks
-}
-
-fn describe_regret(scene: Scene, counts: regrets.Counts) -> Text {
-  instead = scene.choices
-    .filter_map((other, _) => (copy other, try counts.testers.get(:instead(other))))
-    .sorted_by(((_, count)) => -count)
-    .map(((other, count)) => "{other}:{count}")
-  regret = popularity.percentage(counts.of(:changed), counts.of(:taken))
-  "taken={counts.of(:taken)} changed={counts.of(:changed)} repeated={counts.of(:repeated)} "
-    + "swept={counts.of(:swept)} open={counts.of(:open)} unclear={counts.of(:unclear)} "
-    + "regret={regret}% instead={instead.join(",")}"
+  state.playthroughs_of(name).map(id => wording.playthrough_line(id, state.reports_of(id)))
 }
 
 fn list_takebacks(state: State, name: Name, choice: ChoiceId) -> List<Text> fails Refusal {
@@ -255,22 +131,12 @@ fn list_takebacks(state: State, name: Name, choice: ChoiceId) -> List<Text> fail
     for at, found in verdicts.of(story, links, grown) {
       node = grown.nodes[at]
       if found is some(verdict) and choices.taken_in(node.report) == choice {
-        lines.push("{id.tester} {id.name} {node.number} {describe_verdict(grown, verdict)}")
+        lines.push(wording.takeback_line(id, grown, node.number, verdict))
       }
     }
   }
 
   lines
-}
-
-fn describe_verdict(grown: Tree, verdict: Verdict) -> Text {
-  match verdict {
-    :changed(other) => "changed {grown.nodes[other.at].number} {other.choice}"
-    :repeated(other) => "repeated {grown.nodes[other.at].number} {other.choice}"
-    :swept => "swept"
-    :open => "open"
-    :unclear => "unclear"
-  }
 }
 
 // ## Scenes

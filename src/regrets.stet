@@ -1,8 +1,120 @@
-// Counts the testers who have each verdict for each choice, and what they took instead.
+// Counts the testers who have each verdict for each choice, and what they took instead, for
+// REGRETS.
 import ./choices { ChoiceId }
+import ./gaps { Links }
 import ./names { Name }
+import ./playthroughs { tree_of }
+import ./popularity { took }
+import ./reports { PlaythroughId }
+import ./state { State }
+import ./story { Scene, Story }
 import ./tree { Tree }
 import ./verdicts { Verdict }
+
+// `instead` has the choices that replaced this one, each with its number of testers.
+pub data Row { scene: Name, choice: Name, counts: Counts, instead: List<(Name, Size)> }
+
+// Returns the choices that some tester changed, with the most often changed first.
+pub fn rows(state: State, story_name: Name, story: Story) -> List<Row> {
+  tally = tally_of(state, story, story.links(), state.playthroughs_by_tester(story_name).values())
+  var found = List<Row>()
+  for name, scene in story.scenes {
+    for choice, _ in scene.choices {
+      counts = tally.counts_of((name, choice))
+      if counts.of(:changed) > 0 {
+        found.push(Row { scene: name, choice, counts, instead: counts.replacements_in(scene) })
+      }
+    }
+  }
+
+  found.sort_by_int(row => -row.counts.of(:changed))
+  found
+}
+
+fn tally_of(state: State, story: Story, links: Links, testers: [List<PlaythroughId>]) -> Tally {
+  proved require story.has_links(links)
+
+  // Each tester is given as their playthroughs, and counts once if any of those qualifies.
+  claim every choice: ChoiceId {
+    every mark: Mark {
+      result.counts_of(choice).of(mark)
+        == testers.count(ids => earned(state, story, links, ids, choice, mark))
+    }
+  }
+
+  // `taken` is as in CHOICES.
+  claim every choice: ChoiceId {
+    result.counts_of(choice).of(:taken) == testers.count(ids => ever_took(state, ids, choice))
+  }
+
+  var tally = Tally()
+  for at, ids in testers {
+    invariant every choice: ChoiceId {
+      every mark: Mark {
+        tally.counts_of(choice).of(mark)
+          == testers[..at].count(each => earned(state, story, links, each, choice, mark))
+      }
+    }
+
+    invariant every choice: ChoiceId {
+      tally.counts_of(choice).of(:taken)
+        == testers[..at].count(each => ever_took(state, each, choice))
+    }
+
+    tally.add(tester_of(state, story, links, ids))
+  }
+
+  tally
+}
+
+fn tester_of(state: State, story: Story, links: Links, ids: [PlaythroughId]) -> Tester {
+  proved require story.has_links(links)
+  claim every choice: ChoiceId {
+    every mark: Mark {
+      result.has_mark(choice, mark) == earned(state, story, links, ids, choice, mark)
+    }
+  }
+
+  claim every choice: ChoiceId {
+    result.has_mark(choice, :taken) == ever_took(state, ids, choice)
+  }
+
+  var tester = Tester()
+  for id in ids {
+    grown = tree_of(state, id)
+    tester.add_playthrough(grown, verdicts.of(story, links, grown))
+  }
+
+  tester
+}
+
+spec fn earned(
+  state: State,
+  story: Story,
+  links: Links,
+  ids: [PlaythroughId],
+  choice: ChoiceId,
+  mark: Mark,
+) -> Bool {
+  story.has_links(links) and any id in ids {
+    tree_of(state, id) returns _
+      and verdicts.of(story, links, tree_of(state, id)) returns _
+      and shows_mark(
+        tree_of(state, id),
+        verdicts.of(story, links, tree_of(state, id)),
+        choice,
+        mark,
+      )
+  }
+}
+
+spec fn ever_took(state: State, ids: [PlaythroughId], choice: ChoiceId) -> Bool {
+  took(state, ids, choice, :kept)
+    or took(state, ids, choice, :undone)
+    or took(state, ids, choice, :unsure)
+}
+
+// ## One tester
 
 // Something that testers are counted for, about one choice.
 pub type Mark = taken | changed | repeated | swept | open | unclear | instead(choice: Name)
@@ -21,95 +133,107 @@ spec fn earns(verdict: Verdict?, mark: Mark) -> Bool {
 }
 
 // `found` has the verdicts of the tree's first nodes, or of all of them.
-pub spec fn shows_mark(tree: Tree, found: [Verdict?], choice: ChoiceId, mark: Mark) -> Bool {
+spec fn shows_mark(tree: Tree, found: [Verdict?], choice: ChoiceId, mark: Mark) -> Bool {
   any at in 0..min(tree.nodes.size, found.size) {
     choices.shows_taking(tree.nodes[at].report, choice) and earns(found[at], mark)
   }
 }
 
 // One tester's marks, over all of their playthroughs.
-pub type Marks = Map<ChoiceId, Set<Mark>>
+type Tester { marks: Map<ChoiceId, Set<Mark>> = Map() }
 
-pub spec fn has_mark(marks: Marks, choice: ChoiceId, mark: Mark) -> Bool {
-  marks.get(choice) is some(earned) and earned.has(mark)
+fn Tester.new() -> Tester { Tester {} }
+
+spec fn Tester.has_mark(self, choice: ChoiceId, mark: Mark) -> Bool {
+  @marks.get(choice) is some(marks) and marks.has(mark)
 }
 
 // `found` has each node's verdict.
-pub fn add_playthrough(edit marks: Marks, tree: Tree, found: [Verdict?]) {
+fn Tester.add_playthrough(edit self, tree: Tree, found: [Verdict?]) {
   require found.size == tree.nodes.size
   claim every choice: ChoiceId {
     every mark: Mark {
-      has_mark(marks, choice, mark)
-        == (has_mark(old marks, choice, mark) or shows_mark(tree, found, choice, mark))
+      @has_mark(choice, mark)
+        == ((old self).has_mark(choice, mark) or shows_mark(tree, found, choice, mark))
     }
   }
 
   for at, node in tree.nodes {
     invariant every choice: ChoiceId {
       every mark: Mark {
-        has_mark(marks, choice, mark)
-          == (has_mark(old marks, choice, mark) or shows_mark(tree, found[..at], choice, mark))
+        @has_mark(choice, mark)
+          == ((old self).has_mark(choice, mark) or shows_mark(tree, found[..at], choice, mark))
       }
     }
 
     if choices.taken_in(node.report) is some(choice) {
-      add_marks(edit marks.get_or_insert(choice, Set()), found[at])
+      add_marks(edit @marks.get_or_insert(choice, Set()), found[at])
     }
   }
 }
 
-fn add_marks(edit earned: Set<Mark>, verdict: Verdict?) {
+fn add_marks(edit marks: Set<Mark>, verdict: Verdict?) {
   claim every mark: Mark {
-    earned.has(mark) == ((old earned).has(mark) or earns(verdict, mark))
+    marks.has(mark) == ((old marks).has(mark) or earns(verdict, mark))
   }
 
-  earned.add(:taken)
+  marks.add(:taken)
   match verdict {
     none => {}
-    some(:changed(counterpart)) => earned.extend([:changed, :instead(counterpart.choice)])
-    some(:repeated(_)) => _ = earned.add(:repeated)
-    some(:swept) => _ = earned.add(:swept)
-    some(:open) => _ = earned.add(:open)
-    some(:unclear) => _ = earned.add(:unclear)
+    some(:changed(counterpart)) => marks.extend([:changed, :instead(counterpart.choice)])
+    some(:repeated(_)) => _ = marks.add(:repeated)
+    some(:swept) => _ = marks.add(:swept)
+    some(:open) => _ = marks.add(:open)
+    some(:unclear) => _ = marks.add(:unclear)
   }
 }
 
+// ## All testers
+
 // For one choice, how many testers have each mark.
-pub type Counts { pub readonly testers: Map<Mark, Size> = Map() }
+pub type Counts { testers: Map<Mark, Size> = Map() }
 
 pub fn Counts.of(self, mark: Mark) -> Size { @testers.get(mark) else 0 }
 
-fn Counts.add(edit self, earned: Set<Mark>) {
+fn Counts.add(edit self, marks: Set<Mark>) {
   claim every mark: Mark {
-    @of(mark) == (old self).of(mark) + if earned.has(mark) { 1 } else { 0 }
+    @of(mark) == (old self).of(mark) + if marks.has(mark) { 1 } else { 0 }
   }
 
-  for mark in earned { @testers.get_or_insert(mark, 0) += 1 }
+  for mark in marks { @testers.get_or_insert(mark, 0) += 1 }
 }
 
-pub type Tally = Map<ChoiceId, Counts>
-
-pub spec fn count_in(tally: Tally, choice: ChoiceId, mark: Mark) -> Int {
-  if tally.get(choice) is some(counts) { counts.of(mark) } else { 0 }
+// The most often taken comes first, and ties are in the story's order.
+fn Counts.replacements_in(self, scene: Scene) -> List<(Name, Size)> {
+  scene.choices
+    .filter_map((other, _) => (copy other, try @testers.get(:instead(other))))
+    .sorted_by(((_, count)) => -count)
 }
 
-pub fn add_tester(edit tally: Tally, tester: Marks) {
+type Tally { counts: Map<ChoiceId, Counts> = Map() }
+
+fn Tally.new() -> Tally { Tally {} }
+
+fn Tally.counts_of(self, choice: ChoiceId) -> Counts { @counts.get(choice) else Counts {} }
+
+fn Tally.add(edit self, tester: Tester) {
   // A tester counts once for each mark that they have, and not at all for the others.
   claim every choice: ChoiceId {
     every mark: Mark {
-      count_in(tally, choice, mark)
-        == count_in(old tally, choice, mark) + if has_mark(tester, choice, mark) { 1 } else { 0 }
+      @counts_of(choice).of(mark)
+        == (old self).counts_of(choice).of(mark) + if tester.has_mark(choice, mark) { 1 } else { 0 }
     }
   }
 
-  for choice, earned in tester {
+  for choice, marks in tester.marks {
     invariant every each: ChoiceId {
       every mark: Mark {
-        spec is_done = has_mark(tester, each, mark) and not _rest.has(each)
-        count_in(tally, each, mark) == count_in(old tally, each, mark) + if is_done { 1 } else { 0 }
+        spec is_done = tester.has_mark(each, mark) and not _rest.has(each)
+        @counts_of(each).of(mark)
+          == (old self).counts_of(each).of(mark) + if is_done { 1 } else { 0 }
       }
     }
 
-    tally.get_or_insert(choice, Counts {}).add(earned)
+    @counts.get_or_insert(choice, Counts {}).add(marks)
   }
 }

@@ -1,7 +1,39 @@
 // Words the lines of answers. README.md shows each kind.
+import ./names { Name }
 import ./popularity
+import ./regrets
+import ./reports { Number, PlaythroughId, Report }
 import ./steps { Step }
-import ./tree { Fate, Node }
+import ./story { Story }
+import ./tree { Fate, Node, Tree }
+import ./verdicts { Verdict }
+
+// ## Listings
+
+pub fn story_line(name: Name, story: Story, report_count: Int) -> Text {
+  "{name} scenes={story.scenes.size} reports={report_count}"
+}
+
+pub fn playthrough_line(id: PlaythroughId, reported: [(Number, Report)]) -> Text {
+  (last_number, last) = reported.last() else panic("a playthrough is known by its reports")
+  reloads = reported.count(((_, report)) => report.event is :reload(_))
+  "{id.tester} {id.name} reports={reported.size} lost={last_number - reported.size} "
+    + "reloads={reloads} last={last.scene}"
+}
+
+pub fn takeback_line(id: PlaythroughId, grown: Tree, number: Number, verdict: Verdict) -> Text {
+  "{id.tester} {id.name} {number} {describe_verdict(grown, verdict)}"
+}
+
+fn describe_verdict(grown: Tree, verdict: Verdict) -> Text {
+  match verdict {
+    :changed(other) => "changed {grown.nodes[other.at].number} {other.choice}"
+    :repeated(other) => "repeated {grown.nodes[other.at].number} {other.choice}"
+    :swept => "swept"
+    :open => "open"
+    :unclear => "unclear"
+  }
+}
 
 // ## One playthrough
 
@@ -51,4 +83,13 @@ pub fn choice_line(row: popularity.Row) -> Text {
   percent = if counts.popularity() is some(number) { "{number}%" } else { "-" }
   "{row.scene} {row.choice} offered={counts.offered} taken={counts.taken} kept={counts.kept} "
     + "undone={counts.undone} unsure={counts.unsure} popularity={percent}"
+}
+
+pub fn regret_line(row: regrets.Row) -> Text {
+  counts = row.counts
+  regret = popularity.percentage(counts.of(:changed), counts.of(:taken))
+  instead = row.instead.map(((other, count)) => "{other}:{count}").join(",")
+  "{row.scene} {row.choice} taken={counts.of(:taken)} changed={counts.of(:changed)} "
+    + "repeated={counts.of(:repeated)} swept={counts.of(:swept)} open={counts.of(:open)} "
+    + "unclear={counts.of(:unclear)} regret={regret}% instead={instead}"
 }
