@@ -1,16 +1,81 @@
-// Counts the testers who reached each scene, on any branch.
+// Counts the testers who reached each scene, on any branch, for SCENES and UNREACHED.
 import ./gaps { Links }
 import ./names { Name }
+import ./playthroughs { tree_of }
+import ./reports { Number, PlaythroughId }
+import ./state { State }
 import ./steps { Step }
 import ./story { Story }
 import ./tree { Tree }
 
+pub data Row { scene: Name, counts: Counts }
+
+// Returns every scene, in the story's order.
+pub fn rows(state: State, story_name: Name, story: Story) -> List<Row> {
+  // A tester counts as reporting a scene just when one of their saved reports names it.
+  claim every row in result {
+    row.counts.reported == state.playthroughs_by_tester(story_name)
+      .values()
+      .count(ids => has_reported(state, ids, row.scene))
+  }
+
+  tally = tally_of(state, story, story.links(), state.playthroughs_by_tester(story_name).values())
+  story.scenes.map((scene, _) => Row { scene, counts: tally.counts_of(scene) })
+}
+
+fn tally_of(state: State, story: Story, links: Links, testers: [List<PlaythroughId>]) -> Tally {
+  proved require story.has_links(links)
+  claim every scene: Name {
+    result.counts_of(scene).reported == testers.count(ids => has_reported(state, ids, scene))
+  }
+
+  var tally = Tally()
+  for at, ids in testers {
+    invariant every scene: Name {
+      tally.counts_of(scene).reported
+        == testers[..at].count(each => has_reported(state, each, scene))
+    }
+
+    tally.add(tester_of(state, story, links, ids))
+  }
+
+  tally
+}
+
+fn tester_of(state: State, story: Story, links: Links, ids: [PlaythroughId]) -> Tester {
+  proved require story.has_links(links)
+  claim every scene: Name {
+    result.reported.has(scene) == has_reported(state, ids, scene)
+  }
+
+  var tester = Tester()
+  for at, id in ids {
+    invariant every scene: Name {
+      tester.reported.has(scene) == has_reported(state, ids[..at], scene)
+    }
+
+    tester.add_playthrough(story, links, tree_of(state, id))
+  }
+
+  tester
+}
+
+spec fn has_reported(state: State, ids: [PlaythroughId], scene: Name) -> Bool {
+  any id in ids {
+    any number: Number {
+      state.report_at(id, number) is some(report) and report.scene == scene
+    }
+  }
+}
+
+// ## One tester
+
 // The scenes that one tester reached, over all of their playthroughs.
-pub type Visits { pub readonly reported: Set<Name> = Set(), inferred: Set<Name> = Set() }
+type Tester { reported: Set<Name> = Set(), inferred: Set<Name> = Set() }
 
-pub fn Visits.new() -> Visits { Visits {} }
+fn Tester.new() -> Tester { Tester {} }
 
-pub fn Visits.add_playthrough(edit self, story: Story, links: Links, tree: Tree) {
+fn Tester.add_playthrough(edit self, story: Story, links: Links, tree: Tree) {
   proved require story.has_links(links)
   claim every scene: Name {
     @reported.has(scene)
@@ -20,7 +85,7 @@ pub fn Visits.add_playthrough(edit self, story: Story, links: Links, tree: Tree)
   for (_, step) in steps.of(story, links, tree) { @add(step) }
 }
 
-fn Visits.add(edit self, step: Step) {
+fn Tester.add(edit self, step: Step) {
   // An inferred scene never passes for one that was reported.
   claim every scene: Name {
     @reported.has(scene)
@@ -35,19 +100,25 @@ fn Visits.add(edit self, step: Step) {
   }
 }
 
+// ## All testers
+
 // These are numbers of testers. One counts as `inferred` only if none of their reports names the
 // scene.
-pub data Reach { reported: Int = 0, inferred: Int = 0 }
+pub data Counts { reported: Size = 0, inferred: Size = 0 }
 
-pub type Coverage { scenes: Map<Name, Reach> = Map() }
+pub fn Counts.is_reached(self) -> Bool { @reported > 0 or @inferred > 0 }
 
-pub fn Coverage.new() -> Coverage { Coverage {} }
+type Tally { counts: Map<Name, Counts> = Map() }
 
-pub fn Coverage.add(edit self, tester: Visits) {
+fn Tally.new() -> Tally { Tally {} }
+
+fn Tally.counts_of(self, scene: Name) -> Counts { @counts.get(scene) else Counts {} }
+
+fn Tally.add(edit self, tester: Tester) {
   claim every scene: Name {
     adds_tester(
-      (old self).reach_of(scene),
-      @reach_of(scene),
+      (old self).counts_of(scene),
+      @counts_of(scene),
       tester.reported.has(scene),
       tester.inferred.has(scene),
     )
@@ -56,31 +127,25 @@ pub fn Coverage.add(edit self, tester: Visits) {
   for scene in tester.reported {
     invariant every each: Name {
       spec is_done = tester.reported.has(each) and not _rest.has(each)
-      adds_tester((old self).reach_of(each), @reach_of(each), is_done, false)
+      adds_tester((old self).counts_of(each), @counts_of(each), is_done, false)
     }
 
-    @scenes.get_or_insert(scene, Reach {}).reported += 1
+    @counts.get_or_insert(scene, Counts {}).reported += 1
   }
 
   only_inferred = tester.inferred.difference(tester.reported)
   for scene in only_inferred {
     invariant every each: Name {
       spec is_done = tester.inferred.has(each) and not _rest.has(each)
-      adds_tester((old self).reach_of(each), @reach_of(each), tester.reported.has(each), is_done)
+      adds_tester((old self).counts_of(each), @counts_of(each), tester.reported.has(each), is_done)
     }
 
-    @scenes.get_or_insert(scene, Reach {}).inferred += 1
+    @counts.get_or_insert(scene, Counts {}).inferred += 1
   }
 }
 
 // A tester counts once for a scene that they reached, and leaves any other as it was.
-spec fn adds_tester(before: Reach?, after: Reach?, is_reported: Bool, is_inferred: Bool) -> Bool {
-  if not is_reported and not is_inferred { return after == before }
-  was = before else Reach {}
-  after is some(now)
-    and now.reported == was.reported + (if is_reported { 1 } else { 0 })
-    and now.inferred == was.inferred + (if is_reported { 0 } else { 1 })
+spec fn adds_tester(before: Counts, after: Counts, is_reported: Bool, is_inferred: Bool) -> Bool {
+  after.reported == before.reported + (if is_reported { 1 } else { 0 })
+    and after.inferred == before.inferred + (if is_inferred and not is_reported { 1 } else { 0 })
 }
-
-// This is none if nobody reached the scene.
-pub fn Coverage.reach_of(self, scene: Name) -> Reach? { @scenes.get(scene) }

@@ -1,13 +1,12 @@
-// Answers writers' questions. Each answer is a list of lines.
+// Parses writers' questions, and either refuses each or answers it with a list of lines.
 import ./choices { ChoiceId }
-import ./coverage { Coverage, Reach, Visits }
-import ./gaps { Links }
+import ./coverage
 import ./names { Name }
 import ./paths
 import ./playthroughs { tree_of }
 import ./popularity
 import ./regrets
-import ./reports { Number, PlaythroughId }
+import ./reports { PlaythroughId }
 import ./state { State }
 import ./story { Story }
 import ./verdicts
@@ -89,9 +88,10 @@ pub fn answer(state: State, query: Query) -> List<Text> fails Refusal {
       .map(wording.choice_line)
     :regrets(name) => regrets.rows(state, name, find_story(state, name)).map(wording.regret_line)
     :takebacks(name, choice) => list_takebacks(state, name, choice)
-    :scenes(name) => scene_rows(state, name).map(describe_scene)
-    :unreached(name) =>
-      scene_rows(state, name).filter(row => row.reach is none).map(row => "{row.scene}")
+    :scenes(name) => coverage.rows(state, name, find_story(state, name)).map(wording.scene_line)
+    :unreached(name) => coverage.rows(state, name, find_story(state, name))
+      .filter(row => not row.counts.is_reached())
+      .map(row => "{row.scene}")
   }
 }
 
@@ -137,66 +137,4 @@ fn list_takebacks(state: State, name: Name, choice: ChoiceId) -> List<Text> fail
   }
 
   lines
-}
-
-// ## Scenes
-
-data SceneRow { scene: Name, reach: Reach? }
-
-// Returns every scene, in the story's order.
-fn scene_rows(state: State, name: Name) -> List<SceneRow> fails Refusal {
-  // A tester counts as reporting a scene just when one of their saved reports names it.
-  claim if succeeds {
-    every row in result {
-      (row.reach?.reported else 0) == state.playthroughs_by_tester(name)
-        .values()
-        .count(ids => has_reported(state, ids, row.scene))
-    }
-  }
-
-  story = find_story(state, name)
-  links = story.links()
-  testers = state.playthroughs_by_tester(name).values()
-  var coverage = Coverage()
-  for at, ids in testers {
-    invariant every scene: Name {
-      (coverage.reach_of(scene)?.reported else 0)
-        == testers[..at].count(each => has_reported(state, each, scene))
-    }
-
-    coverage.add(visits_of(state, story, links, ids))
-  }
-
-  story.scenes.map((scene, _) => SceneRow { scene, reach: coverage.reach_of(scene) })
-}
-
-spec fn has_reported(state: State, ids: [PlaythroughId], scene: Name) -> Bool {
-  any id in ids {
-    any number: Number {
-      state.report_at(id, number) is some(report) and report.scene == scene
-    }
-  }
-}
-
-fn visits_of(state: State, story: Story, links: Links, ids: [PlaythroughId]) -> Visits {
-  proved require story.has_links(links)
-  claim every scene: Name {
-    result.reported.has(scene) == has_reported(state, ids, scene)
-  }
-
-  var visits = Visits()
-  for at, id in ids {
-    invariant every scene: Name {
-      visits.reported.has(scene) == has_reported(state, ids[..at], scene)
-    }
-
-    visits.add_playthrough(story, links, tree_of(state, id))
-  }
-
-  visits
-}
-
-fn describe_scene(row: SceneRow) -> Text {
-  reach = row.reach else Reach {}
-  "{row.scene} reported={reach.reported} inferred={reach.inferred}"
 }

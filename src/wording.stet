@@ -1,4 +1,5 @@
 // Words the lines of answers. README.md shows each kind.
+import ./coverage
 import ./names { Name }
 import ./popularity
 import ./regrets
@@ -92,4 +93,8 @@ pub fn regret_line(row: regrets.Row) -> Text {
   "{row.scene} {row.choice} taken={counts.of(:taken)} changed={counts.of(:changed)} "
     + "repeated={counts.of(:repeated)} swept={counts.of(:swept)} open={counts.of(:open)} "
     + "unclear={counts.of(:unclear)} regret={regret}% instead={instead}"
+}
+
+pub fn scene_line(row: coverage.Row) -> Text {
+  "{row.scene} reported={row.counts.reported} inferred={row.counts.inferred}"
 }
