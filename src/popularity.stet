@@ -44,7 +44,16 @@ fn tally_of(state: State, testers: [List<PlaythroughId>]) -> Tally {
       counts_testers(state, testers[..at], choice, tally.counts_of(choice))
     }
 
-    tally.add(tester_of(state, ids))
+    tester = tester_of(state, ids)
+    prove every choice: ChoiceId {
+      every fate: Fate {
+        testers[..at + 1].count(each => took(state, each, choice, fate))
+          == testers[..at].count(each => took(state, each, choice, fate))
+            + if tester.took(choice, fate) { 1 } else { 0 }
+      }
+    }
+
+    tally.add(tester)
   }
 
   tally
