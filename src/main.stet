@@ -1,5 +1,5 @@
-// WRITER_TOKENS=name:token,… BUILD_KEY=key playtest --writers HOST:PORT --builds HOST:PORT [--data
-// DIR]
+// WRITER_TOKENS=name:token,… BUILD_KEY=key \
+//   playtest --writers HOST:PORT --builds HOST:PORT [--data DIR]
 //
 // Collects playtesters' reports, and shows writers how they moved through a branching story.
 // README.md describes the protocols.
@@ -24,8 +24,8 @@ claim never uses saved_state.Database.change except [talk.run_commands, collecto
 claim never uses state.State.add_story except [talk.run_commands]
 claim never uses Counters.lines except [talk.run_commands]
 
-// Whoever sends a datagram learns nothing.
-claim never uses Udp.send
+// Whoever sends a datagram learns nothing, since the server sends nothing over UDP.
+claim never uses Udp except [Udp.listen, Udp.receive, Udp.close]
 
 data Options is cli.Cli {
   writers: net.Address,  // where writers connect, over TCP

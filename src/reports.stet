@@ -7,7 +7,7 @@ import ./names { Name }
 
 part proofs/reports
 
-pub const max_datagram_bytes = 8_192
+const max_datagram_bytes = 8_192
 const max_reports_per_datagram = 64
 pub const max_number = 1_000_000
 
@@ -15,7 +15,7 @@ pub const max_number = 1_000_000
 pub type Number = Int where 1 <= it <= max_number
 
 // What a save file remembers of its own report, which is enough to rebuild that report if it's
-// lost.
+// lost or refused.
 pub data Save { number: Number, latest_reload: Number? = none }
 
 pub type Event =

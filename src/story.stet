@@ -2,9 +2,9 @@
 import ./gaps { Link, Links, SceneId }
 import ./names { Name }
 
-pub const max_scenes = 10_000
-pub const max_links = 50_000
-pub const max_links_per_scene = 64
+const max_scenes = 10_000
+const max_links = 50_000
+const max_links_per_scene = 64
 
 pub data Scene {
   choices: Map<Name, Name> = Map(),  // the scene that each choice leads to

@@ -5,7 +5,7 @@ import ./reports { Number, Report }
 
 part proofs/tree
 
-// A recovered node is a save whose own report was lost, and that's known from a reload.
+// A recovered node is a save whose own report was lost or refused, and that's known from a reload.
 pub data Node { number: Number, report: Report, is_recovered: Bool = false }
 
 pub type Origin =
