@@ -7,9 +7,8 @@ import socket
 import sys
 import time
 from concurrent.futures import ThreadPoolExecutor
-from contextlib import contextmanager
 
-from server import PORT, TOKEN, ask, send, start_server
+from server import PORT, TOKEN, ask, running, send
 
 REPORTS, MEGABYTES = map(int, sys.argv[1:]) if len(sys.argv) > 1 else (50_000, 150)
 SCENES = 10_000
@@ -54,17 +53,6 @@ def fill():
         f"{i + 1} {'choice' if i % 2 else 'scene'} {name(i // 2)} {offers}" for i in range(REPORTS)
     ]
     send("ola", lines, "krąg", per_datagram=12)
-
-
-@contextmanager
-def running(megabytes=None):
-    server = start_server(STET_MEMORY=f"{megabytes}M") if megabytes else start_server()
-    try:
-        yield
-        server.terminate()
-        assert server.wait(30) == 0
-    finally:
-        server.kill()
 
 
 def check_loads():

@@ -3,20 +3,31 @@ import os
 import socket
 import subprocess
 import time
+from contextlib import contextmanager
 
 PORT = int(os.environ["PORT"])
 TOKEN, KEY = "a-writer-token-for-tests", "a-build-key-for-tests"
 
 
-def start_server(**settings):
+@contextmanager
+def running(megabytes=None, ends_by_kill=False):
+    """Runs the server, and then expects it to shut down cleanly, unless it's to be killed."""
+    settings = {"STET_MEMORY": f"{megabytes}M"} if megabytes else {}
     address = f"127.0.0.1:{PORT}"
     server = subprocess.Popen(
         [os.environ["PROGRAM"], "--writers", address, "--builds", address],
         env={**os.environ, "WRITER_TOKENS": f"ola:{TOKEN}", "BUILD_KEY": KEY, **settings},
         stdout=subprocess.PIPE,
     )
-    assert server.stdout.readline().startswith(b"writers connect to")
-    return server
+    try:
+        assert server.stdout.readline().startswith(b"writers connect to")
+        yield
+        if not ends_by_kill:
+            server.terminate()
+            assert server.wait(30) == 0
+    finally:
+        server.kill()
+        server.wait()
 
 
 def ask(request):
@@ -37,12 +48,12 @@ def timed(request):
     return lines
 
 
-def saved_count(story="epos"):
+def saved_count(story):
     [line] = [line for line in ask("STORIES") if line.startswith(f"{story} ")]
     return int(line.split("reports=")[1])
 
 
-def send(tester, lines, story="epos", per_datagram=64, count=saved_count):
+def send(tester, lines, story, per_datagram=64, count=saved_count):
     """Sends reports in full datagrams, pausing so that the system's buffer drops none."""
     expected = count(story)
     with socket.socket(socket.AF_INET, socket.SOCK_DGRAM) as build:
