@@ -30,14 +30,7 @@ fn tally_of(state: State, story: Story, links: Links, testers: [List<Playthrough
   }
 
   var tally = Tally()
-  for at, ids in testers {
-    invariant every scene: Name {
-      tally.counts_of(scene).reported
-        == testers[..at].count(each => has_reported(state, each, scene))
-    }
-
-    tally.add(tester_of(state, story, links, ids))
-  }
+  for ids in testers { tally.add(tester_of(state, story, links, ids)) }
 
   tally
 }

@@ -58,6 +58,8 @@ proof fn names_are_unavoidable(
   } by {
     spec walk = route.map(name => position_of(story, name))
     prove every i in 0..route.size { is_named(story, walk[i], route[i]) }
+
+    // The route is a walk over the same scenes' positions, and no walk avoids the inferred ones.
     prove gaps.is_walk(links, walk)
   }
 }
