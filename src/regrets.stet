@@ -11,8 +11,19 @@ import ./story { Scene, Story }
 import ./tree { Tree }
 import ./verdicts { Verdict }
 
-// `instead` has the choices that replaced this one, each with its number of testers.
-pub data Row { scene: Name, choice: Name, counts: Counts, instead: List<(Name, Size)> }
+// These are numbers of testers. `instead` has the choices that replaced this one, each with its
+// own.
+pub data Row {
+  scene: Name,
+  choice: Name,
+  taken: Size,
+  changed: Size,
+  repeated: Size,
+  swept: Size,
+  open: Size,
+  unclear: Size,
+  instead: List<(Name, Size)>,
+}
 
 // Returns the choices that some tester changed, with the most often changed first.
 pub fn rows(state: State, story_name: Name, story: Story) -> List<Row> {
@@ -21,13 +32,22 @@ pub fn rows(state: State, story_name: Name, story: Story) -> List<Row> {
   for name, scene in story.scenes {
     for choice, _ in scene.choices {
       counts = tally.counts_of((name, choice))
-      if counts.of(:changed) > 0 {
-        found.push(Row { scene: name, choice, counts, instead: counts.replacements_in(scene) })
-      }
+      if counts.of(:changed) == 0 { continue }
+      found.push(Row {
+        scene: name,
+        choice,
+        taken: counts.of(:taken),
+        changed: counts.of(:changed),
+        repeated: counts.of(:repeated),
+        swept: counts.of(:swept),
+        open: counts.of(:open),
+        unclear: counts.of(:unclear),
+        instead: counts.replacements_in(scene),
+      })
     }
   }
 
-  found.sort_by_int(row => -row.counts.of(:changed))
+  found.sort_by_int(row => -row.changed)
   found
 }
 
@@ -117,7 +137,7 @@ spec fn ever_took(state: State, ids: [PlaythroughId], choice: ChoiceId) -> Bool 
 // ## One tester
 
 // Something that testers are counted for, about one choice.
-pub type Mark = taken | changed | repeated | swept | open | unclear | instead(choice: Name)
+type Mark = taken | changed | repeated | swept | open | unclear | instead(choice: Name)
 
 // Whether a choice report with that verdict, or with none, earns its tester the mark.
 spec fn earns(verdict: Verdict?, mark: Mark) -> Bool {
@@ -191,9 +211,9 @@ fn add_marks(edit marks: Set<Mark>, verdict: Verdict?) {
 // ## All testers
 
 // For one choice, how many testers have each mark.
-pub type Counts { testers: Map<Mark, Size> = Map() }
+type Counts { testers: Map<Mark, Size> = Map() }
 
-pub fn Counts.of(self, mark: Mark) -> Size { @testers.get(mark) else 0 }
+fn Counts.of(self, mark: Mark) -> Size { @testers.get(mark) else 0 }
 
 fn Counts.add(edit self, marks: Set<Mark>) {
   claim every mark: Mark {
@@ -214,7 +234,9 @@ type Tally { counts: Map<ChoiceId, Counts> = Map() }
 
 fn Tally.new() -> Tally { Tally {} }
 
-fn Tally.counts_of(self, choice: ChoiceId) -> Counts { @counts.get(choice) else Counts {} }
+const nobody: Counts = Counts {}
+
+fn Tally.counts_of(self, choice: ChoiceId) -> read Counts { @counts.get(choice) else nobody }
 
 fn Tally.add(edit self, tester: Tester) {
   // A tester counts once for each mark that they have, and not at all for the others.

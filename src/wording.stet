@@ -87,12 +87,11 @@ pub fn choice_line(row: popularity.Row) -> Text {
 }
 
 pub fn regret_line(row: regrets.Row) -> Text {
-  counts = row.counts
-  regret = popularity.percentage(counts.of(:changed), counts.of(:taken))
+  regret = popularity.percentage(row.changed, row.taken)
   instead = row.instead.map(((other, count)) => "{other}:{count}").join(",")
-  "{row.scene} {row.choice} taken={counts.of(:taken)} changed={counts.of(:changed)} "
-    + "repeated={counts.of(:repeated)} swept={counts.of(:swept)} open={counts.of(:open)} "
-    + "unclear={counts.of(:unclear)} regret={regret}% instead={instead}"
+  "{row.scene} {row.choice} taken={row.taken} changed={row.changed} "
+    + "repeated={row.repeated} swept={row.swept} open={row.open} "
+    + "unclear={row.unclear} regret={regret}% instead={instead}"
 }
 
 pub fn scene_line(row: coverage.Row) -> Text {
