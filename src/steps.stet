@@ -4,7 +4,7 @@ import ./history
 import ./names { Name }
 import ./reports { Report }
 import ./story { Story }
-import ./tree { Fate, Node, Tree }
+import ./tree { Fate, Node, Origin, Tree }
 
 part proofs/steps
 
@@ -39,10 +39,11 @@ pub fn of(story: Story, links: Links, tree: Tree) -> List<(Fate, Step)> {
     if lost > 0 { steps.push((tree.fate_of_lost(at), :lost(lost))) }
 
     fate = tree.fates[at]
-    leading = if tree.origin(at) is :unknown {
+    origin = tree.origin(at)
+    leading = if origin is :unknown {
       steps_from_unknown(story, links, tree, at, visited)
     } else {
-      steps_from_origin(story, links, tree, at)
+      steps_from_origin(story, links, tree, at, origin)
     }
 
     for step in leading {
@@ -79,7 +80,8 @@ pub fn may_hide_choice(story: Story, links: Links, tree: Tree, at: Size) -> Bool
     }
   }
 
-  if tree.origin(at) is :unknown { return true }
+  origin = tree.origin(at)
+  if origin is :unknown { return true }
 
   // What was lost before a reload is on the branch that it left.
   if tree.nodes[at].report.event is :reload(_) { return false }
@@ -88,7 +90,7 @@ pub fn may_hide_choice(story: Story, links: Links, tree: Tree, at: Size) -> Bool
   lost = tree.lost_before(at)
   if lost == 0 { return false }
 
-  leading = steps_from_origin(story, links, tree, at)
+  leading = steps_from_origin(story, links, tree, at, origin)
   inferred = leading.count(step => step is :inferred(_))
   prove every played: [Report] {
     every last: Int {
@@ -109,14 +111,20 @@ pub fn may_hide_choice(story: Story, links: Links, tree: Tree, at: Size) -> Bool
 // ## From an origin that's known
 
 // The steps that lead to a node from its parent, or from the story's start.
-fn steps_from_origin(story: Story, links: Links, tree: Tree, at: Size) -> List<Step> {
+fn steps_from_origin(
+  story: Story,
+  links: Links,
+  tree: Tree,
+  at: Size,
+  origin: Origin,
+) -> List<Step> {
   proved require story.has_links(links)
-  proved require at < tree.nodes.size and tree.origin(at) is not :unknown
+  proved require at < tree.nodes.size and origin == tree.origin(at) and origin is not :unknown
   claim lead_to(story, tree, at, result)
   claim is_jump_or_inferred(result)
 
   // The story has no way into or out of a scene that it lacks.
-  claim if tree.origin(at) is :after(parent) {
+  claim if origin is :after(parent) {
     spec from = tree.nodes[parent].report.scene
     spec to = tree.nodes[at].report.scene
     if from != to and not (story.scenes.has(from) and story.scenes.has(to)) { result == [:jump] }
@@ -129,11 +137,7 @@ fn steps_from_origin(story: Story, links: Links, tree: Tree, at: Size) -> List<S
     return [:jump]
   }
 
-  from: read Report? = if tree.origin(at) is :after(parent) {
-    tree.nodes[parent].report
-  } else {
-    none
-  }
+  from: read Report? = if origin is :after(parent) { tree.nodes[parent].report } else { none }
 
   fill_from(story, links, from, node.report, lost)
 }
