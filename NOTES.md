@@ -43,7 +43,6 @@ README.md defines the terms that these rules use.
 - A choice that a lost reload may have undone is `unsure`. That's neither kept nor undone, so it lowers the
   popularity.
 - A scene or an offer on an undone branch still counts as reached or offered.
-- `REGRETS` and `TAKEBACKS` take about as long as `SCENES` at worst, however many reloads a playthrough has.
 
 ### Reports that aren't saved
 - A report is refused if a different one has its number, or if it follows a refused reload.
@@ -53,7 +52,5 @@ README.md defines the terms that these rules use.
 
 ### Names and connections
 - Names are case-sensitive, but it doesn't matter whether an accent is typed as a separate character.
-- A wrong token, an unknown command, a line over 1,024 bytes, a story over 200,000 lines or 16 MiB, or ten
-  idle minutes close a writer's connection. So does a line that takes over 60 s to arrive, with no reply
-  unless it's part of a `LOAD`.
+- A wrong token or an unknown command closes a writer's connection.
 - A `LOAD` gets `ERR try_later` if it's read and parsed, but there's no room to save it.

@@ -138,7 +138,6 @@ fn steps_from_origin(
   }
 
   from: read Report? = if origin is :after(parent) { tree.nodes[parent].report } else { none }
-
   fill_from(story, links, from, node.report, lost)
 }
 

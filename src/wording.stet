@@ -1,4 +1,4 @@
-// Words the lines of answers. README.md shows each kind.
+// Words the lines of answers. paths.stet words a path.
 import ./coverage
 import ./names { Name }
 import ./popularity
