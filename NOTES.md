@@ -5,9 +5,10 @@ README.md defines the terms that these rules use.
 1. A missing scene is inferred only when no route avoids it, and never across a gap in which the server
    remembers that the tester left the story.
 2. An inferred scene is always labeled as inferred, and never passes for one that was reported.
-3. Nothing that a reload undid counts toward the final route or is in a path, even if the reload's own
-   datagram was lost, or its scene has no valid name. This assumes a build that reports truly, in well-formed
-   datagrams, and repeats its reloads. The final route is as of the latest report that arrived.
+3. A choice undone by reloading never counts toward the final route, and nothing from an undone branch is in a
+   path, even if the reload's own datagram was lost, or its scene has no valid name. This assumes a build that
+   reports truly, in well-formed datagrams, and repeats its reloads. The final route is as of the latest report
+   that arrived.
 4. A choice's popularity counts only testers who were offered it. A tester counts at most once in it, and in
    each count of `REGRETS`.
 5. The same reports give the same answers, in whatever order and however often they arrive.
@@ -18,7 +19,8 @@ README.md defines the terms that these rules use.
    within a `lost` line.
 10. The server never starts with a key that no datagram could carry, and no message shows the key.
 11. Lost reports may make a verdict `unclear`, or leave a choice without one, but never turn it into another
-    verdict. This assumes what rule 3 does, and that the tester follows the story's links.
+    verdict. This is as of the latest report that arrived, for a build that reports truly, repeats its
+    reloads and follows the story's links.
 12. A choice is `changed` only if it's undone, and the tester kept another in that scene while offered this one.
 13. `PATH` has the same scenes as `ROUTE`, in the same order.
 14. Every `LOAD` that a signed-in writer begins gets a reply, while they're listening and the server is running.

@@ -1,5 +1,4 @@
-// Counts the testers who have each verdict for each choice, and what they took instead, for
-// REGRETS.
+// Counts the testers who have each verdict and what they took instead, for REGRETS.
 import ./choices { ChoiceId }
 import ./gaps { Links }
 import ./names { Name }
@@ -11,8 +10,7 @@ import ./story { Scene, Story }
 import ./tree { Tree }
 import ./verdicts { Verdict }
 
-// These are numbers of testers. `instead` has the choices that replaced this one, each with its
-// own.
+// These are numbers of testers. `instead` has the choices that replaced this one.
 pub data Row {
   scene: Name,
   choice: Name,

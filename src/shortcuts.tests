@@ -83,7 +83,7 @@ fn with_departures(tree: [Text], numbers: [Int]) -> List<Text> {
 }
 
 // A jump after `unknown` depends on which scenes are inferred above it, so this leaves those out.
-// queries.tests has examples.
+// answers/tree.tests has examples.
 fn comparable(tree: [Text]) -> Text {
   var text = tree.join("\n")
   for fate in ["kept", "undone", "unsure"] {
