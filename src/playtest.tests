@@ -292,7 +292,9 @@ test "a word that's no name costs a build no more than a name that the story lac
 ) {
   var rng = random.new(seed)
   playtest = builds.play(edit rng)
-  flaw = each(concat(["/"]), concat(["\u{1b}"]), concat([[0xb3]]), concat(["x".repeat(101)]))
+
+  // The `a` keeps 0xb3 from completing a character that was drawn, which could make a valid name.
+  flaw = each(concat(["/"]), concat(["\u{1b}"]), concat(["a", [0xb3]]), concat(["x".repeat(101)]))
   word = concat([drawn.first_items(100).filter(byte => not byte.is_space()), flaw])
   (named, misspelled) = (state_with_spelling(playtest, "obóz"), state_with_spelling(playtest, word))
 

@@ -60,6 +60,11 @@ test "a scene or a choice that has no valid name is unnamed" {
     == [(1, Report { scene: "(unnamed)", event: :save })]
 }
 
+test "a byte that spoils a name by itself doesn't when it completes a character" {
+  (bytes, scene) = each((concat([[0xb3]]), "(unnamed)"), (concat([[0xc3, 0xb3]]), "ó"))
+  expect read_datagram(concat(["key demo ola 1\n1 save ", bytes])).reports[0].1.scene == scene
+}
+
 test "a datagram needs a header of valid names, and a report" {
   expect read_datagram(
     each("key", "key ", "key demo ola 1", "key demo ola\n1 save a", "key demo o/a 1\n1 save a")
